@@ -1,0 +1,80 @@
+// A truck's stay at a door, kept as the taps that were made on its three-sided clock. No tally is
+// stored, so none can drift, and the clock runs on while the phone sleeps.
+import json { Json }
+import ./sides { Reason, Side }
+
+// A second on the wall clock, counted from the start of 1970. The range holds every Moment.
+pub type Second = Int where -(1 << 40) <= it <= 1 << 40
+
+pub data Tap { at: Second, side: Side, reason: Reason? = none }
+
+// The first tap is the truck's arrival.
+pub type Stay { pub readonly taps: List<Tap>, pub readonly released: Second? = none }
+  claim @taps.size >= 1 and are_in_order(@taps)
+  claim if @released is some(at) { @taps[@taps.size - 1].at <= at }
+
+pub Stay is Json
+
+pub fn are_in_order(taps: [Tap]) -> Bool {
+  every later in 0..taps.size {
+    every earlier in 0..later { taps[earlier].at <= taps[later].at }
+  }
+}
+
+pub fn Stay.new(side: Side, now: Second) -> Stay {
+  claim result.taps == [Tap { at: now, side }] and result.is_at_door()
+
+  Stay { taps: [Tap { at: now, side }] }
+}
+
+pub fn Stay.arrival(self) -> Second { @taps[0].at }
+
+pub fn Stay.last_tap(self) -> Tap { @taps[@taps.size - 1] }
+
+pub fn Stay.is_at_door(self) -> Bool { @released is none }
+
+// How far the stay has got. If the phone's clock is set back, it waits at the last tap.
+pub fn Stay.end(self, now: Second) -> Second { @released else max(now, @last_tap().at) }
+
+pub fn Stay.length(self, now: Second) -> Int { @end(now) - @arrival() }
+
+// Gives the passing time to a side, unless it has the clock already or the truck has gone.
+pub fn Stay.tap(edit self, side: Side, now: Second) {
+  claim if old @is_at_door() and old @last_tap().side != side {
+    @taps == old @taps + [Tap { at: old @end(now), side }] and @is_at_door()
+  } else {
+    identical(self, old self)
+  }
+
+  if @is_at_door() and @last_tap().side != side { @taps.push(Tap { at: @end(now), side }) }
+}
+
+pub fn Stay.can_undo(self) -> Bool {
+  claim result == (@released is none and @taps.size > 1)
+
+  @is_at_door() and @taps.size > 1
+}
+
+// Forgets the last tap, so the one before it runs on as if it had never been stopped.
+pub fn Stay.undo(edit self) {
+  claim if old @can_undo() {
+    @taps + [old @last_tap()] == old @taps and @is_at_door()
+  } else {
+    identical(self, old self)
+  }
+
+  if @can_undo() { @taps.truncate(@taps.size - 1) }
+}
+
+pub fn Stay.release(edit self, now: Second) {
+  claim @released == some(old @end(now)) and @taps == old @taps
+
+  @released = @end(now)
+}
+
+// Takes back a release. The time since then goes to the side that had the clock.
+pub fn Stay.resume(edit self) {
+  claim @is_at_door() and @taps == old @taps
+
+  @released = none
+}

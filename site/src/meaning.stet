@@ -1,0 +1,71 @@
+// What a list of taps means, said slowly and plainly for the proofs. None of this is built.
+import ./sides { Side }
+import ./stay { Tap, are_in_order }
+
+// A second belongs to the side that was tapped last, or to nobody before the truck has arrived.
+pub spec fn holder(taps: [Tap], second: Int) -> Side? {
+  last = taps.last() else return none
+  if last.at <= second { some(last.side) } else { holder(taps[..taps.size - 1], second) }
+}
+
+// Counts a side's seconds one at a time.
+pub spec fn seconds_held(taps: [Tap], side: Side, from: Int, until: Int) -> Int {
+  decreases max(0, until - from)
+
+  if until <= from { return 0 }
+  seconds_held(taps, side, from, until - 1)
+    + (if holder(taps, until - 1) == some(side) { 1 } else { 0 })
+}
+
+// Counts them a tap at a time, as the code does.
+pub spec fn charged(taps: [Tap], side: Side, from: Int, until: Int) -> Int {
+  claim result >= 0
+
+  last = taps.last() else return 0
+  own = if last.side == side { max(0, until - max(last.at, from)) } else { 0 }
+  own + charged(taps[..taps.size - 1], side, from, last.at)
+}
+
+pub proof fn sides_add_up(taps: [Tap], from: Int, until: Int) {
+  require are_in_order(taps) and taps.size >= 1 and taps[taps.size - 1].at <= until
+  claim charged(taps, :working, from, until)
+      + charged(taps, :us, from, until)
+      + charged(taps, :driver, from, until)
+    == max(0, until - max(taps[0].at, from))
+
+  if taps.size > 1 {
+    sides_add_up(taps[..taps.size - 1], from, taps[taps.size - 1].at)
+  }
+}
+
+pub proof fn both_counts_agree(taps: [Tap], side: Side, from: Int, until: Int) {
+  require are_in_order(taps) and (taps.is_empty() or taps[taps.size - 1].at <= until)
+  claim charged(taps, side, from, until) == seconds_held(taps, side, from, until)
+
+  if taps.is_empty() {
+    nothing_is_held(taps, side, from, until)
+  } else {
+    split_at_last_tap(taps, side, from, until)
+    both_counts_agree(taps[..taps.size - 1], side, from, taps[taps.size - 1].at)
+  }
+}
+
+proof fn nothing_is_held(taps: [Tap], side: Side, from: Int, until: Int) {
+  require taps.is_empty()
+  decreases max(0, until - from)
+  claim seconds_held(taps, side, from, until) == 0
+
+  if until > from { nothing_is_held(taps, side, from, until - 1) }
+}
+
+proof fn split_at_last_tap(taps: [Tap], side: Side, from: Int, until: Int) {
+  require taps.size >= 1
+  decreases max(0, until - from)
+
+  spec last = taps[taps.size - 1]
+  claim seconds_held(taps, side, from, until)
+    == seconds_held(taps[..taps.size - 1], side, from, min(until, last.at))
+      + (if last.side == side { max(0, until - max(last.at, from)) } else { 0 })
+
+  if until > from { split_at_last_tap(taps, side, from, until - 1) }
+}

@@ -1,0 +1,36 @@
+// The dock's rules that compare one call with another, each proved for every stay.
+import ./meaning { seconds_held }
+import ./sides { Side }
+import ./stay { Second, Stay }
+import ./tally
+
+// Nobody is charged for a second during which another side had the clock.
+pub proof fn a_side_gets_just_its_own_seconds(stay: Stay, side: Side, from: Second, now: Second) {
+  claim tally.since(stay, from, now).of(side) == seconds_held(stay.taps, side, from, stay.end(now))
+
+  meaning.both_counts_agree(stay.taps, side, from, stay.end(now))
+}
+
+fn tapped(take stay: Stay, side: Side, now: Second) -> Stay {
+  stay.tap(side, now)
+  stay
+}
+
+fn undone(take stay: Stay) -> Stay {
+  stay.undo()
+  stay
+}
+
+pub proof fn a_tap_moves_no_time_that_has_passed(stay: Stay, side: Side, now: Second) {
+  claim tally.whole(tapped(stay, side, now), now) == tally.whole(stay, now)
+}
+
+pub proof fn undo_hands_the_time_back(stay: Stay, side: Side, now: Second) {
+  require stay.can_undo() and stay.last_tap().at <= now
+
+  spec mistake = stay.last_tap()
+  spec previous = stay.taps[stay.taps.size - 2]
+  spec gained = if side == previous.side { now - mistake.at } else { 0 }
+  spec lost = if side == mistake.side { now - mistake.at } else { 0 }
+  claim tally.whole(undone(stay), now).of(side) == tally.whole(stay, now).of(side) + gained - lost
+}

@@ -1,0 +1,49 @@
+// Adds up a stay's taps into its three tallies.
+import ./meaning { charged }
+import ./sides { Side }
+import ./stay { Second, Stay }
+
+// Seconds.
+pub data Tally { working: Int = 0, us: Int = 0, driver: Int = 0 }
+
+pub fn Tally.of(self, side: Side) -> Int {
+  match side {
+    :working => @working
+    :us => @us
+    :driver => @driver
+  }
+}
+
+pub fn Tally.total(self) -> Int { @working + @us + @driver }
+
+pub fn whole(stay: Stay, now: Second) -> Tally {
+  // The three tallies always add up to the truck's whole stay.
+  claim result.working + result.us + result.driver == stay.end(now) - stay.taps[0].at
+
+  proof meaning.sides_add_up(stay.taps, stay.arrival(), stay.end(now))
+  since(stay, stay.arrival(), now)
+}
+
+// Leaves out whatever came before `from`, such as an appointment or the start of a shift.
+pub fn since(stay: Stay, from: Second, now: Second) -> Tally {
+  Tally {
+    working: seconds_of(stay, :working, from, now),
+    us: seconds_of(stay, :us, from, now),
+    driver: seconds_of(stay, :driver, from, now),
+  }
+}
+
+fn seconds_of(stay: Stay, side: Side, from: Second, now: Second) -> Int {
+  claim result == charged(stay.taps, side, from, stay.end(now))
+
+  var seconds = 0, until = stay.end(now)
+  for index, tap in reverse stay.taps {
+    invariant seconds + charged(stay.taps[..index], side, from, until)
+      == charged(stay.taps, side, from, stay.end(now))
+
+    if tap.side == side { seconds += max(0, until - max(tap.at, from)) }
+    until = tap.at
+  }
+
+  seconds
+}

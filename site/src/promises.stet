@@ -1,4 +1,5 @@
 // The dock's rules that compare one call with another, each proved for every stay.
+import ./free_time { Terms, account, fee }
 import ./meaning { seconds_held }
 import ./sides { Side }
 import ./stay { Second, Stay }
@@ -33,4 +34,27 @@ pub proof fn undo_hands_the_time_back(stay: Stay, side: Side, now: Second) {
   spec gained = if side == previous.side { now - mistake.at } else { 0 }
   spec lost = if side == mistake.side { now - mistake.at } else { 0 }
   claim tally.whole(undone(stay), now).of(side) == tally.whole(stay, now).of(side) + gained - lost
+}
+
+// Free time is used by the seconds from the appointment on that were worked or spent waiting on us.
+pub proof fn only_our_time_uses_free_time(stay: Stay, terms: Terms, now: Second) {
+  spec worked = seconds_held(stay.taps, :working, terms.appointment, stay.end(now))
+  spec on_us = seconds_held(stay.taps, :us, terms.appointment, stay.end(now))
+  claim account(stay, terms, now).used == worked + on_us
+
+  a_side_gets_just_its_own_seconds(stay, :working, terms.appointment, now)
+  a_side_gets_just_its_own_seconds(stay, :us, terms.appointment, now)
+}
+
+pub proof fn coming_early_costs_nothing(stay: Stay, terms: Terms, now: Second) {
+  require stay.end(now) <= terms.appointment
+  claim account(stay, terms, now).left == terms.free_minutes * 60
+  claim fee(stay, terms, now) == 0
+}
+
+// However long a driver keeps the door waiting, that can't run up a fee.
+pub proof fn stalling_earns_nothing(stay: Stay, terms: Terms, now: Second, later: Second) {
+  require stay.last_tap().side == :driver
+  claim account(stay, terms, later).left == account(stay, terms, now).left
+  claim fee(stay, terms, later) == fee(stay, terms, now)
 }

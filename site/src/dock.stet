@@ -1,0 +1,30 @@
+// The page's state. Each truck is a record of its own, and a tap is given only that record, so it
+// can't touch another door.
+import storage
+import ./clock
+import ./samples
+import ./sides { Side }
+import ./truck { Truck }
+
+live records = storage.records<Truck>("trucks")
+
+pub live is_loading = @records.is_loading
+pub live trucks = @records.all.values()
+pub live at_doors = truck.at_doors(@trucks)
+
+task welcome {
+  run while not @is_loading
+
+  if @trucks.is_empty() { add_samples() }
+}
+
+pub fn add_samples() {
+  for sample in samples.trucks(clock.read()) { @records.set(sample.id, sample) }
+}
+
+pub fn tap(id: Str, side: Side) {
+  now = clock.read()
+  @records.change(id, it => it.stay.tap(side, now))
+}
+
+pub fn undo(id: Str) { @records.change(id, it => it.stay.undo()) }

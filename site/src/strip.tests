@@ -1,0 +1,50 @@
+import test_tabs { css, open_tab, wait }
+import ./helpers { at_door, faces, tap }
+
+with test_tabs
+
+test "the first screen has a strip for each occupied door" {
+  tab = open_tab("/")
+  expect tab.texts(css(".door")) == ["1", "2", "4", "7"]
+  expect faces(tab, 1) == ["0:47:00", "0:07:00", "0:04:00"]
+}
+
+test "a tap lights its side and gives it the passing time" {
+  tab = open_tab("/")
+  wait(5s)
+  tap(tab, 1, :us)
+  wait(70s)
+  expect faces(tab, 1) == ["0:47:05", "0:08:10", "0:04:00"]
+  expect tab.texts(at_door(1, ".face[aria-pressed=true] b")) == ["0:08:10"]
+}
+
+test "undo hands the time back, and leaves a door that was tapped since alone" {
+  tab = open_tab("/")
+  tap(tab, 1, :driver)
+  wait(20s)
+  tap(tab, 2, :working)
+  wait(10s)
+  tab.click("Undo at door 1")
+  expect faces(tab, 1) == ["0:47:30", "0:07:00", "0:04:00"]
+  expect faces(tab, 2) == ["0:49:10", "0:26:20", "0:09:00"]
+}
+
+test "the clocks run on while the page is closed" {
+  tab = open_tab("/")
+  tap(tab, 1, :driver)
+  tab.close()
+  wait(3h)
+  expect faces(open_tab("/"), 1) == ["0:47:00", "0:07:00", "3:04:00"]
+}
+
+test "two tabs tap and undo in the same second, and neither loses the other's work" {
+  (first, second) = (open_tab("/"), open_tab("/"))
+  tap(first, 1, :us)
+  tap(second, 2, :driver)
+  first.click("Undo at door 1")
+  wait(10s)
+  for tab in [first, second] {
+    expect faces(tab, 1) == ["0:47:10", "0:07:00", "0:04:00"]
+    expect faces(tab, 2) == ["0:49:00", "0:26:00", "0:09:10"]
+  }
+}

@@ -12,3 +12,7 @@ pub fn tap(tab: BrowserTab, door: Int, side: Side) {
 
 // The times that are shown for working, on us and on the driver.
 pub fn faces(tab: BrowserTab, door: Int) -> List<Text> { tab.texts(at_door(door, ".face b")) }
+
+pub fn free_time(tab: BrowserTab, door: Int) -> Text {
+  tab.texts(at_door(door, ".free > *")).join(" ")
+}

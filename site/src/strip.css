@@ -29,9 +29,26 @@ header {
   text-shadow: 0 0 16px var(--side);
 }
 
-.name { display: grid; min-width: 0; line-height: 1.3; text-align: start }
+.name { flex: 1; display: grid; min-width: 0; line-height: 1.3; text-align: start }
 .name > * { overflow: hidden; text-overflow: ellipsis; white-space: nowrap }
 .name small { color: var(--dim); font-size: 0.75rem }
+
+.free { flex: none; display: grid; line-height: 1.15; text-align: end }
+.free b { font-size: 1.3rem; font-weight: 700 }
+.free small { color: var(--dim); font-size: 0.75rem }
+.free.low b, .free.over > * { color: var(--fee) }
+.free.paused b { color: var(--dim) }
+
+.fuse { grid-column: 1 / -1; height: 4px; margin-bottom: 2px; border-radius: 2px; background: #ffffff1c }
+.fuse span { display: block; min-width: 3px; height: 100%; border-radius: inherit; background: currentColor }
+.fuse.low { color: var(--fee) }
+.fuse.burnt { background: repeating-linear-gradient(120deg, var(--fee) 0 7px, transparent 7px 13px) }
+
+@media (prefers-reduced-motion: no-preference) {
+  .free.low:not(.paused) b { animation: throb 1s infinite alternate }
+}
+
+@keyframes throb { to { text-shadow: 0 0 14px var(--fee) } }
 
 .faces { display: grid; grid-template-columns: repeat(3, minmax(0, 1fr)); gap: 4px }
 

@@ -2,9 +2,12 @@
 import icons { Icon }
 import ./clock
 import ./dock
+import ./free_time
 import ./sides { Side }
 import ./truck { Truck }
 import ./words
+
+const warning_seconds = 15 * 60
 
 pub view Strip(truck: Truck) {
   <article class="strip side-{truck.stay.last_tap().side.name}" aria-label="Door {truck.door}">
@@ -17,7 +20,9 @@ pub view Strip(truck: Truck) {
           if not truck.trailer.is_empty() { " · {truck.trailer}" }
         </small>
       </span>
+      <FreeTime truck={truck}/>
     </header>
+    <Fuse truck={truck}/>
     <Faces truck={truck}/>
     <button
       class="plain tool"
@@ -29,6 +34,47 @@ pub view Strip(truck: Truck) {
       "Undo"
     </button>
   </article>
+}
+
+view FreeTime(truck: Truck) {
+  live account = truck.account(clock.now)
+  live pause = free_time.pause(truck.stay, truck.terms, clock.now)
+
+  if @account.over > 0 {
+    <span class="free over">
+      <b>{words.money(truck.fee(clock.now))}</b>
+      <small>
+        "{words.digits(@account.over)} over"
+        if @pause is not none { ", paused" }
+      </small>
+    </span>
+  } else {
+    <span
+      class="free"
+      class.low={@account.left <= warning_seconds}
+      class.paused={@pause is not none}
+    >
+      <b>{words.digits(@account.left)}</b>
+      <small>
+        match @pause {
+          none => "free time left"
+          some(:until_appointment) => "free, not due yet"
+          some(:on_driver) => "free, paused"
+        }
+      </small>
+    </span>
+  }
+}
+
+// A line that burns down as free time is used, and is striped once there's none.
+view Fuse(truck: Truck) {
+  live left = truck.account(clock.now).left
+
+  <div class="fuse" class.low={@left <= warning_seconds} class.burnt={@left == 0}>
+    if @left > 0 {
+      <span style.width="{@left * 100 / (truck.terms.free_minutes * 60)}%"></span>
+    }
+  </div>
 }
 
 view Faces(truck: Truck) {

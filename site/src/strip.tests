@@ -1,5 +1,5 @@
 import test_tabs { css, open_tab, wait }
-import ./helpers { at_door, faces, tap }
+import ./helpers { at_door, faces, free_time, tap }
 
 with test_tabs
 
@@ -47,4 +47,24 @@ test "two tabs tap and undo in the same second, and neither loses the other's wo
     expect faces(tab, 1) == ["0:47:10", "0:07:00", "0:04:00"]
     expect faces(tab, 2) == ["0:49:00", "0:26:00", "0:09:10"]
   }
+}
+
+test "free time burns down, except while the driver has the clock" {
+  tab = open_tab("/")
+  wait(30s)
+  expect free_time(tab, 1) == "1:14:30 free time left"
+  expect free_time(tab, 4) == "0:46:00 free, paused"
+  expect tab.attribute(at_door(1, ".fuse span"), "style") == some("width: 62%;")
+  tab.click("Undo at door 4")
+  expect free_time(tab, 4) == "0:26:30 free time left"
+}
+
+test "a strip warns as free time runs low, and then shows the fee" {
+  tab = open_tab("/")
+  expect tab.texts(css(".free.low b")) == ["0:11:00"]
+  wait(13m)
+  expect free_time(tab, 7) == "$2.50 0:02:00 over"
+  tap(tab, 7, :driver)
+  wait(1m)
+  expect free_time(tab, 7) == "$2.50 0:02:00 over, paused"
 }

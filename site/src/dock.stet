@@ -3,7 +3,7 @@
 import storage
 import ./clock
 import ./samples
-import ./sides { Side }
+import ./sides { Reason, Side }
 import ./truck { Truck }
 
 live records = storage.records<Truck>("trucks")
@@ -25,6 +25,11 @@ pub fn add_samples() {
 pub fn tap(id: Str, side: Side) {
   now = clock.read()
   @records.change(id, it => it.stay.tap(side, now))
+}
+
+pub fn toggle_reason(id: Str, reason: Reason) {
+  now = clock.read()
+  @records.change(id, it => it.stay.toggle_reason(reason, now))
 }
 
 pub fn undo(id: Str) { @records.change(id, it => it.stay.undo()) }

@@ -1,7 +1,7 @@
 // The dock's rules that compare one call with another, each proved for every stay.
 import ./free_time { Terms, account, fee }
 import ./meaning { seconds_held }
-import ./sides { Side }
+import ./sides { Reason, Side }
 import ./stay { Second, Stay }
 import ./tally
 
@@ -17,6 +17,11 @@ fn tapped(take stay: Stay, side: Side, now: Second) -> Stay {
   stay
 }
 
+fn explained(take stay: Stay, reason: Reason, now: Second) -> Stay {
+  stay.toggle_reason(reason, now)
+  stay
+}
+
 fn undone(take stay: Stay) -> Stay {
   stay.undo()
   stay
@@ -24,6 +29,11 @@ fn undone(take stay: Stay) -> Stay {
 
 pub proof fn a_tap_moves_no_time_that_has_passed(stay: Stay, side: Side, now: Second) {
   claim tally.whole(tapped(stay, side, now), now) == tally.whole(stay, now)
+}
+
+pub proof fn a_reason_moves_no_time(stay: Stay, reason: Reason, now: Second, later: Second) {
+  require now <= later
+  claim tally.whole(explained(stay, reason, now), later) == tally.whole(stay, later)
 }
 
 pub proof fn undo_hands_the_time_back(stay: Stay, side: Side, now: Second) {

@@ -87,7 +87,11 @@ fn terms_of(sample: Sample, now: Second) -> Terms {
 fn stay_of(sample: Sample, now: Second) -> Stay {
   (arrived, first_reason) = sample.taps[0]
   var stay = Stay(first_reason.side, now - arrived * 60)
-  for (minutes, reason) in sample.taps { stay.tap(reason.side, now - minutes * 60) }
+  for (minutes, reason) in sample.taps {
+    stay.tap(reason.side, now - minutes * 60)
+    stay.toggle_reason(reason, now - minutes * 60)
+  }
+
   if sample.released is some(minutes) { stay.release(now - minutes * 60) }
   stay
 }

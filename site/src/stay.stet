@@ -6,7 +6,9 @@ import ./sides { Reason, Side }
 // A second on the wall clock, counted from the start of 1970. The range holds every Moment.
 pub type Second = Int where -(1 << 40) <= it <= 1 << 40
 
-pub data Tap { at: Second, side: Side, reason: Reason? = none }
+const seconds_to_correct_a_reason = 60
+
+pub data Tap { at: Second, side: Side, reason: Reason? = none, reason_given_at: Second = 0 }
 
 // The first tap is the truck's arrival.
 pub type Stay { pub readonly taps: List<Tap>, pub readonly released: Second? = none }
@@ -47,6 +49,22 @@ pub fn Stay.tap(edit self, side: Side, now: Second) {
   }
 
   if @is_at_door() and @last_tap().side != side { @taps.push(Tap { at: @end(now), side }) }
+}
+
+// Gives the running tap a reason, or takes that reason off if it has it. A different reason is a
+// correction if it comes at once. Later it's a tap of its own, so the time so far keeps the old
+// one.
+pub fn Stay.toggle_reason(edit self, reason: Reason, now: Second) {
+  last = @last_tap()
+  if not @is_at_door() or reason.side != last.side { return }
+
+  if last.reason == some(reason) {
+    @taps[@taps.size - 1].reason = none
+  } else if last.reason is none or now - last.reason_given_at < seconds_to_correct_a_reason {
+    @taps[@taps.size - 1] = Tap { ..last, reason, reason_given_at: now }
+  } else {
+    @taps.push(Tap { at: @end(now), side: last.side, reason, reason_given_at: now })
+  }
 }
 
 pub fn Stay.can_undo(self) -> Bool {

@@ -39,3 +39,20 @@ test "a saved stay is refused if it has no arrival or runs backward" {
   expect json.try_decode<Stay>(`{"taps":` + taps.replace("9", "4") + `}`) is none
   expect json.try_decode<Stay>(`{"taps":[]}`) is none
 }
+
+test "a reason can be corrected for a minute, and after that a new one starts from now" {
+  var stay = Stay(:us, 0)
+  stay.toggle_reason(:no_crew, 600)
+  stay.toggle_reason(:no_forklift, 659)
+  stay.toggle_reason(:paperwork, 719)
+  expect stay.taps.map(tap => tap.at) == [0, 719]
+  expect stay.taps.filter_map(tap => tap.reason) == [Reason.no_forklift, Reason.paperwork]
+}
+
+test "a reason is refused for another side, or once the truck has gone" {
+  var stay = Stay(:us, 0)
+  stay.toggle_reason(:on_break, 5)
+  stay.release(10)
+  stay.toggle_reason(:no_crew, 15)
+  expect stay.taps == [Tap { at: 0, side: :us }]
+}

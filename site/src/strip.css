@@ -52,7 +52,7 @@ header {
 
 .faces { display: grid; grid-template-columns: repeat(3, minmax(0, 1fr)); gap: 4px }
 
-.face, .tool {
+.face, .tool, .reason {
   display: grid;
   place-content: center;
   justify-items: center;
@@ -84,3 +84,20 @@ header {
 .tool { gap: 2px; background: var(--raised); font-size: 0.68rem; line-height: 1.1 }
 .tool :global(svg) { width: 1.1rem; height: 1.1rem }
 .tool:disabled { opacity: 0.35 }
+
+.reasons { display: grid; grid-template-columns: repeat(4, minmax(0, 1fr)); gap: 4px }
+
+.reason {
+  height: 2.75rem;
+  box-shadow: inset 0 0 0 1px #ffffff17;
+  color: var(--dim);
+  font-size: clamp(0.62rem, 3.1vw, 0.78rem);
+  line-height: 1.1;
+  text-align: center;
+}
+
+.reason[aria-pressed="true"] {
+  background: color-mix(in srgb, var(--side) 16%, transparent);
+  box-shadow: inset 0 0 0 1px var(--side);
+  color: var(--side);
+}

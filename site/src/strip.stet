@@ -3,7 +3,7 @@ import icons { Icon }
 import ./clock
 import ./dock
 import ./free_time
-import ./sides { Side }
+import ./sides { Reason, Side }
 import ./truck { Truck }
 import ./words
 
@@ -33,6 +33,7 @@ pub view Strip(truck: Truck) {
       <Icon name={icons.undo_2}/>
       "Undo"
     </button>
+    <Reasons truck={truck}/>
   </article>
 }
 
@@ -89,6 +90,23 @@ view Faces(truck: Truck) {
       >
         <span>{side.short_label}</span>
         <b>{words.digits(@tally.of(side))}</b>
+      </button>
+    }
+  </div>
+}
+
+// These always show, so that a strip never changes height under the thumb.
+view Reasons(truck: Truck) {
+  live running = truck.stay.last_tap()
+
+  <div class="reasons" role="group" aria-label="Reason">
+    for reason in Reason.all if reason.side == @running.side {
+      <button
+        class="plain reason"
+        aria-pressed={@running.reason == some(reason)}
+        on.click={dock.toggle_reason(truck.id, reason)}
+      >
+        {reason.label}
       </button>
     }
   </div>

@@ -68,3 +68,15 @@ test "a strip warns as free time runs low, and then shows the fee" {
   wait(1m)
   expect free_time(tab, 7) == "$2.50 0:02:00 over, paused"
 }
+
+test "a second tap adds a reason, and a third takes it off" {
+  tab = open_tab("/")
+  chosen = at_door(1, ".reason[aria-pressed=true]")
+  tap(tab, 1, :us)
+  expect tab.texts(at_door(1, ".reason")) == ["No forklift", "No crew", "Not staged", "Paperwork"]
+  expect tab.count(chosen) == 0
+  tab.click(at_door(1, ".reason", text: "No crew"))
+  expect tab.texts(chosen) == ["No crew"]
+  tab.click(chosen)
+  expect tab.count(chosen) == 0
+}

@@ -27,3 +27,5 @@ button { touch-action: manipulation; -webkit-tap-highlight-color: transparent }
 .side-working { --side: var(--working) }
 .side-us { --side: var(--us) }
 .side-driver { --side: var(--driver) }
+
+:root:has(:modal) { overflow: hidden }

@@ -1,4 +1,5 @@
 import ./dock
+import ./sheets
 import ./strip { Strip }
 
 view Page() {
@@ -8,5 +9,6 @@ view Page() {
         for truck in dock.at_doors { <Strip truck={truck}/> }
       </div>
     </main>
+    <sheets.CurrentSheet/>
   </div>
 }

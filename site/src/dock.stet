@@ -12,6 +12,8 @@ pub live is_loading = @records.is_loading
 pub live trucks = @records.all.values()
 pub live at_doors = truck.at_doors(@trucks)
 
+pub fn find(id: Str) -> Truck? { @records.all.get(id) }
+
 task welcome {
   run while not @is_loading
 
@@ -33,3 +35,8 @@ pub fn toggle_reason(id: Str, reason: Reason) {
 }
 
 pub fn undo(id: Str) { @records.change(id, it => it.stay.undo()) }
+
+pub fn release(id: Str) {
+  now = clock.read()
+  @records.change(id, it => it.stay.release(now))
+}

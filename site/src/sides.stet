@@ -1,10 +1,11 @@
 // The three sides of a door's clock, and the reasons that each can be given.
 import json { Json }
 
-pub table Side | label: Str              | short_label: Str {
-  working      | "Working"               | "Working"
-  us           | "Waiting on us"         | "On us"
-  driver       | "Waiting on the driver" | "On driver"
+// A driver reads the long label, and would take "us" to mean the wrong people.
+pub table Side | label: Str             | short_label: Str {
+  working      | "Working"              | "Working"
+  us           | "Waiting on warehouse" | "On us"
+  driver       | "Waiting on driver"    | "On driver"
 }
 
 pub table Reason | side: Side | label: Str {

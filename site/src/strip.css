@@ -29,8 +29,21 @@ header {
   text-shadow: 0 0 16px var(--side);
 }
 
-.name { flex: 1; display: grid; min-width: 0; line-height: 1.3; text-align: start }
-.name > * { overflow: hidden; text-overflow: ellipsis; white-space: nowrap }
+.name {
+  flex: 1;
+  display: grid;
+  grid-template-columns: minmax(0, 1fr);
+  align-content: center;
+  gap: 0;
+  min-height: 2.5rem;
+  font-size: 1rem;
+  line-height: 1.3;
+  text-align: start;
+}
+
+.name strong { display: flex; align-items: center; min-width: 0 }
+.name :global(svg) { flex: none; color: var(--dim) }
+.name span, .name small { overflow: hidden; text-overflow: ellipsis; white-space: nowrap }
 .name small { color: var(--dim); font-size: 0.75rem }
 
 .free { flex: none; display: grid; line-height: 1.15; text-align: end }

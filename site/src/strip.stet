@@ -3,23 +3,29 @@ import icons { Icon }
 import ./clock
 import ./dock
 import ./free_time
+import ./sheets
 import ./sides { Reason, Side }
 import ./truck { Truck }
 import ./words
 
 const warning_seconds = 15 * 60
 
+fn release(id: Str) {
+  dock.release(id)
+  sheets.open(:timeline(id))
+}
+
 pub view Strip(truck: Truck) {
   <article class="strip side-{truck.stay.last_tap().side.name}" aria-label="Door {truck.door}">
     <header>
       <span class="door">"{truck.door}"</span>
-      <span class="name">
-        <strong>{truck.carrier}</strong>
+      <button class="plain name" aria-haspopup="dialog" on.click={sheets.open(:timeline(truck.id))}>
+        <strong><span>{truck.carrier}</span><Icon name={icons.chevron_right}/></strong>
         <small>
-          "Due {words.time_of_day(truck.terms.appointment)}"
+          "Due {words.time_near(truck.terms.appointment, clock.now)}"
           if not truck.trailer.is_empty() { " · {truck.trailer}" }
         </small>
-      </span>
+      </button>
       <FreeTime truck={truck}/>
     </header>
     <Fuse truck={truck}/>
@@ -34,6 +40,10 @@ pub view Strip(truck: Truck) {
       "Undo"
     </button>
     <Reasons truck={truck}/>
+    <button class="plain tool" aria-label="Release door {truck.door}" on.click={release(truck.id)}>
+      <Icon name={icons.truck}/>
+      "Release"
+    </button>
   </article>
 }
 

@@ -8,8 +8,24 @@ pub fn digits(seconds: Int) -> Text {
   "{seconds / 3600}:{(seconds / 60 % 60).zero_pad(2)}:{(seconds % 60).zero_pad(2)}"
 }
 
-pub fn time_of_day(at: Second) -> Text { locale.moment_time(Moment.from_seconds(at)) }
+// Such as 1h 2m 5s. Nothing is rounded, so the figures that a driver sees add up exactly.
+pub fn length(seconds: Int) -> Text {
+  if seconds == 0 { return "0m" }
+  parts = [(seconds / 3600, "h"), (seconds / 60 % 60, "m"), (seconds % 60, "s")]
+  parts.filter(((count, _)) => count > 0).map(((count, unit)) => "{count}{unit}").join(" ")
+}
+
+fn time_of_day(at: Second) -> Text { locale.moment_time(Moment.from_seconds(at)) }
+
+pub fn date(at: Second) -> Text { locale.moment_date(Moment.from_seconds(at)) }
+
+// Names the day too, unless it's the one that `nearby` is on.
+pub fn time_near(at: Second, nearby: Second) -> Text {
+  if date(at) == date(nearby) { return time_of_day(at) }
+  "{locale.moment_date(Moment.from_seconds(at), :month_and_day)}, {time_of_day(at)}"
+}
 
 pub fn money(amount: Usd) -> Text { locale.money(amount, "USD") }
 
 expect digits(0) == "0:00:00" and digits(3725) == "1:02:05" and digits(93599) == "25:59:59"
+expect length(0) == "0m" and length(3725) == "1h 2m 5s" and length(7200) == "2h"

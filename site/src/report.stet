@@ -1,0 +1,36 @@
+// The wording of a truck's timeline.
+import ./stay { Second }
+import ./truck { Truck }
+import ./words
+
+pub fn subtitle(truck: Truck) -> Text {
+  parts: List<Text> = ["Door {truck.door}", truck.trailer, words.date(truck.stay.arrival())]
+  parts.filter(part => not part.is_empty()).join(" · ")
+}
+
+pub fn verdict(truck: Truck, now: Second) -> Text {
+  fee = truck.fee(now)
+  so_far = if truck.stay.is_at_door() { " so far" } else { "" }
+  if fee == 0 { "No waiting fee{so_far}" } else { "{words.money(fee)} waiting fee{so_far}" }
+}
+
+pub data Figure { key label: Text, value: Text }
+
+// The sum that leads from the whole stay to the fee, for the driver to check.
+pub fn working_out(truck: Truck, now: Second) -> List<Figure> {
+  account = truck.account(now)
+  [
+    figure("Whole stay", truck.stay.length(now)),
+    figure("− Before the appointment", account.early),
+    figure("− Waiting on the driver after it", account.on_driver),
+    figure("Counts against free time", account.used),
+    figure("Free time allowed", truck.terms.free_minutes * 60),
+    if account.over > 0 {
+      figure("Over, at {words.money(truck.terms.hourly_fee)} an hour", account.over)
+    } else {
+      figure("Free time left", account.left)
+    },
+  ]
+}
+
+fn figure(label: Str, seconds: Int) -> Figure { Figure { label, value: words.length(seconds) } }

@@ -1,0 +1,41 @@
+// The sheet that's open over the page, if any.
+import icons { Icon }
+import widgets/dialog
+import ./dock
+import ./slip { Slip }
+
+pub type Sheet = timeline(id: Text)
+
+var current: Sheet? = none
+
+pub fn open(sheet: Sheet) { @current = sheet }
+
+pub fn close() { @current = none }
+
+pub view CurrentSheet() {
+  sheet = @current else return
+
+  match sheet {
+    :timeline(id) => if dock.find(id) is some(truck) {
+      <Frame title={truck.carrier} is_paper={true}><Slip truck={truck}/></Frame>
+    }
+  }
+}
+
+// What's shown to a driver is dark on light, so that it can be read outdoors.
+view Frame(title: Str, is_paper: Bool = false, children: view()) {
+  <dialog.Sheet
+    side={:bottom}
+    class={if is_paper { "frame light" } else { "frame" }}
+    aria-label={title}
+    on.close={close()}
+  >
+    <header>
+      <h2>{title}</h2>
+      <button class="ghost icon" aria-label="Close" on.click={close()}>
+        <Icon name={icons.x}/>
+      </button>
+    </header>
+    children()
+  </dialog.Sheet>
+}

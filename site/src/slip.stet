@@ -1,0 +1,76 @@
+// A truck's timeline, to show to its driver.
+import ./clock
+import ./report
+import ./sides { Side }
+import ./stay { Second }
+import ./timeline
+import ./truck { Truck }
+import ./words
+
+pub view Slip(truck: Truck) {
+  <div class="slip">
+    <p class="subtitle">{report.subtitle(truck)}</p>
+    <p class="verdict" class.owed={truck.fee(clock.now) > 0}>{report.verdict(truck, clock.now)}</p>
+    <Ribbon truck={truck}/>
+    <dl class="totals">
+      for side in Side.all {
+        <div class="side-{side.name}">
+          <dt>{side.label}</dt>
+          <dd>{words.length(truck.tally(clock.now).of(side))}</dd>
+        </div>
+      }
+    </dl>
+    <Lines truck={truck}/>
+    <dl class="working-out">
+      for figure in report.working_out(truck, clock.now) {
+        <div><dt>{figure.label}</dt><dd>{figure.value}</dd></div>
+      }
+    </dl>
+  </div>
+}
+
+// The stay drawn to scale.
+view Ribbon(truck: Truck) {
+  <div class="ribbon" aria-hidden="true">
+    for stretch in timeline.stretches(truck.stay, clock.now) key stretch.from {
+      <span class="side-{stretch.side.name}" style.flex-grow={stretch.seconds()}></span>
+    }
+    <Pin truck={truck} at={truck.terms.appointment} label="Due"/>
+    if timeline.fees_began(truck.stay, truck.terms, clock.now) is some(at) {
+      <Pin truck={truck} at={at} label="Fees" is_below={true}/>
+    }
+  </div>
+}
+
+view Pin(truck: Truck, at: Second, label: Str, is_below: Bool = false) {
+  offset = at - truck.stay.arrival()
+  length = truck.stay.length(clock.now)
+
+  if 0 <= offset < length {
+    <i class="pin" class.below={is_below} style.left="{F64(offset) * 100.0 / F64(length)}%">
+      {label}
+    </i>
+  }
+}
+
+view Lines(truck: Truck) {
+  <ol class="lines">
+    for index, line in timeline.lines(truck.stay, truck.terms, clock.now) key index {
+      time = words.time_near(line.at, truck.stay.arrival())
+      match line.event {
+        :milestone(milestone) => <li class="milestone" class.owed={milestone == :fees_began}>
+          <time>{time}</time>
+          <div>{milestone.label}</div>
+        </li>
+        :stretch(stretch) => <li class="stretch side-{stretch.side.name}">
+          <time>{time}</time>
+          <div>
+            <strong>{stretch.side.label}</strong>
+            if stretch.reason is some(reason) { <small>{reason.label}</small> }
+          </div>
+          <b>{words.length(stretch.seconds())}</b>
+        </li>
+      }
+    }
+  </ol>
+}

@@ -1,0 +1,57 @@
+import test_tabs { css, open_tab, wait }
+import ./helpers { at_door, tap }
+
+with test_tabs
+
+test "releasing a truck frees its door, and shows a timeline that has stopped" {
+  tab = open_tab("/")
+  tap(tab, 2, :working)
+  wait(75s)
+  tab.click("Release door 2")
+  wait(1m)
+  expect tab.texts(css(".door")) == ["1", "4", "7"]
+  expect tab.texts(css(".slip p")) == ["Door 2 · KC-208 · Mar 1, 2027", "$20.00 waiting fee"]
+  expect tab.texts(css(".totals div"))
+    == ["Working 50m 15s", "Waiting on warehouse 26m", "Waiting on driver 9m"]
+  expect tab.texts(css(".lines li")) == [
+    "7:35 AM Appointment",
+    "7:36 AM Arrived at the door",
+    "7:36 AM Waiting on driver Bad trailer 9m",
+    "7:45 AM Working Unloading 49m",
+    "8:34 AM Waiting on warehouse No forklift 26m",
+    "8:45 AM Free time ran out",
+    "9:00 AM Working 1m 15s",
+    "9:01 AM Released",
+  ]
+  expect tab.texts(css(".working-out dd"))
+    == ["1h 25m 15s", "0m", "9m", "1h 16m 15s", "1h", "16m 15s"]
+  expect tab.is_visible("Over, at $75.00 an hour")
+}
+
+test "a carrier's name opens the timeline so far, where no early minute is taken off twice" {
+  tab = open_tab("/")
+  tab.click(at_door(7, ".name"))
+  expect tab.is_visible("No waiting fee so far")
+  expect tab.texts(css(".working-out div")) == [
+    "Whole stay 2h 1m",
+    "− Before the appointment 6m",
+    "− Waiting on the driver after it 6m",
+    "Counts against free time 1h 49m",
+    "Free time allowed 2h",
+    "Free time left 11m",
+  ]
+  tab.click("Close")
+  expect tab.count(css(".slip")) == 0 and tab.count(css(".door")) == 4
+}
+
+test "the ribbon and its pins are to scale" {
+  tab = open_tab("/")
+  wait(12m)
+  tab.click("Release door 7")
+  ribbon = tab.bounding_box(css(".ribbon"))
+  minute = ribbon.width / 133.0
+  expect tab.bounding_boxes(css(".ribbon span")).map(box => (box.width / minute).round())
+    == [12.0, 97.0, 24.0]
+  pins = tab.bounding_boxes(css(".pin")).map(box => box.x + box.width / 2.0 - ribbon.x)
+  expect pins.map(x => (x / minute).round()) == [6.0, 132.0]
+}

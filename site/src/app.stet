@@ -1,9 +1,12 @@
 import ./dock
+import ./scoreboard { Scoreboard }
 import ./sheets
 import ./strip { Strip }
 
 view Page() {
   <div class="page dark">
+    <h1 class="sr-only">"Dock Delay Scorekeeper"</h1>
+    <Scoreboard/>
     <main>
       <div class="doors">
         for truck in dock.at_doors { <Strip truck={truck}/> }

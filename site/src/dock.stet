@@ -1,16 +1,28 @@
 // The page's state. Each truck is a record of its own, and a tap is given only that record, so it
 // can't touch another door.
+import json { Json }
 import storage
 import ./clock
 import ./samples
+import ./shift
 import ./sides { Reason, Side }
+import ./stay { Second }
 import ./truck { Truck }
 
+data Desk { shift_start: Second? = none }
+Desk is Json
+
+live desk = storage.slot("desk", Desk {}, area: :unsent)
 live records = storage.records<Truck>("trucks")
 
 pub live is_loading = @records.is_loading
 pub live trucks = @records.all.values()
 pub live at_doors = truck.at_doors(@trucks)
+
+// The first shift starts with the first truck.
+pub live shift_start = @desk.value.shift_start else @trucks.map(it => it.stay.arrival()).min()
+pub live shift_trucks = shift.trucks_since(@trucks, @shift_start else 0)
+pub live score = shift.score(@shift_trucks, @shift_start else 0, clock.now)
 
 pub fn find(id: Str) -> Truck? { @records.all.get(id) }
 

@@ -16,3 +16,5 @@ pub fn faces(tab: BrowserTab, door: Int) -> List<Text> { tab.texts(at_door(door,
 pub fn free_time(tab: BrowserTab, door: Int) -> Text {
   tab.texts(at_door(door, ".free > *")).join(" ")
 }
+
+pub fn score(tab: BrowserTab) -> Text { tab.texts(css(".score")).join(", ") }

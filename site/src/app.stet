@@ -1,3 +1,4 @@
+import icons { Icon }
 import ./dock
 import ./scoreboard { Scoreboard }
 import ./sheets
@@ -12,6 +13,12 @@ view Page() {
         for truck in dock.at_doors { <Strip truck={truck}/> }
       </div>
     </main>
+    <footer>
+      <button class="primary check-in" on.click={sheets.open(:check_in)}>
+        <Icon name={icons.plus}/>
+        "Check in"
+      </button>
+    </footer>
     <sheets.CurrentSheet/>
   </div>
 }

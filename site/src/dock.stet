@@ -1,13 +1,14 @@
 // The page's state. Each truck is a record of its own, and a tap is given only that record, so it
 // can't touch another door.
 import json { Json }
+import page
 import storage
 import ./clock
 import ./samples
 import ./shift
 import ./sides { Reason, Side }
-import ./stay { Second }
-import ./truck { Truck }
+import ./stay { Second, Stay }
+import ./truck { Details, Truck }
 
 data Desk { shift_start: Second? = none }
 Desk is Json
@@ -34,6 +35,15 @@ task welcome {
 
 pub fn add_samples() {
   for sample in samples.trucks(clock.read()) { @records.set(sample.id, sample) }
+}
+
+pub fn check_in(details: Details, side: Side) {
+  id = page.uuid()
+  @records.set(id, Truck(id, details, Stay(side, clock.read())))
+}
+
+pub fn correct(id: Str, details: Details) {
+  @records.change(id, it => it = Truck { ..Truck(id, details, it.stay), is_sample: it.is_sample })
 }
 
 pub fn tap(id: Str, side: Side) {

@@ -3,8 +3,9 @@ import icons { Icon }
 import widgets/dialog
 import ./dock
 import ./slip { Slip }
+import ./truck_form { CheckIn, Correction }
 
-pub type Sheet = timeline(id: Text)
+pub type Sheet = timeline(id: Text) | check_in | correction(id: Text)
 
 var current: Sheet? = none
 
@@ -16,6 +17,12 @@ pub view CurrentSheet() {
   sheet = @current else return
 
   match sheet {
+    :check_in => <Frame title="Check in a truck"><CheckIn on.done={close()}/></Frame>
+    :correction(id) => if dock.find(id) is some(truck) {
+      <Frame title="Edit details">
+        <Correction key={id} saved={truck} on.done={open(:timeline(id))}/>
+      </Frame>
+    }
     :timeline(id) => if dock.find(id) is some(truck) {
       <Frame title={truck.carrier} is_paper={true}><Slip truck={truck}/></Frame>
     }

@@ -42,3 +42,11 @@ p, dl, dd, ol { margin: 0; padding: 0 }
 
 /* These two rows are the results of the rows above them. */
 .working-out div:is(:nth-child(4), :last-child) { border-top: 1px solid #0003; font-weight: 700 }
+
+.buttons { display: flex; flex-wrap: wrap; gap: 8px; margin-top: 14px }
+.buttons button { flex: auto; height: 2.75rem }
+
+@media print {
+  .buttons { display: none }
+  .ribbon { print-color-adjust: exact }
+}

@@ -1,6 +1,8 @@
 // A truck's timeline, to show to its driver.
+import icons { Icon }
 import ./clock
 import ./report
+import ./sheets
 import ./sides { Side }
 import ./stay { Second }
 import ./timeline
@@ -26,6 +28,13 @@ pub view Slip(truck: Truck) {
         <div><dt>{figure.label}</dt><dd>{figure.value}</dd></div>
       }
     </dl>
+    <Buttons truck={truck}/>
+  </div>
+}
+
+view Buttons(truck: Truck) {
+  <div class="buttons">
+    <button on.click={sheets.open(:correction(truck.id))}><Icon name={icons.pencil}/>"Edit"</button>
   </div>
 }
 

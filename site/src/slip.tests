@@ -45,8 +45,10 @@ test "a carrier's name opens the timeline so far, where no early minute is taken
 }
 
 test "the ribbon and its pins are to scale" {
-  tab = open_tab("/")
+  // Chromium is slow to draw every second, so the page is closed for the wait.
+  open_tab("/").close()
   wait(12m)
+  tab = open_tab("/")
   tab.click("Release door 7")
   ribbon = tab.bounding_box(css(".ribbon"))
   minute = ribbon.width / 133.0

@@ -1,5 +1,6 @@
 // One visit by a truck to a door.
 import json { Json }
+import text_search
 import ./free_time { Account, Terms, Usd }
 import ./stay { Second, Stay }
 import ./tally { Tally }
@@ -18,6 +19,14 @@ pub data Truck {
 
 pub Truck is Json
 
+// What's typed about a truck, as opposed to tapped.
+pub data Details { door: Door, carrier: Text, trailer: Text, terms: Terms }
+
+pub fn Truck.new(id: Str, take details: Details, take stay: Stay) -> Truck {
+  Details { door, carrier, trailer, terms } = take details
+  Truck { id, door, carrier, trailer, terms, stay }
+}
+
 pub fn Truck.tally(self, now: Second) -> Tally { tally.whole(@stay, now) }
 
 pub fn Truck.account(self, now: Second) -> Account { free_time.account(@stay, @terms, now) }
@@ -29,4 +38,33 @@ pub fn at_doors(trucks: [Truck]) -> List<Truck> {
   claim is_permutation(result, trucks.filter(truck => truck.stay.is_at_door()))
 
   trucks.filter(truck => truck.stay.is_at_door()).sorted_by(truck => truck.door)
+}
+
+pub fn occupant(trucks: [Truck], door: Door) -> Truck? {
+  trucks.first_where(truck => truck.door == door and truck.stay.is_at_door())
+}
+
+// The truck that stops `mover`, or a new truck if that's none, from being given a door.
+pub fn in_the_way(trucks: [Truck], door: Door?, mover: Truck?) -> Truck? {
+  other = try occupant(trucks, try door)
+  if mover is some(moved) and (moved.id == other.id or not moved.stay.is_at_door()) { return none }
+  other
+}
+
+pub fn first_free_door(trucks: [Truck]) -> Door? {
+  for door in 1..=999 {
+    if occupant(trucks, door) is none { return door }
+  }
+
+  none
+}
+
+// The latest visit of each carrier whose name has `typed` in it, newest first.
+pub fn latest_visits(trucks: [Truck], typed: Str) -> List<Truck> {
+  var latest = Map<Text, Truck>()
+  for truck in trucks.sorted_by(truck => -truck.stay.arrival()) {
+    if not latest.has(truck.carrier) { latest[truck.carrier] = truck }
+  }
+
+  latest.values().filter(truck => text_search.contains(truck.carrier, typed))
 }

@@ -1,0 +1,86 @@
+import test_tabs { css, open_blank_tab, open_tab, wait }
+import ./helpers { at_door, faces, free_time, tap }
+
+with test_tabs
+
+test "an early truck takes the first free door, and its free time waits for the appointment" {
+  tab = open_blank_tab()
+  tab.set_time_zone("America/Chicago")
+  tab.visit("/")
+  tab.click("Check in")
+  tab.type("Carrier", " Acme ")
+  tab.type("Trailer or load", "A-1")
+  tab.type("Appointment", "2027-03-01T03:01")
+  tab.type("Free minutes", "30")
+  expect tab.is_visible("1m early. Free time starts at the appointment.")
+  tab.click("On us")
+  tab.click("Start the clock")
+  expect tab.texts(css(".door")) == ["1", "2", "3", "4", "7"]
+  expect tab.texts(at_door(3, ".name > *")) == ["Acme", "Due 3:01 AM · A-1"]
+  expect free_time(tab, 3) == "0:30:00 free, not due yet"
+  wait(65s)
+  expect faces(tab, 3) == ["0:00:00", "0:01:05", "0:00:00"]
+  expect free_time(tab, 3) == "0:29:55 free time left"
+}
+
+test "a form with a bad entry checks nobody in" {
+  (field, entry) = each(
+    ("Carrier", "  "),
+    ("Door", ""),
+    ("Door", "0"),
+    ("Appointment", ""),
+    ("Free minutes", "-5"),
+    ("Then $ an hour", "lots"),
+  )
+  tab = open_tab("/")
+  tab.click("Check in")
+  tab.type("Carrier", "Acme")
+  tab.type(field, entry)
+  tab.click("Start the clock")
+  expect tab.is_visible("Start the clock") and tab.count(css(".door")) == 4
+}
+
+test "a door that another tab fills meanwhile is refused" {
+  (first, second) = (open_tab("/"), open_tab("/"))
+  for tab in [first, second] {
+    tab.click("Check in")
+    tab.type("Carrier", "Acme")
+  }
+
+  first.click("Start the clock")
+  second.click("Start the clock")
+  expect second.is_visible("Acme is still at door 3.") and second.count(css(".door")) == 5
+}
+
+test "a form that's closed half filled leaves nothing behind" {
+  tab = open_tab("/")
+  tab.click("Check in")
+  tab.type("Carrier", "Acme")
+  tab.click("Close")
+  wait(2m)
+  tab.click("Check in")
+  expect tab.value("Carrier") == "" and tab.value("Appointment") == "2027-03-01T09:02"
+  expect tab.count(css(".door")) == 4
+}
+
+test "picking a known carrier brings back its terms" {
+  tab = open_tab("/")
+  tab.click("Check in")
+  tab.type("Carrier", "kes")
+  tab.click(css("[role=option]"))
+  expect tab.value("Carrier") == "Kestrel Cold Chain" and tab.value("Free minutes") == "60"
+}
+
+test "a correction reworks the fee, and keeps a tap that another tab made meanwhile" {
+  (tab, other) = (open_tab("/"), open_tab("/"))
+  tab.click(at_door(2, ".name"))
+  tab.click("Edit")
+  tab.type("Door", "9")
+  tab.type("Appointment", "2027-03-01T07:50")
+  tab.type("Then $ an hour", "60")
+  tap(other, 2, :driver)
+  wait(10s)
+  tab.click("Save")
+  expect tab.is_visible("$10.00 waiting fee so far")
+  expect faces(other, 9) == ["0:49:00", "0:26:00", "0:09:10"]
+}

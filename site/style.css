@@ -29,3 +29,6 @@ button { touch-action: manipulation; -webkit-tap-highlight-color: transparent }
 .side-driver { --side: var(--driver) }
 
 :root:has(:modal) { overflow: hidden }
+
+/* A toast covers the bottom bar, where it hides no clock from the thumb. */
+.toasts { --toasts-inset: auto 1rem 4px auto }

@@ -1,4 +1,6 @@
 import icons { Icon }
+import widgets/dialog
+import widgets/toasts
 import ./dock
 import ./scoreboard { Scoreboard }
 import ./sheets
@@ -20,5 +22,7 @@ view Page() {
       </button>
     </footer>
     <sheets.CurrentSheet/>
+    <dialog.ConfirmDialog/>
+    <toasts.ToastList/>
   </div>
 }

@@ -56,9 +56,32 @@ pub fn toggle_reason(id: Str, reason: Reason) {
   @records.change(id, it => it.stay.toggle_reason(reason, now))
 }
 
-pub fn undo(id: Str) { @records.change(id, it => it.stay.undo()) }
+// Returns the truck as it was, for `redo`, or none if it had no tap to undo.
+pub fn undo(id: Str) -> Truck? {
+  before = try find(id)
+  if not before.stay.can_undo() { return none }
+  @records.change(id, it => it.stay.undo())
+  before
+}
+
+// Returns false, and does nothing, if the stay has changed since the undo.
+pub fn redo(before: Truck) -> Bool {
+  var undone = copy before.stay
+  undone.undo()
+  if find(before.id)?.stay != some(undone) { return false }
+  @records.change(before.id, it => it.stay = before.stay)
+}
 
 pub fn release(id: Str) {
   now = clock.read()
   @records.change(id, it => it.stay.release(now))
 }
+
+pub fn put_back(id: Str) {
+  gone = find(id) else return
+  if truck.can_put_back(@at_doors, gone, clock.read()) {
+    @records.change(id, it => it.stay.resume())
+  }
+}
+
+pub fn delete(id: Str) { @records.remove(id) }

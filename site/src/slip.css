@@ -45,6 +45,7 @@ p, dl, dd, ol { margin: 0; padding: 0 }
 
 .buttons { display: flex; flex-wrap: wrap; gap: 8px; margin-top: 14px }
 .buttons button { flex: auto; height: 2.75rem }
+.buttons .put-back { width: 100% }
 
 @media print {
   .buttons { display: none }

@@ -1,12 +1,14 @@
 // A truck's timeline, to show to its driver.
 import icons { Icon }
+import widgets/dialog
 import ./clock
+import ./dock
 import ./report
 import ./sheets
 import ./sides { Side }
 import ./stay { Second }
 import ./timeline
-import ./truck { Truck }
+import ./truck { Truck, can_put_back }
 import ./words
 
 pub view Slip(truck: Truck) {
@@ -33,8 +35,36 @@ pub view Slip(truck: Truck) {
 }
 
 view Buttons(truck: Truck) {
+  action delete() {
+    skip if running
+
+    detail = "Its timeline goes for good, and its minutes leave the score."
+    if await dialog.confirm(
+      "Delete this truck?",
+      detail: detail,
+      accept: "Delete it",
+      is_destructive: true,
+    ) {
+      dock.delete(truck.id)
+      sheets.close()
+    }
+  }
+
   <div class="buttons">
     <button on.click={sheets.open(:correction(truck.id))}><Icon name={icons.pencil}/>"Edit"</button>
+    <button on.click={delete()}><Icon name={icons.trash}/>"Delete"</button>
+    if can_put_back(dock.at_doors, truck, clock.now) {
+      <button
+        class="ghost put-back"
+        on.click={
+          dock.put_back(truck.id)
+          sheets.close()
+        }
+      >
+        <Icon name={icons.undo_2}/>
+        "Put back at door {truck.door}"
+      </button>
+    }
   </div>
 }
 

@@ -1,5 +1,5 @@
 import test_tabs { css, open_tab, wait }
-import ./helpers { at_door, tap }
+import ./helpers { at_door, faces, score, tap }
 
 with test_tabs
 
@@ -56,4 +56,41 @@ test "the ribbon and its pins are to scale" {
     == [12.0, 97.0, 24.0]
   pins = tab.bounding_boxes(css(".pin")).map(box => box.x + box.width / 2.0 - ribbon.x)
   expect pins.map(x => (x / minute).round()) == [6.0, 132.0]
+}
+
+test "a truck that's put back loses no time" {
+  tab = open_tab("/")
+  tab.click("Release door 2")
+  wait(20s)
+  tab.click("Put back at door 2")
+  expect faces(tab, 2) == ["0:49:00", "0:26:20", "0:09:00"]
+}
+
+test "a truck can't be put back after a quarter of an hour" {
+  tab = open_tab("/")
+  tab.click("Release door 2")
+  wait(15m)
+  expect tab.is_visible("Put back at door 2")
+  wait(1s)
+  expect not tab.is_visible("Put back at door 2")
+}
+
+test "a truck can't be put back once its door is taken" {
+  (tab, other) = (open_tab("/"), open_tab("/"))
+  tab.click("Release door 2")
+  other.click("Check in")
+  other.type("Carrier", "Acme")
+  other.click("Start the clock")
+  expect not tab.is_visible("Put back at door 2")
+}
+
+test "deleting a truck asks first, and takes its minutes off the score" {
+  tab = open_tab("/")
+  tab.click(at_door(2, ".name"))
+  tab.click("Delete")
+  tab.click("Cancel")
+  expect score(tab) == "On us 83, On them 99"
+  tab.click("Delete")
+  tab.click("Delete it")
+  expect score(tab) == "On us 57, On them 90" and tab.texts(css(".door")) == ["1", "4", "7"]
 }

@@ -1,5 +1,6 @@
 // The glowing strip for an occupied door.
 import icons { Icon }
+import widgets/toasts
 import ./clock
 import ./dock
 import ./free_time
@@ -9,6 +10,21 @@ import ./truck { Truck }
 import ./words
 
 const warning_seconds = 15 * 60
+
+// One undo too many would lose a real tap for good, so the latest can be redone.
+action undo(id: Text) {
+  restart if running
+
+  before = dock.undo(id) else return
+  [.., previous, mistake] = before.stay.taps else panic("an undo needs two taps")
+  time = words.length(before.stay.end(clock.now) - mistake.at)
+  heir = if previous.side == mistake.side { previous.reason?.label } else { none }
+  notice = "Door {before.door}: {time} back to “{heir else previous.side.short_label}”"
+  if not await toasts.show_with_button(notice, "Redo") { return }
+  if not dock.redo(before) {
+    toasts.show("Door {before.door} has changed since, so that wasn't redone.")
+  }
+}
 
 fn release(id: Str) {
   dock.release(id)
@@ -34,7 +50,7 @@ pub view Strip(truck: Truck) {
       class="plain tool"
       aria-label="Undo at door {truck.door}"
       disabled={not truck.stay.can_undo()}
-      on.click={dock.undo(truck.id)}
+      on.click={undo(truck.id)}
     >
       <Icon name={icons.undo_2}/>
       "Undo"

@@ -80,3 +80,29 @@ test "a second tap adds a reason, and a third takes it off" {
   tab.click(chosen)
   expect tab.count(chosen) == 0
 }
+
+test "an undo too many can be redone" {
+  tab = open_tab("/")
+  tab.click("Undo at door 2")
+  expect tab.is_visible("Door 2: 26m back to “Working”")
+  tab.click("Undo at door 2")
+  expect faces(tab, 2) == ["0:00:00", "0:00:00", "1:24:00"] and tab.is_disabled("Undo at door 2")
+  tab.click("Redo")
+  expect faces(tab, 2) == ["1:15:00", "0:00:00", "0:09:00"]
+}
+
+test "undoing a change of reason names the earlier reason" {
+  tab = open_tab("/")
+  tab.click("Undo at door 7")
+  expect tab.is_visible("Door 7: 12m back to “Loading”")
+}
+
+test "redo doesn't erase a later tap" {
+  tab = open_tab("/")
+  tab.click("Undo at door 2")
+  tap(tab, 2, :driver)
+  wait(2s)
+  tab.click("Redo")
+  expect tab.is_visible("Door 2 has changed since, so that wasn't redone.")
+  expect faces(tab, 2) == ["1:15:00", "0:00:00", "0:09:02"]
+}

@@ -5,6 +5,9 @@ import ./free_time { Account, Terms, Usd }
 import ./stay { Second, Stay }
 import ./tally { Tally }
 
+// After this a release is final, so a stray tap can't add weeks to an old stay.
+const seconds_to_put_back = 15 * 60
+
 pub type Door = Int where 1 <= it <= 999, "Give a door from 1 to 999."
 
 pub data Truck {
@@ -49,6 +52,11 @@ pub fn in_the_way(trucks: [Truck], door: Door?, mover: Truck?) -> Truck? {
   other = try occupant(trucks, try door)
   if mover is some(moved) and (moved.id == other.id or not moved.stay.is_at_door()) { return none }
   other
+}
+
+pub fn can_put_back(trucks: [Truck], gone: Truck, now: Second) -> Bool {
+  released = gone.stay.released else return false
+  now - released <= seconds_to_put_back and occupant(trucks, gone.door) is none
 }
 
 pub fn first_free_door(trucks: [Truck]) -> Door? {

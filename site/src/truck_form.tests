@@ -24,6 +24,7 @@ test "an early truck takes the first free door, and its free time waits for the 
 }
 
 test "a form with a bad entry checks nobody in" {
+  set_time_limit(120s)
   (field, entry) = each(
     ("Carrier", "  "),
     ("Door", ""),

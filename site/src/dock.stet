@@ -10,13 +10,14 @@ import ./sides { Reason, Side }
 import ./stay { Second, Stay }
 import ./truck { Details, Truck }
 
-data Desk { shift_start: Second? = none }
+data Desk { shift_start: Second? = none, has_seen_samples: Bool = false }
 Desk is Json
 
 live desk = storage.slot("desk", Desk {}, area: :unsent)
 live records = storage.records<Truck>("trucks")
 
 pub live is_loading = @records.is_loading
+pub live unreadable_count = @records.unreadable.size
 pub live trucks = @records.all.values()
 pub live at_doors = truck.at_doors(@trucks)
 
@@ -30,11 +31,17 @@ pub fn find(id: Str) -> Truck? { @records.all.get(id) }
 task welcome {
   run while not @is_loading
 
+  if @desk.value.has_seen_samples { return }
   if @trucks.is_empty() { add_samples() }
+  @desk.change(it => it.has_seen_samples = true)
 }
 
 pub fn add_samples() {
   for sample in samples.trucks(clock.read()) { @records.set(sample.id, sample) }
+}
+
+pub fn clear_samples() {
+  for sample in @trucks.filter(it => it.is_sample) { @records.remove(sample.id) }
 }
 
 pub fn check_in(details: Details, side: Side) {

@@ -23,22 +23,26 @@ test "an early truck takes the first free door, and its free time waits for the 
   expect free_time(tab, 3) == "0:29:55 free time left"
 }
 
-test "a form with a bad entry checks nobody in" {
+test "a form checks nobody in until each bad entry is mended" {
   set_time_limit(120s)
-  (field, entry) = each(
-    ("Carrier", "  "),
-    ("Door", ""),
-    ("Door", "0"),
-    ("Appointment", ""),
-    ("Free minutes", "-5"),
-    ("Then $ an hour", "lots"),
-  )
   tab = open_tab("/")
   tab.click("Check in")
-  tab.type("Carrier", "Acme")
-  tab.type(field, entry)
+  for (field, bad, good) in [
+    ("Carrier", "  ", "Acme"),
+    ("Door", "", "3"),
+    ("Door", "0", "3"),
+    ("Appointment", "", "2027-03-01T09:00"),
+    ("Free minutes", "-5", "5"),
+    ("Then $ an hour", "lots", "9"),
+  ] {
+    tab.type(field, bad)
+    tab.click("Start the clock")
+    expect tab.is_visible("Start the clock") and tab.count(css(".door")) == 4
+    tab.type(field, good)
+  }
+
   tab.click("Start the clock")
-  expect tab.is_visible("Start the clock") and tab.count(css(".door")) == 4
+  expect tab.count(css(".door")) == 5
 }
 
 test "a door that another tab fills meanwhile is refused" {

@@ -16,3 +16,17 @@ footer {
 }
 
 .check-in { flex: none; height: 2.9rem; padding-inline: 16px 20px; border-radius: 2rem; font-weight: 700 }
+
+footer :global([role="tablist"]) { gap: 2px; margin: 0; padding: 0; border: 0; box-shadow: none }
+
+footer :global([role="tab"]) {
+  height: 2.75rem;
+  margin: 0;
+  padding-inline: clamp(10px, 4vw, 18px);
+  border: 0;
+  border-radius: 2rem;
+  box-shadow: none;
+  font-weight: 700;
+}
+
+footer :global([aria-selected="true"]) { background: var(--raised) }

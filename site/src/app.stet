@@ -1,19 +1,47 @@
 import icons { Icon }
 import widgets/dialog
+import widgets/tabs
 import widgets/toasts
 import ./doors { Doors }
 import ./scoreboard { Scoreboard }
 import ./sheets
+import ./shift_review { ShiftReview }
+
+table Screen | label: Str {
+  doors      | "Doors"
+  shift      | "Shift"
+}
+
+var screen = Screen.doors
+
+fn check_in() {
+  @screen = :doors
+  sheets.open(:check_in)
+}
 
 view Page() {
   <div class="page dark">
     <h1 class="sr-only">"Dock Delay Scorekeeper"</h1>
     <Scoreboard/>
     <main>
-      <Doors/>
+      <tabs.Panel id="screens">
+        match @screen {
+          :doors => <Doors/>
+          :shift => <ShiftReview/>
+        }
+      </tabs.Panel>
     </main>
     <footer>
-      <button class="primary check-in" on.click={sheets.open(:check_in)}>
+      <tabs.Tabs
+        id="screens"
+        aria-label="Screens"
+        items={Screen.all}
+        selected={@screen}
+        on.select={@screen = value}
+      >
+        view label(item) { {item.label} }
+      </tabs.Tabs>
+      <button class="primary check-in" on.click={check_in()}>
         <Icon name={icons.plus}/>
         "Check in"
       </button>

@@ -44,6 +44,11 @@ pub fn clear_samples() {
   for sample in @trucks.filter(it => it.is_sample) { @records.remove(sample.id) }
 }
 
+pub fn start_shift() {
+  now = clock.read()
+  @desk.change(it => it.shift_start = now)
+}
+
 pub fn check_in(details: Details, side: Side) {
   id = page.uuid()
   @records.set(id, Truck(id, details, Stay(side, clock.read())))

@@ -1,6 +1,8 @@
 // The shift's score, over the trucks at the doors and those that have gone.
+import ./sides { Side }
 import ./stay { Second }
 import ./tally { Tally }
+import ./timeline
 import ./truck { Truck }
 
 // Leaves out the trucks that had gone by `start`, which can add nothing to the score.
@@ -22,4 +24,18 @@ pub fn score(trucks: [Truck], start: Second, now: Second) -> Tally {
   }
 
   total
+}
+
+pub data Cause { key label: Text, seconds: Int }
+
+// Splits a side's time by its reasons, with the largest first.
+pub fn causes(trucks: [Truck], side: Side, start: Second, now: Second) -> List<Cause> {
+  var by_label = Map<Text, Int>()
+  for stretch in trucks.flat_map(truck => timeline.stretches(truck.stay, now)) {
+    if stretch.side != side or stretch.until <= start { continue }
+    label = stretch.reason?.label else "No reason given"
+    by_label.get_or_insert(label, 0) += stretch.seconds_since(start)
+  }
+
+  by_label.map((label, seconds) => Cause { label, seconds }).sorted_by(cause => -cause.seconds)
 }

@@ -3,6 +3,7 @@ import widgets/dialog
 import widgets/tabs
 import widgets/toasts
 import ./doors { Doors }
+import ./logbook { Logbook }
 import ./scoreboard { Scoreboard }
 import ./sheets
 import ./shift_review { ShiftReview }
@@ -10,6 +11,7 @@ import ./shift_review { ShiftReview }
 table Screen | label: Str {
   doors      | "Doors"
   shift      | "Shift"
+  log        | "Log"
 }
 
 var screen = Screen.doors
@@ -28,6 +30,7 @@ view Page() {
         match @screen {
           :doors => <Doors/>
           :shift => <ShiftReview/>
+          :log => <Logbook/>
         }
       </tabs.Panel>
     </main>

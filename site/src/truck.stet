@@ -48,7 +48,7 @@ pub fn occupant(trucks: [Truck], door: Door) -> Truck? {
 }
 
 // The truck that stops `mover`, or a new truck if that's none, from being given a door.
-pub fn in_the_way(trucks: [Truck], door: Door?, mover: Truck?) -> Truck? {
+pub fn in_the_way(trucks: [Truck], door: Door?, mover: read Truck?) -> Truck? {
   other = try occupant(trucks, try door)
   if mover is some(moved) and (moved.id == other.id or not moved.stay.is_at_door()) { return none }
   other

@@ -48,7 +48,7 @@ pub view Correction(saved: Truck, on.done) {
   </Form>
 }
 
-view Form(saved: Truck? = none, on.save: Details, children: view()) {
+view Form(saved: read Truck? = none, on.save: Details, children: view()) {
   var door: Door? = saved?.door else truck.first_free_door(dock.at_doors)
   var carrier: Text = saved?.carrier else ""
   var trailer: Text = saved?.trailer else ""

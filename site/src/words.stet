@@ -15,7 +15,7 @@ pub fn length(seconds: Int) -> Text {
   parts.filter(((count, _)) => count > 0).map(((count, unit)) => "{count}{unit}").join(" ")
 }
 
-fn time_of_day(at: Second) -> Text { locale.moment_time(Moment.from_seconds(at)) }
+pub fn time_of_day(at: Second) -> Text { locale.moment_time(Moment.from_seconds(at)) }
 
 pub fn date(at: Second) -> Text { locale.moment_date(Moment.from_seconds(at)) }
 

@@ -1,0 +1,81 @@
+// The trucks that have gone, for the argument that comes weeks later.
+import fields
+import extra/data_table
+import ./dock
+import ./free_time { Usd }
+import ./sheets
+import ./stay { Second }
+import ./truck { Truck }
+import ./words
+
+data Entry {
+  id: Text,
+  carrier: Text,
+  trailer: Text,
+  door: Int,
+  arrived: Second,
+  date: Text,
+  us: Int,
+  driver: Int,
+  fee: Usd,
+}
+
+Entry is fields.Fields
+
+fn entry_for(truck: Truck) -> Entry? {
+  released = try truck.stay.released
+  tally = truck.tally(released)
+  Entry {
+    id: truck.id,
+    carrier: truck.carrier,
+    trailer: truck.trailer,
+    door: truck.door,
+    arrived: truck.stay.arrival(),
+    date: words.date(truck.stay.arrival()),
+    us: tally.us,
+    driver: tally.driver,
+    fee: truck.fee(released),
+  }
+}
+
+pub view Logbook() {
+  live entries = dock.trucks.filter_map(entry_for)
+  live columns = [
+    data_table.column("carrier", "Carrier", also_shows: ["trailer", "date"]),
+    data_table.column("arrived", "Arrived", searchable: false),
+    data_table.column("door", "Door", cell_class: "wide-only", searchable: false),
+    data_table.column("us", "On us", searchable: false),
+    data_table.column("driver", "On driver", searchable: false),
+    data_table.column("fee", "Fee", cell_class: "card-top", searchable: false),
+  ]
+  live table = data_table.table(@entries, entry => entry.id, @columns, default_sort: "-arrived")
+
+  <div class="logbook">
+    <header>
+      <h2>"Released trucks"</h2>
+    </header>
+    <data_table.Search table={@table} label="Search by carrier, trailer or date"/>
+    <data_table.Table
+      table={@table}
+      label="Released trucks"
+      empty="Each truck that you release is kept here, with its timeline."
+    >
+      view cell(entry, field) { <Cell entry={entry} field={field}/> }
+    </data_table.Table>
+    <data_table.Footer table={@table}/>
+  </div>
+}
+
+view Cell(entry: Entry, field: Str) {
+  match field {
+    "carrier" => <button class="plain row-link" on.click={sheets.open(:timeline(entry.id))}>
+      <b>{entry.carrier}</b>
+      <small>" {entry.trailer}"</small>
+    </button>
+    "arrived" => <span>"{entry.date}, " <time>{words.time_of_day(entry.arrived)}</time></span>
+    "door" => "{entry.door}"
+    "us" => <span class="wait side-us">{words.length(entry.us)}</span>
+    "driver" => <span class="wait side-driver">{words.length(entry.driver)}</span>
+    else => <span class="fee" class.owed={entry.fee > 0}>{words.money(entry.fee)}</span>
+  }
+}

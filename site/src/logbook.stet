@@ -1,9 +1,11 @@
 // The trucks that have gone, for the argument that comes weeks later.
+import browser
 import fields
 import extra/data_table
 import ./dock
 import ./free_time { Usd }
 import ./sheets
+import ./spreadsheet
 import ./stay { Second }
 import ./truck { Truck }
 import ./words
@@ -38,6 +40,10 @@ fn entry_for(truck: Truck) -> Entry? {
   }
 }
 
+fn download() {
+  Files.download(File([spreadsheet.of_released(dock.trucks)], "dock-log.csv"))
+}
+
 pub view Logbook() {
   live entries = dock.trucks.filter_map(entry_for)
   live columns = [
@@ -53,6 +59,7 @@ pub view Logbook() {
   <div class="logbook">
     <header>
       <h2>"Released trucks"</h2>
+      <button disabled={@entries.is_empty()} on.click={download()}>"Download CSV"</button>
     </header>
     <data_table.Search table={@table} label="Search by carrier, trailer or date"/>
     <data_table.Table

@@ -1,3 +1,4 @@
+import csv
 import test_tabs { css, open_tab, wait }
 
 with test_tabs
@@ -29,4 +30,16 @@ test "an empty log says what it's for" {
   tab.click("Clear samples")
   tab.click("Log")
   expect tab.is_visible("Each truck that you release is kept here, with its timeline.")
+}
+
+test "the download has each released truck's figures and timeline" {
+  tab = open_tab("/")
+  tab.click("Log")
+  tab.click("Download CSV")
+  [file] = tab.downloads() else panic("one file is downloaded")
+  [headings, redwing, _] = csv.rows(file.text(), ',') else panic("two trucks have gone")
+  expect headings[4..9].join("|") == "Working|On us|On driver|Over free time|Fee"
+  expect redwing[..9].join("|")
+    == "Redwing Transport|RW-9302|3|Mar 1, 2027|2:05:00|0:33:00|0:31:00|0:23:00|28.75"
+  expect redwing[9].contains("Waiting on driver (On break), 31m")
 }

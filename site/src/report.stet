@@ -1,5 +1,7 @@
 // The wording of a truck's timeline.
+import ./sides { Side }
 import ./stay { Second }
+import ./timeline { Event }
 import ./truck { Truck }
 import ./words
 
@@ -34,3 +36,23 @@ pub fn working_out(truck: Truck, now: Second) -> List<Figure> {
 }
 
 fn figure(label: Str, seconds: Int) -> Figure { Figure { label, value: words.length(seconds) } }
+
+// The whole timeline, to paste into a message.
+pub fn as_text(truck: Truck, now: Second) -> Text {
+  lines = timeline.lines(truck.stay, truck.terms, now)
+    .map(line => "{words.time_near(line.at, truck.stay.arrival())}  {describe(line.event)}")
+  totals = Side.all.map(side => "{side.label}: {words.length(truck.tally(now).of(side))}")
+  figures = working_out(truck, now).map(it => "{it.label}: {it.value}")
+  heading = "{truck.carrier}\n{subtitle(truck)}\n{verdict(truck, now)}"
+  [heading, lines.join("\n"), totals.join("\n"), figures.join("\n")].join("\n\n")
+}
+
+fn describe(event: Event) -> Text {
+  match event {
+    :milestone(milestone) => milestone.label
+    :stretch(stretch) => {
+      reason = stretch.reason.map(it => " ({it.label})") else ""
+      "{stretch.side.label}{reason}, {words.length(stretch.seconds())}"
+    }
+  }
+}

@@ -1,6 +1,7 @@
 // A truck's timeline, to show to its driver.
 import icons { Icon }
 import widgets/dialog
+import widgets/toasts
 import ./clock
 import ./dock
 import ./report
@@ -35,6 +36,16 @@ pub view Slip(truck: Truck) {
 }
 
 view Buttons(truck: Truck) {
+  action copy_text() {
+    skip if running
+
+    if await Clipboard.write(report.as_text(truck, clock.now)) {
+      toasts.show("The timeline is copied.", kind: :success)
+    } else {
+      toasts.show("This browser wouldn't copy it.", kind: :error)
+    }
+  }
+
   action delete() {
     skip if running
 
@@ -51,6 +62,7 @@ view Buttons(truck: Truck) {
   }
 
   <div class="buttons">
+    <button on.click={copy_text()}><Icon name={icons.clipboard}/>"Copy"</button>
     <button on.click={sheets.open(:correction(truck.id))}><Icon name={icons.pencil}/>"Edit"</button>
     <button on.click={delete()}><Icon name={icons.trash}/>"Delete"</button>
     if can_put_back(dock.at_doors, truck, clock.now) {

@@ -94,3 +94,35 @@ test "deleting a truck asks first, and takes its minutes off the score" {
   tab.click("Delete it")
   expect score(tab) == "On us 57, On them 90" and tab.texts(css(".door")) == ["1", "4", "7"]
 }
+
+test "the timeline can be copied, and names the day of a line that's past midnight" {
+  open_tab("/").close()
+  wait(16h)
+  tab = open_tab("/")
+  tab.click("Release door 4")
+  tab.click("Copy")
+  expect tab.copied() == some("""
+    Big Sky Haulage
+    Door 4 · 53-1190 · Mar 1, 2027
+    No waiting fee
+
+    7:50 AM  Appointment
+    7:57 AM  Arrived at the door
+    7:57 AM  Working (Loading), 19m
+    8:16 AM  Waiting on warehouse (Not staged), 6m
+    8:22 AM  Working (Loading), 19m
+    8:41 AM  Waiting on driver (Not in cab), 16h 19m
+    Mar 2, 1:00 AM  Released
+
+    Working: 38m
+    Waiting on warehouse: 6m
+    Waiting on driver: 16h 19m
+
+    Whole stay: 17h 3m
+    − Before the appointment: 0m
+    − Waiting on the driver after it: 16h 19m
+    Counts against free time: 44m
+    Free time allowed: 1h 30m
+    Free time left: 46m
+    """)
+}

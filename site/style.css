@@ -18,6 +18,9 @@
   --fee: #ff6b7d;
 }
 
+/* Tabbing to a button scrolls it clear of the score and the bottom bar. */
+main button { scroll-margin-block: 5.5rem 4.5rem }
+
 body { background: var(--night); font-variant-numeric: tabular-nums }
 
 /* Two quick taps are two taps, and not a zoom. */

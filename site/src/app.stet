@@ -16,13 +16,18 @@ table Screen | label: Str {
 
 var screen = Screen.doors
 
+fn show(chosen: Screen) {
+  if chosen != @screen { Window.scroll_to("top") }
+  @screen = chosen
+}
+
 fn check_in() {
-  @screen = :doors
+  show(:doors)
   sheets.open(:check_in)
 }
 
 view Page() {
-  <div class="page dark">
+  <div id="top" class="page dark">
     <h1 class="sr-only">"Dock Delay Scorekeeper"</h1>
     <Scoreboard/>
     <main>
@@ -40,7 +45,7 @@ view Page() {
         aria-label="Screens"
         items={Screen.all}
         selected={@screen}
-        on.select={@screen = value}
+        on.select={show(value)}
       >
         view label(item) { {item.label} }
       </tabs.Tabs>

@@ -6,7 +6,7 @@ pub view Scoreboard() {
   <header aria-label="This shift's score">
     <div class="scores">
       <Score side={:us} label="On us"/>
-      <p>"minutes waited" <br/> "this shift"</p>
+      <p>"minutes" <br/> "this shift"</p>
       <Score side={:driver} label="On them"/>
     </div>
     <div class="tug" aria-hidden="true">

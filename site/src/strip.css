@@ -82,7 +82,7 @@ header {
   transition: background 0.15s, box-shadow 0.15s, scale 0.1s;
 }
 
-.face span { font-size: 0.68rem; font-weight: 700; letter-spacing: 0.05em; text-transform: uppercase }
+.face span { font-size: clamp(0.6rem, 2.9vw, 0.7rem); font-weight: 700; letter-spacing: 0.05em; text-transform: uppercase }
 .face b { font-size: clamp(1rem, 5.2vw, 1.3rem); font-weight: 500 }
 .face:active { scale: 0.96 }
 

@@ -27,6 +27,7 @@ action undo(id: Text) {
 }
 
 fn release(id: Str) {
+  undo.stop()
   dock.release(id)
   sheets.open(:timeline(id))
 }

@@ -7,7 +7,7 @@ form :global(input) { width: 100%; min-width: 0; height: 2.75rem; font-size: 1re
 .pair, .sides { display: grid; grid-auto-flow: column; grid-auto-columns: minmax(0, 1fr); gap: 8px }
 .hint { margin-top: 4px; color: var(--dim) }
 
-.sides { margin-top: 4px }
+.sides { margin-top: -6px }
 .sides button { height: 2.75rem; color: var(--side); font-weight: 700 }
 .sides [aria-pressed="true"] { background: var(--side); color: var(--night) }
 

@@ -20,7 +20,8 @@ pub view CheckIn(on.done) {
       on.done()
     }
   >
-    <div class="sides" role="group" aria-label="The clock starts on">
+    <p id="first-side">"The clock starts on"</p>
+    <div class="sides" role="group" aria-labelledby="first-side">
       for side in Side.all {
         <button
           type="button"

@@ -1,0 +1,77 @@
+import test_tabs { css, open_tab, wait }
+import ./helpers { at_door, faces, tap }
+
+with test_tabs
+
+test "every screen fits a small phone, even with a long name and a day on the clocks" {
+  set_time_limit(120s)
+  open_tab("/").close()
+  wait(26h + 47s)
+  tab = open_tab("/")
+  tab.resize(320, 640)
+  tab.click("Check in")
+  tab.type("Carrier", "Transcontinentalrefrigeratedhaulage")
+  expect not tab.overflows_horizontally(css("dialog"))
+  tab.click("Start the clock")
+  expect not tab.overflows_horizontally(css("html, .strip, .face, .reason"))
+  for door in [3, 2] {
+    tab.click("Release door {door}")
+    expect not tab.overflows_horizontally(css("dialog"))
+    tab.click("Close")
+  }
+
+  for (name, heading) in [("Shift", "This shift"), ("Log", "Released trucks")] {
+    tab.click(name)
+    expect tab.is_visible(heading) and not tab.overflows_horizontally(css("html"))
+  }
+}
+
+test "no strip moves under the thumb" {
+  tab = open_tab("/")
+  tab.resize(390, 844)
+  before = tab.bounding_boxes(css(".strip"))
+  tap(tab, 2, :driver)
+  tab.click(at_door(2, ".reason", text: "On break"))
+  expect tab.bounding_boxes(css(".strip")) == before
+}
+
+test "a double tap checks in one truck, or releases one" {
+  set_time_limit(120s)
+  tab = open_tab("/")
+  tab.resize(390, 844)
+  tab.click("Check in")
+  tab.type("Carrier", "A")
+  tab.double_click("Start the clock")
+  tab.double_click("Release door 2")
+  expect tab.texts(css(".door")) == ["1", "3", "4", "7"] and tab.count(css(".slip")) == 1
+}
+
+test "another screen opens at its top" {
+  tab = open_tab("/")
+  tab.resize(390, 500)
+  tap(tab, 7, :us)
+  tab.click("Shift")
+  expect tab.bounding_box(css("h2")).y > tab.bounding_box(css(".tug")).y
+}
+
+test "the offer to redo is gone before a driver sees the timeline" {
+  tab = open_tab("/")
+  tab.click("Undo at door 2")
+  expect tab.is_visible("Redo")
+  tab.click("Release door 2")
+  expect not tab.is_visible("Redo")
+}
+
+test "a tap that can't be saved still counts, and the page says so" {
+  tab = open_tab("/")
+  tab.set_storage_full(true)
+  tap(tab, 1, :us)
+  wait(2s)
+  expect faces(tab, 1) == ["0:47:00", "0:07:02", "0:04:00"]
+  expect tab.has_text(css("body"), "saved")
+}
+
+test "random use never panics" {
+  set_time_limit(180s)
+  open_tab("/").run_random_steps(60)
+}

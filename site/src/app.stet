@@ -1,4 +1,5 @@
 import icons { Icon }
+import site
 import widgets/dialog
 import widgets/tabs
 import widgets/toasts
@@ -7,6 +8,17 @@ import ./logbook { Logbook }
 import ./scoreboard { Scoreboard }
 import ./sheets
 import ./shift_review { ShiftReview }
+
+// A dock's signal is poor, so the page opens without one.
+const config = site.Config {
+  offline: site.Offline { files: ["icon.png"] },
+  install: site.Install {
+    name: "Dock Delay Scorekeeper",
+    icon: "icon.png",
+    short_name: "Dock Score",
+    theme_color: "#06070a",
+  },
+}
 
 table Screen | label: Str {
   doors      | "Doors"

@@ -1,4 +1,4 @@
-.logbook { display: grid; grid-template-columns: minmax(0, 1fr); gap: 12px; padding-inline: 4px }
+.logbook { --background: var(--night); display: grid; grid-template-columns: minmax(0, 1fr); gap: 12px; padding-inline: 4px }
 .logbook :global(input) { width: 100%; max-width: none; height: 2.75rem; font-size: 1rem }
 
 header { display: flex; align-items: center; justify-content: space-between; gap: 8px }

@@ -20,10 +20,10 @@ p, dl, dd, ol { margin: 0; padding: 0 }
 
 .pin.below { top: 0; bottom: auto; padding-block: 26px 0; background-position: top; color: var(--fee) }
 
-.totals { display: flex; justify-content: space-between; gap: 10px }
+.totals { display: flex; justify-content: space-between; gap: 8px }
 .totals div { display: flex; flex-direction: column-reverse; justify-content: start }
 .totals dt { color: var(--side); font-size: 0.75rem }
-.totals dd { color: var(--side); font-size: clamp(0.9rem, 4.7vw, 1.15rem); font-weight: 800; white-space: nowrap }
+.totals dd { color: var(--side); font-size: clamp(0.9rem, 4.5vw, 1.15rem); font-weight: 800; white-space: nowrap }
 
 .lines { margin-block: 14px; padding-top: 12px; border-top: 1px dashed #0004; list-style: none }
 .lines li { display: grid; grid-template-columns: 4.3rem 1fr auto; margin: 0 }

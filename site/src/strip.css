@@ -61,7 +61,7 @@ header {
   .free.low:not(.paused) b { animation: throb 1s infinite alternate }
 }
 
-@keyframes throb { to { text-shadow: 0 0 14px var(--fee) } }
+@keyframes throb { to { opacity: 0.6 } }
 
 .faces { display: grid; grid-template-columns: repeat(3, minmax(0, 1fr)); gap: 4px }
 

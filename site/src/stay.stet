@@ -36,7 +36,12 @@ pub fn Stay.last_tap(self) -> Tap { @taps[@taps.size - 1] }
 pub fn Stay.is_at_door(self) -> Bool { @released is none }
 
 // How far the stay has got. If the phone's clock is set back, it waits at the last tap.
-pub fn Stay.end(self, now: Second) -> Second { @released else max(now, @last_tap().at) }
+pub fn Stay.end(self, now: Second) -> Second {
+  claim if @released is some(at) { result == at }
+  claim if @released is none and @taps.all(tap => tap.at <= now) { result == now }
+
+  @released else max(now, @last_tap().at)
+}
 
 pub fn Stay.length(self, now: Second) -> Int { @end(now) - @arrival() }
 

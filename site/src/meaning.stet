@@ -42,20 +42,10 @@ pub proof fn both_counts_agree(taps: [Tap], side: Side, from: Int, until: Int) {
   require are_in_order(taps) and (taps.is_empty() or taps[taps.size - 1].at <= until)
   claim charged(taps, side, from, until) == seconds_held(taps, side, from, until)
 
-  if taps.is_empty() {
-    nothing_is_held(taps, side, from, until)
-  } else {
+  if not taps.is_empty() {
     split_at_last_tap(taps, side, from, until)
     both_counts_agree(taps[..taps.size - 1], side, from, taps[taps.size - 1].at)
   }
-}
-
-proof fn nothing_is_held(taps: [Tap], side: Side, from: Int, until: Int) {
-  require taps.is_empty()
-  decreases max(0, until - from)
-  claim seconds_held(taps, side, from, until) == 0
-
-  if until > from { nothing_is_held(taps, side, from, until - 1) }
 }
 
 proof fn split_at_last_tap(taps: [Tap], side: Side, from: Int, until: Int) {

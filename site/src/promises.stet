@@ -53,6 +53,8 @@ pub proof fn only_our_time_uses_free_time(stay: Stay, terms: Terms, now: Second)
   claim account(stay, terms, now).used == worked + on_us
 
   a_side_gets_just_its_own_seconds(stay, :working, terms.appointment, now)
+
+  // The other side that uses free time follows in the same way.
   a_side_gets_just_its_own_seconds(stay, :us, terms.appointment, now)
 }
 

@@ -32,3 +32,16 @@ test "a new shift counts only from its start, and the trucks keep their clocks" 
   expect score(tab) == "On us 3, On them 1"
   expect faces(tab, 2) == ["0:49:00", "0:27:30", "0:09:00"]
 }
+
+test "a truck from the last shift leaves this shift's minutes in the score" {
+  tab = open_tab("/")
+  tab.click("Shift")
+  tab.click("Start a new shift")
+  tab.click("Start it")
+  tab.click("Doors")
+  wait(1m)
+  tab.click("Release door 2")
+  tab.click("Close")
+  wait(1m)
+  expect score(tab) == "On us 1, On them 2"
+}

@@ -89,3 +89,28 @@ test "a correction reworks the fee, and keeps a tap that another tab made meanwh
   expect tab.is_visible("$10.00 waiting fee so far")
   expect faces(other, 9) == ["0:49:00", "0:26:00", "0:09:10"]
 }
+
+test "a truck can be corrected at its own door, and its carrier's latest terms are offered next" {
+  set_time_limit(120s)
+  tab = open_tab("/")
+  tab.click(at_door(1, ".name"))
+  tab.click("Edit")
+  tab.type("Then $ an hour", "42.50")
+  tab.click("Save")
+  tab.click("Close")
+  tab.click("Check in")
+  tab.type("Carrier", "north")
+  tab.click(css("[role=option]"))
+  expect tab.value("Then $ an hour") == "42.50"
+}
+
+test "a released truck can be corrected while another has its door" {
+  tab = open_tab("/")
+  tab.click("Log")
+  tab.click(css(".row-link", showing: "NL-3018"))
+  tab.click("Edit")
+  expect tab.is_visible("7m late. Free time starts on arrival.")
+  tab.type("Free minutes", "99")
+  tab.click("Save")
+  expect tab.is_visible("$5.00 waiting fee")
+}

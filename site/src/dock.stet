@@ -54,9 +54,7 @@ pub fn check_in(details: Details, side: Side) {
   @records.set(id, Truck(id, details, Stay(side, clock.read())))
 }
 
-pub fn correct(id: Str, details: Details) {
-  @records.change(id, it => it = Truck { ..Truck(id, details, it.stay), is_sample: it.is_sample })
-}
+pub fn correct(id: Str, details: Details) { @records.change(id, it => it.correct(details)) }
 
 pub fn tap(id: Str, side: Side) {
   now = clock.read()

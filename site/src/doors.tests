@@ -1,5 +1,5 @@
 import test_tabs { css, open_tab }
-import ./helpers { score }
+import ./helpers { acme_at, correct, score, store_truck }
 
 with test_tabs
 
@@ -19,6 +19,17 @@ test "clearing the samples keeps a real truck" {
   tab.click("Start the clock")
   tab.click("Clear samples")
   expect tab.texts(css(".name strong")) == ["Acme"] and not tab.is_visible("Clear samples")
+}
+
+test "after an edit, a real truck is still real and a sample is still a sample" {
+  tab = open_tab("/")
+  store_truck(tab, acme_at(3))
+  correct(tab, 3, "Door", "5")
+  correct(tab, 1, "Door", "6")
+  expect tab.texts(css(".door")) == ["2", "4", "5", "6", "7"]
+  tab.click("Clear samples")
+  tab.reload()
+  expect tab.texts(css(".door")) == ["5"]
 }
 
 test "a damaged record is reported, and the other doors carry on" {

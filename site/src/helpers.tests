@@ -1,6 +1,37 @@
 // Steps and questions that the page tests share. A test's clock starts at 09:00 on 2027-03-01.
+import json
 import test_tabs { BrowserTab, css }
+import ./free_time { Terms }
 import ./sides { Side }
+import ./stay { Second, Stay }
+import ./truck { Door, Truck }
+
+pub const nine_o_clock: Second = 1_803_891_600
+
+// A real truck, which came on time at 09:00 and is being worked on.
+pub fn acme_at(door: Door) -> Truck {
+  Truck {
+    id: "acme-{door}",
+    door,
+    carrier: "Acme",
+    trailer: "",
+    terms: Terms { appointment: nine_o_clock, free_minutes: 1, hourly_fee: 60 },
+    stay: Stay(:working, nine_o_clock),
+  }
+}
+
+// Saves a truck as another tab would. That's quicker than the form, which needs Chromium.
+pub fn store_truck(tab: BrowserTab, truck: Truck) {
+  tab.store_file("trucks/{truck.id}", json.encode(truck).bytes)
+}
+
+pub fn correct(tab: BrowserTab, door: Int, field: Str, text: Str) {
+  tab.click(at_door(door, ".name"))
+  tab.click("Edit")
+  tab.type(field, text)
+  tab.click("Save")
+  tab.click("Close")
+}
 
 pub fn at_door(door: Int, selector: Str, text: Str? = none) -> Text {
   css("[aria-label='Door {door}'] {selector}", text: text)

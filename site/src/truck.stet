@@ -26,8 +26,24 @@ pub Truck is Json
 pub data Details { door: Door, carrier: Text, trailer: Text, terms: Terms }
 
 pub fn Truck.new(id: Str, take details: Details, take stay: Stay) -> Truck {
+  claim result.id == id and details_of(result) == details and result.stay == stay
+  claim not result.is_sample
+
   Details { door, carrier, trailer, terms } = take details
   Truck { id, door, carrier, trailer, terms, stay }
+}
+
+pub fn Truck.correct(edit self, details: Details) {
+  claim details_of(self) == details
+
+  // No tap is lost, and a real truck never becomes one that Clear samples would delete.
+  claim @id == old @id and @stay == old @stay and @is_sample == old @is_sample
+
+  self = Truck { ..Truck(@id, details, @stay), is_sample: @is_sample }
+}
+
+spec fn details_of(truck: Truck) -> Details {
+  Details { door: truck.door, carrier: truck.carrier, trailer: truck.trailer, terms: truck.terms }
 }
 
 pub fn Truck.tally(self, now: Second) -> Tally { tally.whole(@stay, now) }

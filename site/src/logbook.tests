@@ -1,7 +1,16 @@
 import csv
-import test_tabs { css, open_tab, wait }
+import test_tabs { BrowserTab, css, open_tab, wait }
+import ./helpers { acme_at, store_truck }
+import ./truck { Truck }
 
 with test_tabs
+
+// The rows below the headings.
+fn download_rows(tab: BrowserTab) -> List<List<Text>> {
+  tab.click("Download CSV")
+  [file] = tab.downloads() else panic("one file is downloaded")
+  csv.rows(file.text(), ',')[1..]
+}
 
 test "the log lists the released trucks, with the latest arrival first" {
   tab = open_tab("/")
@@ -42,4 +51,41 @@ test "the download has each released truck's figures and timeline" {
   expect redwing[..9].join("|")
     == "Redwing Transport|RW-9302|3|Mar 1, 2027|2:05:00|0:33:00|0:31:00|0:23:00|28.75"
   expect redwing[9].contains("Waiting on driver (On break), 31m")
+}
+
+test "the log and its download keep the trucks of earlier shifts" {
+  tab = open_tab("/")
+  tab.click("Shift")
+  tab.click("Start a new shift")
+  tab.click("Start it")
+  wait(1m)
+  tab.click("Doors")
+  tab.click("Release door 2")
+  tab.click("Close")
+  tab.click("Log")
+  expect tab.texts(css(".row-link small")) == ["KC-208", "NL-3018", "RW-9302"]
+
+  // A truck that was there for both shifts is logged whole.
+  expect tab.texts(css("tbody tr"))[0]
+    == "Kestrel Cold Chain KC-208 Mar 1, 2027, 7:36 AM 2 27m 9m $20.00"
+  expect download_rows(tab).map(row => row[1..9].join("|")) == [
+    "RW-9302|3|Mar 1, 2027|2:05:00|0:33:00|0:31:00|0:23:00|28.75",
+    "NL-3018|2|Mar 1, 2027|1:32:00|0:11:00|0:24:00|0:00:00|0.00",
+    "KC-208|2|Mar 1, 2027|0:49:00|0:27:00|0:09:00|0:16:00|20.00",
+  ]
+  tab.click(css(".row-link", showing: "RW-9302"))
+  expect tab.is_visible("$28.75 waiting fee")
+}
+
+test "a name can't break the download's columns, or run as a formula" {
+  tab = open_tab("/")
+  tab.click("Clear samples")
+  store_truck(tab, Truck { ..acme_at(3), carrier: `=Müller, "Söhne"`, trailer: "0042" })
+  tab.click("Release door 3")
+  tab.click("Close")
+  tab.click("Log")
+  [row] = download_rows(tab) else panic("one truck has gone")
+  expect row[..3].join("|") == `'=Müller, "Söhne"|'0042|3`
+  expect row.size == 10 and row[9].starts_with("'=Müller")
+  expect tab.downloads()[0].body.starts_with("\u{feff}")
 }

@@ -3,8 +3,10 @@ import site
 import widgets/dialog
 import widgets/tabs
 import widgets/toasts
+import ./dock
 import ./doors { Doors }
 import ./logbook { Logbook }
+import ./saved_trucks
 import ./scoreboard { Scoreboard }
 import ./sheets
 import ./shift_review { ShiftReview }
@@ -19,6 +21,11 @@ const config = site.Config {
     theme_color: "#06070a",
   },
 }
+
+// Nobody loses a real truck or the shift's score without being asked. A claim here covers every
+// handler, action and task, including any that's added later.
+claim before saved_trucks.remove(gone) { gone.is_sample or dialog.confirm returned true }
+claim before dock.start_shift() { dialog.confirm returned true }
 
 table Screen | label: Str {
   doors      | "Doors"

@@ -5,6 +5,7 @@ import page
 import storage
 import ./clock
 import ./samples
+import ./saved_trucks { change_stay, find }
 import ./shift
 import ./sides { Reason, Side }
 import ./stay { Second, Stay }
@@ -14,11 +15,8 @@ data Desk { shift_start: Second? = none, has_seen_samples: Bool = false }
 Desk is Json
 
 live desk = storage.slot("desk", Desk {}, area: :unsent)
-live records = storage.records<Truck>("trucks")
 
-pub live is_loading = @records.is_loading
-pub live unreadable_count = @records.unreadable.size
-pub live trucks = @records.all.values()
+pub live trucks = saved_trucks.all()
 pub live at_doors = truck.at_doors(@trucks)
 
 // The first shift starts with the first truck.
@@ -26,10 +24,8 @@ pub live shift_start = @desk.value.shift_start else @trucks.map(it => it.stay.ar
 pub live shift_trucks = shift.trucks_since(@trucks, @shift_start else 0)
 pub live score = shift.score(@shift_trucks, @shift_start else 0, clock.now)
 
-pub fn find(id: Str) -> Truck? { @records.all.get(id) }
-
 task welcome {
-  run while not @is_loading
+  run while not saved_trucks.is_loading
 
   if @desk.value.has_seen_samples { return }
   if @trucks.is_empty() { add_samples() }
@@ -37,11 +33,11 @@ task welcome {
 }
 
 pub fn add_samples() {
-  for sample in samples.trucks(clock.read()) { @records.set(sample.id, sample) }
+  for sample in samples.trucks(clock.read()) { saved_trucks.add(sample) }
 }
 
 pub fn clear_samples() {
-  for sample in @trucks.filter(it => it.is_sample) { @records.remove(sample.id) }
+  for sample in @trucks.filter(it => it.is_sample) { saved_trucks.remove(sample) }
 }
 
 pub fn start_shift() {
@@ -50,48 +46,56 @@ pub fn start_shift() {
 }
 
 pub fn check_in(details: Details, side: Side) {
-  id = page.uuid()
-  @records.set(id, Truck(id, details, Stay(side, clock.read())))
+  saved_trucks.add(Truck(page.uuid(), details, Stay(side, clock.read())))
 }
 
-pub fn correct(id: Str, details: Details) { @records.change(id, it => it.correct(details)) }
+pub fn correct(id: Str, details: Details) { saved_trucks.correct(id, details) }
 
 pub fn tap(id: Str, side: Side) {
   now = clock.read()
-  @records.change(id, it => it.stay.tap(side, now))
+  change_stay(id, it => it.tap(side, now))
 }
 
 pub fn toggle_reason(id: Str, reason: Reason) {
   now = clock.read()
-  @records.change(id, it => it.stay.toggle_reason(reason, now))
+  change_stay(id, it => it.toggle_reason(reason, now))
 }
 
 // Returns the truck as it was, for `redo`, or none if it had no tap to undo.
 pub fn undo(id: Str) -> Truck? {
+  // Undo leaves other doors alone.
+  claim before change_stay(changed, _) { changed == id }
+  claim never uses Storage.set_file except [change_stay]
+
   before = try find(id)
   if not before.stay.can_undo() { return none }
-  @records.change(id, it => it.stay.undo())
+  change_stay(id, it => it.undo())
   before
 }
 
 // Returns false, and does nothing, if the stay has changed since the undo.
-pub fn redo(before: Truck) -> Bool {
-  var undone = copy before.stay
+pub fn redo(id: Str, before: Stay) -> Bool {
+  // Redo leaves other doors alone, and keeps a correction that was made since the undo.
+  claim before change_stay(changed, _) { changed == id }
+  claim never uses Storage.set_file except [change_stay]
+
+  var undone = copy before
   undone.undo()
-  if find(before.id)?.stay != some(undone) { return false }
-  @records.change(before.id, it => it.stay = before.stay)
+  if find(id)?.stay != some(undone) { return false }
+  change_stay(id, it => it = before)
+  true
 }
 
 pub fn release(id: Str) {
   now = clock.read()
-  @records.change(id, it => it.stay.release(now))
+  change_stay(id, it => it.release(now))
 }
 
 pub fn put_back(id: Str) {
   gone = find(id) else return
   if truck.can_put_back(@at_doors, gone, clock.read()) {
-    @records.change(id, it => it.stay.resume())
+    change_stay(id, it => it.resume())
   }
 }
 
-pub fn delete(id: Str) { @records.remove(id) }
+pub fn delete(gone: Truck) { saved_trucks.remove(gone) }

@@ -1,13 +1,14 @@
 // The main screen, which has a strip for each occupied door.
 import icons { Icon }
 import ./dock
+import ./saved_trucks
 import ./sheets
 import ./strip { Strip }
 
 pub view Doors() {
-  if dock.unreadable_count > 0 {
+  if saved_trucks.unreadable_count > 0 {
     <p class="note" role="alert">
-      "{dock.unreadable_count.with_noun("saved truck", "saved trucks")} couldn't be read."
+      "{saved_trucks.unreadable_count.with_noun("saved truck", "saved trucks")} couldn't be read."
     </p>
   }
   if dock.trucks.any(truck => truck.is_sample) {
@@ -19,7 +20,7 @@ pub view Doors() {
   <div class="doors" tabindex="-1">
     for truck in dock.at_doors { <Strip truck={truck}/> }
   </div>
-  if dock.at_doors.is_empty() and not dock.is_loading { <AllClear/> }
+  if dock.at_doors.is_empty() and not saved_trucks.is_loading { <AllClear/> }
 }
 
 view AllClear() {

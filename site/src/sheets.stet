@@ -1,7 +1,7 @@
 // The sheet that's open over the page, if any.
 import icons { Icon }
 import widgets/dialog
-import ./dock
+import ./saved_trucks
 import ./slip { Slip }
 import ./truck_form { CheckIn, Correction }
 
@@ -18,12 +18,12 @@ pub view CurrentSheet() {
 
   match sheet {
     :check_in => <Frame title="Check in a truck"><CheckIn on.done={close()}/></Frame>
-    :correction(id) => if dock.find(id) is some(truck) {
+    :correction(id) => if saved_trucks.find(id) is some(truck) {
       <Frame title="Edit details">
         <Correction key={id} saved={truck} on.done={open(:timeline(id))}/>
       </Frame>
     }
-    :timeline(id) => if dock.find(id) is some(truck) {
+    :timeline(id) => if saved_trucks.find(id) is some(truck) {
       <Frame title={truck.carrier} is_paper={true}><Slip truck={truck}/></Frame>
     }
   }

@@ -56,7 +56,7 @@ view Buttons(truck: Truck) {
       accept: "Delete it",
       is_destructive: true,
     ) {
-      dock.delete(truck.id)
+      dock.delete(truck)
       sheets.close()
     }
   }

@@ -21,7 +21,7 @@ action undo(id: Text) {
   heir = if previous.side == mistake.side { previous.reason?.label } else { none }
   notice = "Door {before.door}: {time} back to “{heir else previous.side.short_label}”"
   if not await toasts.show_with_button(notice, "Redo") { return }
-  if not dock.redo(before) {
+  if not dock.redo(id, before.stay) {
     toasts.show("Door {before.door} has changed since, so that wasn't redone.")
   }
 }

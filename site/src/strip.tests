@@ -1,5 +1,5 @@
 import test_tabs { css, open_tab, wait }
-import ./helpers { at_door, faces, free_time, tap }
+import ./helpers { acme_at, at_door, correct, faces, free_time, store_truck, tap }
 
 with test_tabs
 
@@ -27,6 +27,18 @@ test "undo hands the time back, and leaves a door that was tapped since alone" {
   tab.click("Undo at door 1")
   expect faces(tab, 1) == ["0:47:30", "0:07:00", "0:04:00"]
   expect faces(tab, 2) == ["0:49:10", "0:26:20", "0:09:00"]
+}
+
+test "undo leaves alone a truck that differs only in its door" {
+  tab = open_tab("/")
+  store_truck(tab, acme_at(3))
+  store_truck(tab, acme_at(5))
+  tap(tab, 3, :us)
+  tap(tab, 5, :us)
+  wait(10s)
+  tab.click("Undo at door 3")
+  expect faces(tab, 3) == ["0:00:10", "0:00:00", "0:00:00"]
+  expect faces(tab, 5) == ["0:00:00", "0:00:10", "0:00:00"]
 }
 
 test "the clocks run on while the page is closed" {
@@ -105,4 +117,22 @@ test "redo doesn't erase a later tap" {
   tab.click("Redo")
   expect tab.is_visible("Door 2 has changed since, so that wasn't redone.")
   expect faces(tab, 2) == ["1:15:00", "0:00:00", "0:09:02"]
+}
+
+test "redo keeps a correction that was made since the undo" {
+  (tab, other) = (open_tab("/"), open_tab("/"))
+  tab.click("Undo at door 2")
+  correct(other, 2, "Door", "9")
+  tab.click("Redo")
+  expect tab.texts(css(".door")) == ["1", "4", "7", "9"]
+  expect faces(tab, 9) == ["0:49:00", "0:26:00", "0:09:00"]
+}
+
+test "redo is offered for ten seconds" {
+  tab = open_tab("/")
+  tab.click("Undo at door 2")
+  wait(9s)
+  expect tab.is_visible("Redo")
+  wait(2s)
+  expect not tab.is_visible("Redo") and faces(tab, 2) == ["1:15:11", "0:00:00", "0:09:00"]
 }

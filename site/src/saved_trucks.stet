@@ -1,0 +1,25 @@
+// The trucks that this browser keeps, each in a record of its own. The records are private, so every
+// write is a call of a function here, which the claims in dock.stet and app.stet can name.
+import storage
+import ./stay { Stay }
+import ./truck { Details, Truck }
+
+live records = storage.records<Truck>("trucks")
+
+pub live is_loading = @records.is_loading
+pub live unreadable_count = @records.unreadable.size
+
+pub fn all() -> List<Truck> { @records.all.values() }
+
+pub fn find(id: Str) -> Truck? { @records.all.get(id) }
+
+pub fn add(truck: Truck) { @records.set(truck.id, truck) }
+
+pub fn correct(id: Str, details: Details) { @records.change(id, it => it.correct(details)) }
+
+// The change is given one truck's stay, so it can't touch that truck's details, or another door.
+pub fn change_stay(id: Str, make_change: pure fn(edit Stay)) {
+  @records.change(id, it => make_change(edit it.stay))
+}
+
+pub fn remove(truck: Truck) { @records.remove(truck.id) }

@@ -3,6 +3,7 @@ import site
 import widgets/dialog
 import widgets/tabs
 import widgets/toasts
+import ./clock
 import ./dock
 import ./doors { Doors }
 import ./logbook { Logbook }
@@ -25,7 +26,7 @@ const config = site.Config {
 // Nobody loses a real truck or the shift's score without being asked. A claim here covers every
 // handler, action and task, including any that's added later.
 claim before saved_trucks.remove(gone) { gone.is_sample or dialog.confirm returned true }
-claim before dock.start_shift() { dialog.confirm returned true }
+claim before dock.set_shift_start(at) { dialog.confirm returned true and clock.has_just_read(at) }
 
 table Screen | label: Str {
   doors      | "Doors"

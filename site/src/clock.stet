@@ -9,6 +9,12 @@ pub fn read() -> Second {
   @now
 }
 
+// In a function's claim, this says that `at` is what the phone's clock told that very call. So it
+// can't be `now` as it was left before the phone slept.
+pub spec fn has_just_read(at: Second) -> Bool {
+  any Clock.now returned moment { at == moment.seconds() }
+}
+
 task tick {
   loop {
     moment = Clock.now()

@@ -40,23 +40,28 @@ pub fn clear_samples() {
   for sample in @trucks.filter(it => it.is_sample) { saved_trucks.remove(sample) }
 }
 
-pub fn start_shift() {
-  now = clock.read()
-  @desk.change(it => it.shift_start = now)
-}
+pub fn start_shift() { set_shift_start(clock.read()) }
+
+fn set_shift_start(at: Second) { @desk.change(it => it.shift_start = at) }
 
 pub fn check_in(details: Details, side: Side) {
+  claim before saved_trucks.add(added) { clock.has_just_read(added.stay.arrival()) }
+
   saved_trucks.add(Truck(page.uuid(), details, Stay(side, clock.read())))
 }
 
 pub fn correct(id: Str, details: Details) { saved_trucks.correct(id, details) }
 
 pub fn tap(id: Str, side: Side) {
+  claim before Stay.tap(_, _, at) { clock.has_just_read(at) }
+
   now = clock.read()
   change_stay(id, it => it.tap(side, now))
 }
 
 pub fn toggle_reason(id: Str, reason: Reason) {
+  claim before Stay.toggle_reason(_, _, at) { clock.has_just_read(at) }
+
   now = clock.read()
   change_stay(id, it => it.toggle_reason(reason, now))
 }
@@ -87,15 +92,15 @@ pub fn redo(id: Str, before: Stay) -> Bool {
 }
 
 pub fn release(id: Str) {
+  claim before Stay.release(_, at) { clock.has_just_read(at) }
+
   now = clock.read()
   change_stay(id, it => it.release(now))
 }
 
 pub fn put_back(id: Str) {
   gone = find(id) else return
-  if truck.can_put_back(@at_doors, gone, clock.read()) {
-    change_stay(id, it => it.resume())
-  }
+  if truck.can_put_back(@at_doors, gone, clock.read()) { change_stay(id, it => it.resume()) }
 }
 
 pub fn delete(gone: Truck) { saved_trucks.remove(gone) }

@@ -1,5 +1,5 @@
-// The trucks that this browser keeps, each in a record of its own. The records are private, so every
-// write is a call of a function here, which the claims in dock.stet and app.stet can name.
+// The trucks that this browser keeps, each in a record of its own. The records are private, so
+// every write is a call of a function here, which the claims in dock.stet and app.stet can name.
 import storage
 import ./stay { Stay }
 import ./truck { Details, Truck }

@@ -1,6 +1,7 @@
 // The sheet that's open over the page, if any.
 import icons { Icon }
 import widgets/dialog
+import ./clock
 import ./saved_trucks
 import ./slip { Slip }
 import ./truck_form { CheckIn, Correction }
@@ -9,7 +10,13 @@ pub type Sheet = timeline(id: Text) | check_in | correction(id: Text)
 
 var current: Sheet? = none
 
-pub fn open(sheet: Sheet) { @current = sheet }
+pub fn open(sheet: Sheet) {
+  // A form keeps the time that it opens with, which mustn't be from before the phone slept.
+  claim clock.read called
+
+  _ = clock.read()
+  @current = sheet
+}
 
 pub fn close() { @current = none }
 

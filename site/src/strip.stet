@@ -6,6 +6,7 @@ import ./dock
 import ./free_time
 import ./sheets
 import ./sides { Reason, Side }
+import ./stay { Stay }
 import ./truck { Truck }
 import ./words
 
@@ -16,14 +17,19 @@ action undo(id: Text) {
   restart if running
 
   before = dock.undo(id) else return
-  [.., previous, mistake] = before.stay.taps else panic("an undo needs two taps")
-  time = words.length(before.stay.end(clock.now) - mistake.at)
-  heir = if previous.side == mistake.side { previous.reason?.label } else { none }
-  notice = "Door {before.door}: {time} back to “{heir else previous.side.short_label}”"
-  if not await toasts.show_with_button(notice, "Redo") { return }
+  if not await toasts.show_with_button(undo_notice(before), "Redo") { return }
   if not dock.redo(id, before.stay) {
     toasts.show("Door {before.door} has changed since, so that wasn't redone.")
   }
+}
+
+fn undo_notice(before: Truck) -> Text {
+  claim before Stay.end(_, at) { clock.has_just_read(at) }
+
+  [.., previous, mistake] = before.stay.taps else panic("an undo needs two taps")
+  time = words.length(before.stay.end(clock.read()) - mistake.at)
+  heir = if previous.side == mistake.side { previous.reason?.label } else { none }
+  "Door {before.door}: {time} back to “{heir else previous.side.short_label}”"
 }
 
 fn release(id: Str) {

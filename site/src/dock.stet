@@ -9,7 +9,7 @@ import ./saved_trucks { change_stay, find }
 import ./shift
 import ./sides { Reason, Side }
 import ./stay { Second, Stay }
-import ./truck { Details, Truck }
+import ./truck { Details, Door, Truck }
 
 data Desk { shift_start: Second? = none, has_seen_samples: Bool = false }
 Desk is Json
@@ -45,12 +45,29 @@ pub fn start_shift() { set_shift_start(clock.read()) }
 fn set_shift_start(at: Second) { @desk.change(it => it.shift_start = at) }
 
 pub fn check_in(details: Details, side: Side) {
+  claim before saved_trucks.add(added) { was_found_free(added.door) }
   claim before saved_trucks.add(added) { clock.has_just_read(added.stay.arrival()) }
 
+  insist_on_free(details.door, none)
   saved_trucks.add(Truck(page.uuid(), details, Stay(side, clock.read())))
 }
 
-pub fn correct(id: Str, details: Details) { saved_trucks.correct(id, details) }
+pub fn correct(id: Str, details: Details) {
+  claim before saved_trucks.correct(_, saved) { was_found_free(saved.door) }
+
+  insist_on_free(details.door, find(id))
+  saved_trucks.correct(id, details)
+}
+
+fn insist_on_free(door: Door, mover: Truck?) {
+  if truck.in_the_way(@at_doors, door, mover) is not none {
+    panic("a form has to refuse a door that's taken")
+  }
+}
+
+spec fn was_found_free(door: Door) -> Bool {
+  any truck.in_the_way(_, asked, _) returned none { asked == some(door) }
+}
 
 pub fn tap(id: Str, side: Side) {
   claim before Stay.tap(_, _, at) { clock.has_just_read(at) }
@@ -99,6 +116,13 @@ pub fn release(id: Str) {
 }
 
 pub fn put_back(id: Str) {
+  // The button may have been drawn before the phone slept, so the rule is asked again.
+  claim before change_stay(changed, _) {
+    any truck.can_put_back(_, asked, at) returned true {
+      find(changed) returned some(asked) and clock.has_just_read(at)
+    }
+  }
+
   gone = find(id) else return
   if truck.can_put_back(@at_doors, gone, clock.read()) { change_stay(id, it => it.resume()) }
 }

@@ -4,6 +4,7 @@ import ./meaning { seconds_held }
 import ./sides { Reason, Side }
 import ./stay { Second, Stay }
 import ./tally
+import ./truck { Details, Truck, at_doors, can_put_back, in_the_way, occupies }
 
 // Nobody is charged for a second during which another side had the clock.
 pub proof fn a_side_gets_just_its_own_seconds(stay: Stay, side: Side, from: Second, now: Second) {
@@ -69,4 +70,34 @@ pub proof fn stalling_earns_nothing(stay: Stay, terms: Terms, now: Second, later
   require stay.last_tap().side == :driver
   claim account(stay, terms, later).left == account(stay, terms, now).left
   claim fee(stay, terms, later) == fee(stay, terms, now)
+}
+
+fn corrected(take truck: Truck, details: Details) -> Truck {
+  truck.correct(details)
+  truck
+}
+
+fn put_back(take truck: Truck) -> Truck {
+  truck.stay.resume()
+  truck
+}
+
+spec fn shares_a_door(truck: Truck, trucks: [Truck]) -> Bool {
+  truck.stay.released is none
+    and trucks.any(other => other.id != truck.id and occupies(other, truck.door))
+}
+
+pub proof fn a_check_in_shares_no_door(trucks: [Truck], id: Str, details: Details, stay: Stay) {
+  require in_the_way(at_doors(trucks), details.door, none) is none
+  claim not shares_a_door(Truck(id, details, stay), trucks)
+}
+
+pub proof fn a_correction_shares_no_door(trucks: [Truck], mover: Truck, details: Details) {
+  require in_the_way(at_doors(trucks), details.door, mover) is none
+  claim not shares_a_door(corrected(mover, details), trucks)
+}
+
+pub proof fn putting_back_shares_no_door(trucks: [Truck], gone: Truck, now: Second) {
+  require can_put_back(at_doors(trucks), gone, now)
+  claim not shares_a_door(put_back(gone), trucks)
 }

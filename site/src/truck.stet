@@ -55,8 +55,13 @@ pub fn Truck.fee(self, now: Second) -> Usd { free_time.fee(@stay, @terms, now) }
 // The trucks keep to the order of their doors, so no strip moves as time passes.
 pub fn at_doors(trucks: [Truck]) -> List<Truck> {
   claim is_permutation(result, trucks.filter(truck => truck.stay.is_at_door()))
+  claim every index in 1..result.size { result[index - 1].door <= result[index].door }
 
   trucks.filter(truck => truck.stay.is_at_door()).sorted_by(truck => truck.door)
+}
+
+pub spec fn occupies(truck: Truck, door: Int) -> Bool {
+  truck.door == door and truck.stay.released is none
 }
 
 pub fn occupant(trucks: [Truck], door: Door) -> Truck? {
@@ -65,17 +70,28 @@ pub fn occupant(trucks: [Truck], door: Door) -> Truck? {
 
 // The truck that stops `mover`, or a new truck if that's none, from being given a door.
 pub fn in_the_way(trucks: [Truck], door: Door?, mover: read Truck?) -> Truck? {
-  other = try occupant(trucks, try door)
-  if mover is some(moved) and (moved.id == other.id or not moved.stay.is_at_door()) { return none }
-  other
+  // A truck that has gone needs no door, and none is in its own way.
+  spec needs_door = mover?.stay.released is none
+  spec is_taken = door is some(wanted)
+    and trucks.any(truck => occupies(truck, wanted) and mover?.id != some(truck.id))
+  claim (result is not none) == (needs_door and is_taken)
+
+  if mover is some(moved) and not moved.stay.is_at_door() { return none }
+  occupant(trucks.filter(truck => mover?.id != some(truck.id)), try door)
 }
 
 pub fn can_put_back(trucks: [Truck], gone: Truck, now: Second) -> Bool {
+  spec is_recent = gone.stay.released is some(at) and now <= at + 15 * 60
+  claim result == (is_recent and not trucks.any(truck => occupies(truck, gone.door)))
+
   released = gone.stay.released else return false
   now - released <= seconds_to_put_back and occupant(trucks, gone.door) is none
 }
 
 pub fn first_free_door(trucks: [Truck]) -> Door? {
+  claim if result is some(free) { not trucks.any(truck => occupies(truck, free)) }
+  claim every lower in 1..(result else 1000) { trucks.any(truck => occupies(truck, lower)) }
+
   for door in 1..=999 {
     if occupant(trucks, door) is none { return door }
   }

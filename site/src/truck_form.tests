@@ -104,6 +104,20 @@ test "a truck can be corrected at its own door, and its carrier's latest terms a
   expect tab.value("Then $ an hour") == "42.50"
 }
 
+test "a truck can't be moved to a door until that's free" {
+  (tab, other) = (open_tab("/"), open_tab("/"))
+  tab.click(at_door(2, ".name"))
+  tab.click("Edit")
+  tab.type("Door", "4")
+  tab.click("Save")
+  expect tab.is_visible("Big Sky Haulage is still at door 4.")
+  expect other.texts(css(".door")) == ["1", "2", "4", "7"]
+  other.click("Release door 4")
+  tab.click("Save")
+  expect other.texts(at_door(4, ".name strong")) == ["Kestrel Cold Chain"]
+  expect other.texts(css(".door")) == ["1", "4", "7"]
+}
+
 test "a released truck can be corrected while another has its door" {
   tab = open_tab("/")
   tab.click("Log")

@@ -71,6 +71,16 @@ test "a tap that can't be saved still counts, and the page says so" {
   expect tab.has_text(css("body"), "saved")
 }
 
+test "after one visit, the page opens and saves without a network" {
+  tab = open_tab("/")
+  tab.set_network(:offline)
+  tab.reload()
+  tap(tab, 1, :us)
+  wait(2s)
+  tab.reload()
+  expect faces(tab, 1) == ["0:47:00", "0:07:02", "0:04:00"]
+}
+
 test "random use never panics" {
   set_time_limit(180s)
   open_tab("/").run_random_steps(60)

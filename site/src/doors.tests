@@ -32,6 +32,18 @@ test "after an edit, a real truck is still real and a sample is still a sample" 
   expect tab.texts(css(".door")) == ["5"]
 }
 
+test "samples aren't added beside a real truck, even if the page forgets that it showed them" {
+  tab = open_tab("/")
+  tab.click("Clear samples")
+  store_truck(tab, acme_at(1))
+  tab.store(:unsent, "desk", none)
+  tab.reload()
+  expect tab.texts(css(".name strong")) == ["Acme"]
+  tab.click("Release door 1")
+  tab.click("Close")
+  expect tab.is_visible("Every door is free") and not tab.is_visible("Try sample trucks")
+}
+
 test "a damaged record is reported, and the other doors carry on" {
   tab = open_tab("/")
   tab.store_file("trucks/sample-KC-208", "nonsense".bytes)

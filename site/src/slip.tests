@@ -126,3 +126,14 @@ test "the timeline can be copied, and names the day of a line that's past midnig
     Free time left: 46m
     """)
 }
+
+test "a release that's been taken back can be made again, and ends the stay then" {
+  tab = open_tab("/")
+  tab.click("Release door 2")
+  wait(15m)
+  tab.click("Put back at door 2")
+  wait(1m)
+  tab.click("Release door 2")
+  expect tab.texts(css(".lines li")).last() == "9:16 AM Released"
+  expect tab.is_visible("$38.75 waiting fee")
+}

@@ -1,5 +1,6 @@
 import test_tabs { css, open_blank_tab, open_tab, wait }
-import ./helpers { at_door, faces, free_time, tap }
+import ./helpers { acme_at, at_door, correct, faces, free_time, store_truck, tap }
+import ./truck { Truck }
 
 with test_tabs
 
@@ -21,6 +22,20 @@ test "an early truck takes the first free door, and its free time waits for the 
   wait(65s)
   expect faces(tab, 3) == ["0:00:00", "0:01:05", "0:00:00"]
   expect free_time(tab, 3) == "0:29:55 free time left"
+}
+
+test "unless told otherwise, a truck is working, with 120 free minutes and then $75 an hour" {
+  tab = open_tab("/")
+  tab.click("Clear samples")
+  tab.click("Check in a truck")
+  tab.type("Carrier", "Acme")
+  tab.click("Start the clock")
+  expect free_time(tab, 1) == "2:00:00 free time left"
+  tab.close()
+  wait(3h)
+  later = open_tab("/")
+  expect free_time(later, 1) == "$75.00 1:00:00 over"
+  expect faces(later, 1) == ["3:00:00", "0:00:00", "0:00:00"]
 }
 
 test "a form checks nobody in until each bad entry is mended" {
@@ -102,6 +117,15 @@ test "a truck can be corrected at its own door, and its carrier's latest terms a
   tab.type("Carrier", "north")
   tab.click(css("[role=option]"))
   expect tab.value("Then $ an hour") == "42.50"
+}
+
+test "correcting one field keeps the others, where they aren't the usual ones" {
+  tab = open_tab("/")
+  store_truck(tab, Truck { ..acme_at(3), trailer: "A-1" })
+  wait(3m)
+  correct(tab, 3, "Door", "9")
+  expect tab.texts(at_door(9, ".name > *")) == ["Acme", "Due 9:00 AM · A-1"]
+  expect free_time(tab, 9) == "$2.00 0:02:00 over"
 }
 
 test "a truck can't be moved to a door until that's free" {

@@ -41,6 +41,8 @@ pub fn account(stay: Stay, terms: Terms, now: Second) -> Account {
 // Only whole minutes are charged, and the fee is rounded down to the cent.
 pub fn fee(stay: Stay, terms: Terms, now: Second) -> Usd {
   spec seconds_over = account(stay, terms, now).over
+  spec sixtieths_of_a_cent = (seconds_over / 60) * terms.hourly_fee.units
+  claim result.units * 60 <= sixtieths_of_a_cent < (result.units + 1) * 60
 
   // The fee is never for more than the time over, and falls short by under a minute and a cent.
   claim 0 <= result.units * 3600 <= seconds_over * terms.hourly_fee.units

@@ -47,6 +47,19 @@ pub proof fn undo_hands_the_time_back(stay: Stay, side: Side, now: Second) {
   claim tally.whole(undone(stay), now).of(side) == tally.whole(stay, now).of(side) + gained - lost
 }
 
+pub proof fn an_undone_tap_leaves_no_trace(stay: Stay, side: Side, now: Second) {
+  require side != stay.last_tap().side
+  claim undone(tapped(stay, side, now)) == stay
+}
+
+// What the driver was shown is what the log says weeks later.
+pub proof fn a_release_stops_every_figure(stay: Stay, terms: Terms, now: Second, later: Second) {
+  require stay.released is not none
+  claim tally.whole(stay, later) == tally.whole(stay, now)
+  claim account(stay, terms, later) == account(stay, terms, now)
+  claim fee(stay, terms, later) == fee(stay, terms, now)
+}
+
 // Free time is used by the seconds from the appointment on that were worked or spent waiting on us.
 pub proof fn only_our_time_uses_free_time(stay: Stay, terms: Terms, now: Second) {
   spec worked = seconds_held(stay.taps, :working, terms.appointment, stay.end(now))

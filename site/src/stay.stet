@@ -39,6 +39,7 @@ pub fn Stay.is_at_door(self) -> Bool { @released is none }
 pub fn Stay.end(self, now: Second) -> Second {
   claim if @released is some(at) { result == at }
   claim if @released is none and @taps.all(tap => tap.at <= now) { result == now }
+  claim if @released is none and now < @last_tap().at { result == @taps[@taps.size - 1].at }
 
   @released else max(now, @last_tap().at)
 }
@@ -60,6 +61,22 @@ pub fn Stay.tap(edit self, side: Side, now: Second) {
 // correction if it comes at once. Later it's a tap of its own, so the time so far keeps the old
 // one.
 pub fn Stay.toggle_reason(edit self, reason: Reason, now: Second) {
+  spec running = old @last_tap()
+  spec is_repeat = running.reason == some(reason)
+  spec is_new_line =
+    running.reason is not none and not is_repeat and now >= running.reason_given_at + 60
+  spec kept = old @taps.size - (if is_new_line { 0 } else { 1 })
+  claim if old @is_at_door() and reason.side == running.side {
+    @is_at_door()
+      and @taps == (old @taps)[..kept] + [@last_tap()]
+      and @last_tap().side == running.side
+      and @last_tap().at == (if is_new_line { old @end(now) } else { running.at })
+      and @last_tap().reason == (if is_repeat { none } else { some(reason) })
+      and (is_repeat or @last_tap().reason_given_at == now)
+  } else {
+    identical(self, old self)
+  }
+
   last = @last_tap()
   if not @is_at_door() or reason.side != last.side { return }
 

@@ -15,15 +15,33 @@ spec fn seconds_in(stretches: [Stretch], side: Side) -> Int {
   stretches.sum(stretch => if stretch.side == side { stretch.seconds() } else { 0 })
 }
 
+pub spec fn seconds_from(stretches: [Stretch], side: Side, start: Second) -> Int {
+  stretches.sum(stretch => if stretch.side == side { stretch.seconds_since(start) } else { 0 })
+}
+
 // A tap that was replaced within its own second is left out.
 pub fn stretches(stay: Stay, now: Second) -> List<Stretch> {
   claim every side: Side { seconds_in(result, side) == tally.whole(stay, now).of(side) }
+
+  // They agree with the tallies from any second on, so each is in its place as well.
+  claim every side: Side {
+    every start: Second {
+      seconds_from(result, side, start) == charged(stay.taps, side, start, stay.end(now))
+    }
+  }
 
   var found = List<Stretch>()
   for index, tap in stay.taps {
     invariant every side: Side {
       seconds_in(found, side)
         == charged(stay.taps[..index], side, stay.arrival(), start_of(stay, index, now))
+    }
+
+    invariant every side: Side {
+      every start: Second {
+        seconds_from(found, side, start)
+          == charged(stay.taps[..index], side, start, start_of(stay, index, now))
+      }
     }
 
     until = start_of(stay, index + 1, now)
@@ -41,8 +59,17 @@ fn start_of(stay: Stay, index: Int, now: Second) -> Second {
 
 // When the stay went over its free time, if it has.
 pub fn fees_began(stay: Stay, terms: Terms, now: Second) -> Second? {
+  claim (result is none) == (free_time.account(stay, terms, now).over == 0)
+
+  told = stretches(stay, now)
   var left: Int = terms.free_minutes * 60
-  for stretch in stretches(stay, now) {
+  for index, stretch in told {
+    invariant left >= 0
+    invariant left
+      == terms.free_minutes * 60
+        - seconds_from(told[..index], :working, terms.appointment)
+        - seconds_from(told[..index], :us, terms.appointment)
+
     if stretch.side == :driver { continue }
     left -= stretch.seconds_since(terms.appointment)
     if left < 0 { return stretch.until + left }
@@ -62,6 +89,8 @@ pub type Event = milestone(Milestone) | stretch(Stretch)
 pub data Line { at: Second, event: Event }
 
 pub fn lines(stay: Stay, terms: Terms, now: Second) -> List<Line> {
+  claim every index in 1..result.size { result[index - 1].at <= result[index].at }
+
   var found: List<Line> = [
     Line { at: stay.arrival(), event: :milestone(:arrived) },
     Line { at: terms.appointment, event: :milestone(:due) },

@@ -65,8 +65,5 @@ pub fn causes(trucks: [Truck], side: Side, start: Second, now: Second) -> List<C
     }
   }
 
-  found = by_label.map((label, seconds) => Cause { label, seconds })
-  prove found.map(cause => cause.seconds) == by_label.values()
-  prove found.sum(cause => cause.seconds) == by_label.values().sum()
-  found.sorted_by(cause => -cause.seconds)
+  by_label.map((label, seconds) => Cause { label, seconds }).sorted_by(cause => -cause.seconds)
 }

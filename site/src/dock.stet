@@ -60,13 +60,13 @@ pub fn correct(id: Str, details: Details) {
 }
 
 fn insist_on_free(door: Door, mover: Truck?) {
-  if truck.in_the_way(@at_doors, door, mover) is not none {
+  if truck.in_the_way(saved_trucks.all(), door, mover) is not none {
     panic("a form has to refuse a door that's taken")
   }
 }
 
 spec fn was_found_free(door: Door) -> Bool {
-  any truck.in_the_way(_, asked, _) returned none { asked == some(door) }
+  any truck.in_the_way(others, asked, _) returned none { saved_trucks.all returned others and asked == some(door) }
 }
 
 pub fn tap(id: Str, side: Side) {
@@ -118,13 +118,13 @@ pub fn release(id: Str) {
 pub fn put_back(id: Str) {
   // The button may have been drawn before the phone slept, so the rule is asked again.
   claim before change_stay(changed, _) {
-    any truck.can_put_back(_, asked, at) returned true {
-      find(changed) returned some(asked) and clock.has_just_read(at)
+    any truck.can_put_back(others, asked, at) returned true {
+      saved_trucks.all returned others and find(changed) returned some(asked) and clock.has_just_read(at)
     }
   }
 
   gone = find(id) else return
-  if truck.can_put_back(@at_doors, gone, clock.read()) { change_stay(id, it => it.resume()) }
+  if truck.can_put_back(saved_trucks.all(), gone, clock.read()) { change_stay(id, it => it.resume()) }
 }
 
 pub fn delete(gone: Truck) { saved_trucks.remove(gone) }

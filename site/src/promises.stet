@@ -4,7 +4,7 @@ import ./meaning { seconds_held }
 import ./sides { Reason, Side }
 import ./stay { Second, Stay }
 import ./tally
-import ./truck { Details, Truck, at_doors, can_put_back, in_the_way, occupies }
+import ./truck { Details, Truck, can_put_back, in_the_way, occupies }
 
 // Nobody is charged for a second during which another side had the clock.
 pub proof fn a_side_gets_just_its_own_seconds(stay: Stay, side: Side, from: Second, now: Second) {
@@ -101,16 +101,16 @@ spec fn shares_a_door(truck: Truck, trucks: [Truck]) -> Bool {
 }
 
 pub proof fn a_check_in_shares_no_door(trucks: [Truck], id: Str, details: Details, stay: Stay) {
-  require in_the_way(at_doors(trucks), details.door, none) is none
+  require in_the_way(trucks, details.door, none) is none
   claim not shares_a_door(Truck(id, details, stay), trucks)
 }
 
 pub proof fn a_correction_shares_no_door(trucks: [Truck], mover: Truck, details: Details) {
-  require in_the_way(at_doors(trucks), details.door, mover) is none
+  require in_the_way(trucks, details.door, mover) is none
   claim not shares_a_door(corrected(mover, details), trucks)
 }
 
 pub proof fn putting_back_shares_no_door(trucks: [Truck], gone: Truck, now: Second) {
-  require can_put_back(at_doors(trucks), gone, now)
+  require can_put_back(trucks, gone, now)
   claim not shares_a_door(put_back(gone), trucks)
 }

@@ -137,3 +137,12 @@ test "a release that's been taken back can be made again, and ends the stay then
   expect tab.texts(css(".lines li")).last() == "9:16 AM Released"
   expect tab.is_visible("$38.75 waiting fee")
 }
+
+test "a copied timeline gives no reason where none was tapped" {
+  tab = open_tab("/")
+  tap(tab, 1, :us)
+  wait(5s)
+  tab.click(at_door(1, ".name"))
+  tab.click("Copy")
+  expect tab.copied() is some(text) and text.contains("AM  Waiting on warehouse, 5s\n")
+}

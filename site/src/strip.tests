@@ -81,6 +81,16 @@ test "a strip warns as free time runs low, and then shows the fee" {
   expect free_time(tab, 7) == "$2.50 0:02:00 over, paused"
 }
 
+test "a truck with no free time pays from its first minute" {
+  tab = open_tab("/")
+  var truck = acme_at(3)
+  truck.terms.free_minutes = 0
+  store_truck(tab, truck)
+  expect free_time(tab, 3) == "0:00:00 free time left" and tab.count(at_door(3, ".fuse.burnt")) == 1
+  wait(1m)
+  expect free_time(tab, 3) == "$1.00 0:01:00 over"
+}
+
 test "a second tap adds a reason, and a third takes it off" {
   tab = open_tab("/")
   chosen = at_door(1, ".reason[aria-pressed=true]")

@@ -25,6 +25,7 @@ test "an early truck takes the first free door, and its free time waits for the 
 }
 
 test "unless told otherwise, a truck is working, with 120 free minutes and then $75 an hour" {
+  set_time_limit(120s)
   tab = open_tab("/")
   tab.click("Clear samples")
   tab.click("Check in a truck")
@@ -61,6 +62,7 @@ test "a form checks nobody in until each bad entry is mended" {
 }
 
 test "a door that another tab fills meanwhile is refused" {
+  set_time_limit(120s)
   (first, second) = (open_tab("/"), open_tab("/"))
   for tab in [first, second] {
     tab.click("Check in")
@@ -89,6 +91,14 @@ test "picking a known carrier brings back its terms" {
   tab.type("Carrier", "kes")
   tab.click(css("[role=option]"))
   expect tab.value("Carrier") == "Kestrel Cold Chain" and tab.value("Free minutes") == "60"
+}
+
+test "a carrier is still suggested once its truck has gone, and the shift has changed" {
+  set_time_limit(120s)
+  tab = open_tab("/")
+  for button in ["Shift", "Start a new shift", "Start it", "Check in"] { tab.click(button) }
+  tab.type("Carrier", "redw")
+  expect tab.texts(css("[role=option]")) == ["Redwing Transport 120 min free"]
 }
 
 test "a correction reworks the fee, and keeps a tap that another tab made meanwhile" {

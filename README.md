@@ -11,7 +11,7 @@ It's written in Stet, and has no server. Stet's pages are experimental, and this
 
 ## Using it
 
-The first visit has sample trucks to play with. **Clear samples** removes just those.
+The first visit has sample trucks to play with. **Clear samples** removes just those, even if they've been edited.
 
 1. **Check in** a truck as it backs up, with its appointment, its free time and its hourly fee. Picking a carrier from the suggestions brings back its last terms.
 2. Tap **Working**, **On us** or **On driver** to give that side the passing time. A second tap, on the row below, adds a reason. The strip shows the free time left, and then the fee.
@@ -24,23 +24,47 @@ The clocks run on while the page is closed, and after one visit it opens without
 
 ## The rules
 
-These are proved for every stay, by the claims in site/src. promises.stet is the place to start. A proof covers the calls that return, and doesn't show that the page never panics.
+### Proved for every stay and truck
 
-- The three tallies add up to the truck's whole stay, and so do the lengths on its timeline.
+The claims are in site/src, and promises.stet is the place to start. A proof covers the calls that return, and doesn't show that the page never panics. These proofs stop at the figures. Passing in the right truck, shift and time, and showing the answer, are only tested.
+
+- The three tallies add up to the truck's whole stay, and so do the stretches that its timeline is made from.
 - Each second is charged to the side that was tapped last, and to no other. A tap moves no time that has passed, and a reason changes no tally.
+- A reason is added, removed or corrected, or starts a new line, as is set out below.
 - Free time is used by just those seconds, from the appointment on, that were worked or spent waiting on us. So no fee builds up before the appointment, or while the driver has the clock.
-- Undo hands all of the last tap's time to the side before it, and changes no other tally of that truck's.
-- A fee is never for more than the time over, and falls short of it by less than a minute and a cent.
-- The score is the sum of the shift's trucks' tallies since it began. Choosing those trucks and that start is only tested.
+- Undo hands all of the last tap's time to the side before it, and changes no other tally of that truck's, unless the phone's clock has been set back to before that tap. A tap that's undone leaves no trace.
+- A fee is for the whole minutes over, rounded down to the cent. So it's never for more than the time over, and falls short of it by less than a minute and a cent.
+- Passing time changes none of a released truck's tallies, nor its fee.
+- A timeline's lines are in order of time. A time at which free time ran out is found just when the truck is over.
+- The score is the sum of every truck's tallies since the shift began, and each side's reasons add up to it.
+- A correction changes only the details that were typed. It loses no tap, and never makes a real truck a sample.
+- A door is judged taken just when another truck is at it. A release can be taken back just when it's at most 15 minutes old and the door is free. A check-in, correction or putting back that's allowed gives the truck no door that another has.
 
-These are only tested.
+### Proved of the page's handlers
 
-- Undo leaves other doors alone. Each truck is a separate record, and Undo is given only that one.
-- A truck can't be checked in at, or put back at, a door that's occupied.
-- The time at which the timeline says that free time ran out, the order of its lines, and the split by reason.
-- Everything that the page draws, copies and downloads, which button calls which rule, saving, and using two tabs. If two tabs save at the very same moment, the later change to a truck wins, and two check-ins can share a door.
+These claims are mostly in dock.stet and app.stet, and rest on Stet's experimental model of a page. They stop at the calls into saved_trucks.stet. That those write the record that they're given is only tested.
 
-Opening without a network was tried by hand, and has no test.
+- Undo and Redo write only the stay of the truck that they're called for. So they leave other doors alone, and keep a correction. That each button passes its own truck is only tested.
+- A check-in, a tap, a reason, a release and a new shift are dated by reading the phone's clock afresh, so never by the time from before it slept. No test covers this, since a test's page can't be put to sleep.
+- Putting a truck back first checks its rule again, against all the saved trucks and a fresh reading of the clock.
+- No handler deletes a real truck, or starts a new shift, without a yes in a dialog.
+
+### Checked at run time
+
+- Each check-in and correction checks its door against all the saved trucks just before it's saved, and panics if it's taken. It's proved that this check comes first, and tested that the form refuses such a door before it gets that far.
+- A saved truck is refused as it's read if it has no arrival, or its times run backward.
+
+If two tabs save at the very same moment, the later change to a truck wins, and two trucks can share a door.
+
+### Only tested
+
+- The log and its CSV keep every released truck, from every shift.
+- The usual terms, and the terms that a carrier's suggestion brings back.
+- Redo is offered for ten seconds, brings the tap back, and is refused if the stay has changed since.
+- Samples are added only to an empty dock, and Clear samples removes them all.
+- The exact second at which free time ran out, which lines a timeline has, and which reason gets which minutes.
+- Everything that the page draws, copies and downloads, which button calls which rule, saving, and using two tabs. dock.tests plays two tabs against a model that counts each second.
+- Opening without a network, in the simulated browser.
 
 ## Where the brief is silent
 
@@ -60,7 +84,7 @@ Opening without a network was tried by hand, and has no test.
 |-|-|
 | The rules, with no vars or views | sides, stay, tally, free_time, timeline, truck, shift |
 | For proofs alone | meaning, promises |
-| The state | dock, clock, samples |
+| The state | dock, saved_trucks, clock, samples |
 | The wording | words, report, spreadsheet |
 | The views | app, scoreboard, doors, strip, sheets, slip, truck_form, shift_review, logbook |
 

@@ -38,7 +38,7 @@ The claims are in site/src, and promises.stet is the place to start. A proof cov
 - A timeline's lines are in order of time. A time at which free time ran out is found just when the truck is over.
 - The score is the sum of every truck's tallies since the shift began, and each side's reasons add up to it.
 - A correction changes only the details that were typed. It loses no tap, and never makes a real truck a sample.
-- A door is judged taken just when another truck is at it. A release can be taken back just when it's at most 15 minutes old and the door is free. A check-in, correction or putting back that's allowed gives the truck no door that another has.
+- A door is judged taken just when another truck is at it, except that a released truck may be corrected to any door. A release can be taken back just when it's at most 15 minutes old and the door is free. A check-in, correction or putting back that's allowed gives the truck no door that another has.
 
 ### Proved of the page's handlers
 

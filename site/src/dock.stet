@@ -66,7 +66,9 @@ fn insist_on_free(door: Door, mover: Truck?) {
 }
 
 spec fn was_found_free(door: Door) -> Bool {
-  any truck.in_the_way(others, asked, _) returned none { saved_trucks.all returned others and asked == some(door) }
+  any truck.in_the_way(others, asked, _) returned none {
+    saved_trucks.all returned others and asked == some(door)
+  }
 }
 
 pub fn tap(id: Str, side: Side) {
@@ -119,12 +121,16 @@ pub fn put_back(id: Str) {
   // The button may have been drawn before the phone slept, so the rule is asked again.
   claim before change_stay(changed, _) {
     any truck.can_put_back(others, asked, at) returned true {
-      saved_trucks.all returned others and find(changed) returned some(asked) and clock.has_just_read(at)
+      saved_trucks.all returned others
+        and find(changed) returned some(asked)
+        and clock.has_just_read(at)
     }
   }
 
   gone = find(id) else return
-  if truck.can_put_back(saved_trucks.all(), gone, clock.read()) { change_stay(id, it => it.resume()) }
+  if truck.can_put_back(saved_trucks.all(), gone, clock.read()) {
+    change_stay(id, it => it.resume())
+  }
 }
 
 pub fn delete(gone: Truck) { saved_trucks.remove(gone) }

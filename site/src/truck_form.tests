@@ -162,3 +162,24 @@ test "a released truck can be corrected while another has its door" {
   tab.click("Save")
   expect tab.is_visible("$5.00 waiting fee")
 }
+
+test "a form that was left open doesn't take back another tab's correction" {
+  (tab, other) = (open_tab("/"), open_tab("/"))
+  tab.click(at_door(2, ".name"))
+  tab.click("Edit")
+  correct(other, 2, "Free minutes", "240")
+  tab.type("Trailer or load", "KC-209")
+  tab.click("Save")
+  expect tab.texts(css(".slip p")) == ["Door 2 · KC-209 · Mar 1, 2027", "No waiting fee so far"]
+}
+
+test "a form that was left open follows its truck to another door" {
+  (tab, other) = (open_tab("/"), open_tab("/"))
+  tab.click(at_door(2, ".name"))
+  tab.click("Edit")
+  correct(other, 2, "Door", "9")
+  store_truck(tab, acme_at(2))
+  tab.type("Trailer or load", "KC-209")
+  tab.click("Save")
+  expect tab.texts(css(".subtitle")) == ["Door 9 · KC-209 · Mar 1, 2027"]
+}

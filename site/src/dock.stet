@@ -52,11 +52,20 @@ pub fn check_in(details: Details, side: Side) {
   saved_trucks.add(Truck(page.uuid(), details, Stay(side, clock.read())))
 }
 
-pub fn correct(id: Str, details: Details) {
+// `shown` is what the form opened with. Another tab may have corrected the truck since.
+pub fn correct(id: Str, shown: Details, typed: Details) {
   claim before saved_trucks.correct(_, saved) { was_found_free(saved.door) }
+  claim before saved_trucks.correct(changed, saved) {
+    any find(sought) returned some(latest) {
+      sought == id
+        and changed == id
+        and truck.loses_no_edit(saved, shown, typed, truck.details_of(latest))
+    }
+  }
 
-  insist_on_free(details.door, find(id))
-  saved_trucks.correct(id, details)
+  latest = find(id) else return
+  insist_on_free(typed.door, latest)
+  saved_trucks.correct(id, typed)
 }
 
 fn insist_on_free(door: Door, mover: Truck?) {

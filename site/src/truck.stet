@@ -42,8 +42,29 @@ pub fn Truck.correct(edit self, details: Details) {
   self = Truck { ..Truck(@id, details, @stay), is_sample: @is_sample }
 }
 
-spec fn details_of(truck: Truck) -> Details {
+pub fn details_of(truck: Truck) -> Details {
   Details { door: truck.door, carrier: truck.carrier, trailer: truck.trailer, terms: truck.terms }
+}
+
+// What it means to save a form that opened with `shown` and now holds `typed`. Each detail that was
+// changed in it is saved, and no other is disturbed, whatever has become of it since.
+pub spec fn loses_no_edit(saved: Details, shown: Details, typed: Details, latest: Details) -> Bool {
+  every detail: Detail {
+    agree_on(detail, saved, if agree_on(detail, shown, typed) { latest } else { typed })
+  }
+}
+
+type Detail = door | carrier | trailer | appointment | free_minutes | hourly_fee
+
+spec fn agree_on(detail: Detail, one: Details, other: Details) -> Bool {
+  match detail {
+    :door => one.door == other.door
+    :carrier => one.carrier == other.carrier
+    :trailer => one.trailer == other.trailer
+    :appointment => one.terms.appointment == other.terms.appointment
+    :free_minutes => one.terms.free_minutes == other.terms.free_minutes
+    :hourly_fee => one.terms.hourly_fee == other.terms.hourly_fee
+  }
 }
 
 pub fn Truck.tally(self, now: Second) -> Tally { tally.whole(@stay, now) }

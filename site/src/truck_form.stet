@@ -38,10 +38,12 @@ pub view CheckIn(on.done) {
 }
 
 pub view Correction(saved: Truck, on.done) {
+  var shown = truck.details_of(saved)
+
   <Form
     saved={saved}
     on.save={
-      dock.correct(saved.id, value)
+      dock.correct(saved.id, @shown, value)
       on.done()
     }
   >

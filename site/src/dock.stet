@@ -64,8 +64,9 @@ pub fn correct(id: Str, shown: Details, typed: Details) {
   }
 
   latest = find(id) else return
-  insist_on_free(typed.door, latest)
-  saved_trucks.correct(id, typed)
+  details = truck.details_of(latest).with_changes(shown, typed)
+  insist_on_free(details.door, latest)
+  saved_trucks.correct(id, details)
 }
 
 fn insist_on_free(door: Door, mover: Truck?) {

@@ -46,6 +46,24 @@ pub fn details_of(truck: Truck) -> Details {
   Details { door: truck.door, carrier: truck.carrier, trailer: truck.trailer, terms: truck.terms }
 }
 
+// Takes just the details that differ between `shown` and `typed`.
+pub fn Details.with_changes(self, shown: Details, typed: Details) -> Details {
+  Details {
+    door: newest(@door, shown.door, typed.door),
+    carrier: newest(@carrier, shown.carrier, typed.carrier),
+    trailer: newest(@trailer, shown.trailer, typed.trailer),
+    terms: Terms {
+      appointment: newest(@terms.appointment, shown.terms.appointment, typed.terms.appointment),
+      free_minutes: newest(@terms.free_minutes, shown.terms.free_minutes, typed.terms.free_minutes),
+      hourly_fee: newest(@terms.hourly_fee, shown.terms.hourly_fee, typed.terms.hourly_fee),
+    },
+  }
+}
+
+pub fn newest<T: Equal + Copy + Owned>(saved: T, shown: T, typed: T) -> T {
+  if typed == shown { saved } else { typed }
+}
+
 // What it means to save a form that opened with `shown` and now holds `typed`. Each detail that was
 // changed in it is saved, and no other is disturbed, whatever has become of it since.
 pub spec fn loses_no_edit(saved: Details, shown: Details, typed: Details, latest: Details) -> Bool {

@@ -60,7 +60,10 @@ view Form(saved: read Truck? = none, on.save: Details, children: view()) {
   var free_minutes: FreeMinutes? = saved?.terms.free_minutes else usual_free_minutes
   var hourly_fee: HourlyFee? = saved?.terms.hourly_fee else usual_hourly_fee
 
-  live in_the_way = truck.in_the_way(dock.at_doors, @door, saved)
+  // If another tab moves the truck, it stays there unless a new door is typed here.
+  var door_shown: Door? = saved?.door
+  live door_to_save = truck.newest(saved?.door, @door_shown, @door)
+  live in_the_way = truck.in_the_way(dock.at_doors, @door_to_save, saved)
   live arrival = saved?.stay.arrival() else clock.now
 
   fn details() -> Details? {

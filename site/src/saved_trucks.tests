@@ -1,5 +1,5 @@
-import test_tabs { css, open_tab, wait }
-import ./helpers { faces, tap }
+import test_tabs { BrowserTab, css, open_tab, wait }
+import ./helpers { at_door, faces, tap }
 
 with test_tabs
 
@@ -23,4 +23,60 @@ test "a tap that couldn't be saved is saved once there's room" {
   wait(10s)
   tab.reload()
   expect faces(tab, 1) == ["0:47:00", "0:07:12", "0:04:00"]
+}
+
+type Change =
+  | check_in
+  | tap
+  | reason
+  | undo
+  | release
+  | correction
+  | delete
+  | clear_samples
+  | new_shift
+
+fn make(tab: BrowserTab, change: Change) {
+  match change {
+    :check_in => {
+      tab.click("Check in")
+      tab.type("Carrier", "A")
+      tab.click("Start the clock")
+    }
+    :tap => tap(tab, 2, :driver)
+    :reason => tab.click(at_door(2, ".reason", text: "No crew"))
+    :undo => tab.click("Undo at door 2")
+    :release => for button in ["Release door 2", "Close"] { tab.click(button) }
+    :correction => helpers.correct(tab, 2, "Door", "9")
+    :delete => {
+      tab.click(at_door(2, ".name"))
+      for button in ["Delete", "Delete it"] { tab.click(button) }
+    }
+    :clear_samples => tab.click("Clear samples")
+    :new_shift => for button in ["Shift", "Start a new shift", "Start it", "Doors"] {
+      tab.click(button)
+    }
+  }
+}
+
+// A second tab shows what has been saved.
+fn is_all_saved(tab: BrowserTab, witness: BrowserTab) -> Bool {
+  dock = css(".score, .strip, .reason[aria-pressed=true]")
+  tab.texts(dock) == witness.texts(dock)
+}
+
+test "any change has a warning for just as long as it's unsaved, and is saved when it can be" {
+  set_time_limit(120s)
+  (tab, witness) = (open_tab("/"), open_tab("/"))
+  tab.set_storage_full(true)
+  change = Change.all[each(0..Change.all.size)]
+  make(tab, change)
+  wait(12s)
+  needs_room = change is not (:delete | :clear_samples)
+  if needs_room { tab.click("Dismiss") }
+  expect is_all_saved(tab, witness) == not needs_room
+  expect tab.has_text(css("body"), "saved") == needs_room
+  tab.set_storage_full(false)
+  wait(6s)
+  expect is_all_saved(tab, witness) and not tab.has_text(css("body"), "saved")
 }

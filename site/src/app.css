@@ -6,9 +6,9 @@ footer {
   position: sticky;
   bottom: 0;
   z-index: 5;
-  display: flex;
+  display: grid;
+  grid-template-columns: minmax(0, 1fr) auto;
   align-items: center;
-  justify-content: space-between;
   gap: 12px;
   padding: 6px max(10px, 50% - var(--page-width) / 2 + 10px);
   border-top: 1px solid var(--raised);

@@ -11,6 +11,7 @@ import ./saved_trucks
 import ./scoreboard { Scoreboard }
 import ./sheets
 import ./shift_review { ShiftReview }
+import ./warnings { Warnings }
 
 // A dock's signal is poor, so the page opens without one.
 const config = site.Config {
@@ -60,6 +61,7 @@ view Page() {
       </tabs.Panel>
     </main>
     <footer>
+      <Warnings/>
       <tabs.Tabs
         id="screens"
         aria-label="Screens"

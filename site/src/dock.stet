@@ -24,6 +24,19 @@ pub live shift_start = @desk.value.shift_start else @trucks.map(it => it.stay.ar
 pub live shift_trucks = shift.trucks_since(@trucks, @shift_start else 0)
 pub live score = shift.score(@shift_trucks, @shift_start else 0, clock.now)
 
+pub live has_failed_to_save = saved_trucks.has_failed or @desk.has_failed
+
+// Storage would only try again at the next change, which may never come.
+task save_again {
+  run while @has_failed_to_save
+
+  loop {
+    await sleep(5s)
+    if saved_trucks.has_failed { saved_trucks.save_again() }
+    if @desk.has_failed { @desk.set(@desk.value) }
+  }
+}
+
 task welcome {
   run while not saved_trucks.is_loading
 

@@ -7,6 +7,7 @@ import ./truck { Details, Truck }
 live records = storage.records<Truck>("trucks")
 
 pub live is_loading = @records.is_loading
+pub live has_failed = @records.has_failed
 pub live unreadable_count = @records.unreadable.size
 
 pub fn all() -> List<Truck> { @records.all.values() }
@@ -23,3 +24,6 @@ pub fn change_stay(id: Str, make_change: pure fn(edit Stay)) {
 }
 
 pub fn remove(truck: Truck) { @records.remove(truck.id) }
+
+// Any write also saves the changes that failed before it. No truck has this key.
+pub fn save_again() { @records.remove("") }

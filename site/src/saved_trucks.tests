@@ -59,8 +59,9 @@ fn make(tab: BrowserTab, change: Change) {
   }
 }
 
-// A second tab shows what has been saved.
+// A second tab shows what has been saved. On a full phone it isn't told of changes, so it reloads.
 fn is_all_saved(tab: BrowserTab, witness: BrowserTab) -> Bool {
+  witness.reload()
   dock = css(".score, .strip, .reason[aria-pressed=true]")
   tab.texts(dock) == witness.texts(dock)
 }

@@ -89,3 +89,10 @@ test "a name can't break the download's columns, or run as a formula" {
   expect row.size == 10 and row[9].starts_with("'=Müller")
   expect tab.downloads()[0].body.starts_with("\u{feff}")
 }
+
+test "the log says when a truck is missing from it" {
+  tab = open_tab("/")
+  tab.click("Log")
+  tab.store_file("trucks/sample-RW-9302", "nonsense".bytes)
+  expect download_rows(tab).size == 1 and tab.has_text(css("body"), "couldn't be read")
+}

@@ -1,0 +1,96 @@
+"""Opens the built site in Chromium, for the faults that Stet's page tests can't cause."""
+import functools
+import http.server
+import json
+import os
+import shutil
+import subprocess
+import tempfile
+import threading
+import time
+
+
+class QuietHandler(http.server.SimpleHTTPRequestHandler):
+    def log_message(self, *_):
+        pass
+
+
+class Tab:
+    """The one tab of a fresh browser, which `test` closes when it ends."""
+
+    def __init__(self, test):
+        handler = functools.partial(QuietHandler, directory=os.environ["SITE"])
+        server = http.server.ThreadingHTTPServer(("127.0.0.1", 0), handler)
+        threading.Thread(target=server.serve_forever, daemon=True).start()
+        test.addCleanup(server.server_close)
+        test.addCleanup(server.shutdown)
+        self.address = f"http://127.0.0.1:{server.server_port}/"
+
+        profile = tempfile.mkdtemp()
+        test.addCleanup(shutil.rmtree, profile, ignore_errors=True)
+        command = [os.environ.get("CHROME_PATH", "chromium"), "--headless"]
+        command += ["--remote-debugging-pipe", f"--user-data-dir={profile}"]
+        if os.environ.get("STET_NO_BROWSER_SANDBOX"):
+            command.append("--no-sandbox")
+
+        # Chromium reads commands from descriptor 3, answers on 4, and ends when they're closed.
+        shell = ["sh", "-c", 'exec "$@" 3<&0 4>&1 >/dev/null 2>&1', "sh"]
+        pipes = dict(stdin=subprocess.PIPE, stdout=subprocess.PIPE, bufsize=0)
+        self.browser = subprocess.Popen(shell + command, **pipes)
+        test.addCleanup(self.browser.communicate)
+
+        self.calls, self.unread, self.session = 0, b"", {}
+        target = self.call("Target.createTarget", url="about:blank")
+        self.session = self.call("Target.attachToTarget", flatten=True, **target)
+        self.call("Page.enable")
+
+    def call(self, method, **params):
+        self.calls += 1
+        request = dict(id=self.calls, method=method, params=params, **self.session)
+        self.browser.stdin.write(json.dumps(request).encode() + b"\0")
+        while True:
+            while b"\0" not in self.unread:
+                more = self.browser.stdout.read(65536)
+                assert more, "Chromium ended, or couldn't start"
+                self.unread += more
+            message, self.unread = self.unread.split(b"\0", 1)
+            reply = json.loads(message)
+            if reply.get("id") == self.calls:
+                assert "result" in reply, reply
+                return reply["result"]
+
+    def run(self, script):
+        reply = self.call("Runtime.evaluate", expression=script, returnByValue=True)
+        assert "exceptionDetails" not in reply, reply
+        return reply["result"].get("value")
+
+    def wait_until(self, script):
+        deadline = time.monotonic() + 30
+        while not self.run(f"Boolean({script})"):
+            assert time.monotonic() < deadline, f"{script} stayed false on: {self.text()}"
+            time.sleep(0.05)
+
+    def visit(self, fault=""):
+        """Loads the page, after running the script `fault` in it."""
+        added = self.call("Page.addScriptToEvaluateOnNewDocument", source=fault + ";")
+        self.run("window.isOld = true")
+        self.call("Page.navigate", url=self.address)
+        self.wait_until("!window.isOld && document.querySelector('footer')")
+        self.call("Page.removeScriptToEvaluateOnNewDocument", **added)
+
+    def text(self):
+        return " ".join(self.run("document.body.innerText").split())
+
+    def wait_for_text(self, text):
+        self.wait_until(f"document.body.innerText.includes({json.dumps(text)})")
+
+    def click(self, label):
+        """Presses the first button whose name begins with `label`."""
+        button = f"""[...document.querySelectorAll("button")]
+            .find(it => (it.ariaLabel ?? it.textContent).startsWith({json.dumps(label)}))"""
+        self.wait_until(button)
+        self.run(f"{button}.click()")
+
+    def wait_until_saved(self):
+        """The page objects to being left until its changes are on disk."""
+        self.wait_until("dispatchEvent(new Event('beforeunload', { cancelable: true }))")

@@ -22,5 +22,14 @@ class DeviceFaults(unittest.TestCase):
         tab.wait_for_text("Kestrel")
         self.assertNotIn("couldn't be read", tab.text())
 
+    def test_every_screen_owns_up_to_a_refused_read_and_no_sample_is_added(self):
+        tab = Tab(self)
+        tab.visit(REFUSE_READS)
+        for screen, words in [("Shift", "This shift"), ("Log", "Released"), ("Doors", "backs up")]:
+            tab.click(screen)
+            tab.wait_for_text(words)
+            tab.wait_for_text("couldn't be read")
+            self.assertNotIn("sample", tab.text())
+
 
 unittest.main()

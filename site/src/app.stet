@@ -29,6 +29,11 @@ const config = site.Config {
 claim before saved_trucks.remove(gone) { gone.is_sample or dialog.confirm returned true }
 claim before dock.set_shift_start(at) { dialog.confirm returned true and clock.has_just_read(at) }
 
+// A truck is only added at a door that was found free, or to a dock that's known to be empty.
+claim before saved_trucks.add(added) {
+  dock.was_found_free(added.door) or saved_trucks.is_surely_empty returned true
+}
+
 table Screen | label: Str {
   doors      | "Doors"
   shift      | "Shift"

@@ -88,7 +88,7 @@ fn insist_on_free(door: Door, mover: Truck?) {
   }
 }
 
-spec fn was_found_free(door: Door) -> Bool {
+pub spec fn was_found_free(door: Door) -> Bool {
   any truck.in_the_way(others, asked, _) returned none {
     saved_trucks.all returned others and asked == some(door)
   }

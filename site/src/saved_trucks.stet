@@ -12,6 +12,13 @@ pub live unreadable_count = @records.unreadable.size
 
 pub fn all() -> List<Truck> { @records.all.values() }
 
+// Unless this is true, a truck that isn't listed may still be saved.
+pub fn are_all_read() -> Bool {
+  not @is_loading and not @records.is_unavailable and @unreadable_count == 0
+}
+
+pub fn is_surely_empty() -> Bool { are_all_read() and @records.all.is_empty() }
+
 pub fn find(id: Str) -> Truck? { @records.all.get(id) }
 
 pub fn add(truck: Truck) { @records.set(truck.id, truck) }

@@ -81,3 +81,14 @@ test "any change has a warning for just as long as it's unsaved, and is saved wh
   wait(6s)
   expect is_all_saved(tab, witness) and not tab.has_text(css("body"), "saved")
 }
+
+test "every screen owns up to a damaged record, and none takes the dock for empty" {
+  tab = open_tab("/")
+  tab.click("Clear samples")
+  tab.store_file("trucks/acme", each("", "nonsense", `{"id":"acme"}`).bytes)
+  tab.store(:unsent, "desk", none)
+  tab.reload()
+  tab.click(each("Doors", "Shift", "Log"))
+  expect tab.is_visible("1 saved truck couldn't be read.")
+  expect not tab.is_visible("Every door is free") and not tab.has_text(css("body"), "sample")
+}

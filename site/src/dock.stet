@@ -41,11 +41,12 @@ task welcome {
   run while not saved_trucks.is_loading
 
   if @desk.value.has_seen_samples { return }
-  if @trucks.is_empty() { add_samples() }
+  add_samples()
   @desk.change(it => it.has_seen_samples = true)
 }
 
 pub fn add_samples() {
+  if not saved_trucks.is_surely_empty() { return }
   for sample in samples.trucks(clock.read()) { saved_trucks.add(sample) }
 }
 

@@ -6,11 +6,6 @@ import ./sheets
 import ./strip { Strip }
 
 pub view Doors() {
-  if saved_trucks.unreadable_count > 0 {
-    <p class="note" role="alert">
-      "{saved_trucks.unreadable_count.with_noun("saved truck", "saved trucks")} couldn't be read."
-    </p>
-  }
   if dock.trucks.any(truck => truck.is_sample) {
     <p class="note">
       <span><b>"Whose wait is it?"</b> " Tap a side to give it the passing minutes."</span>
@@ -26,10 +21,12 @@ pub view Doors() {
 view AllClear() {
   <div class="all-clear">
     <Icon name={icons.warehouse}/>
-    <h2>"Every door is free"</h2>
+    <h2>
+      if saved_trucks.are_all_read() { "Every door is free" } else { "No trucks to show" }
+    </h2>
     <p>"Check a truck in as it backs up, and its clock starts."</p>
     <button class="primary" on.click={sheets.open(:check_in)}>"Check in a truck"</button>
-    if dock.trucks.is_empty() {
+    if saved_trucks.is_surely_empty() {
       <button class="ghost" on.click={dock.add_samples()}>"Try sample trucks"</button>
     }
   </div>

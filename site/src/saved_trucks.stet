@@ -7,6 +7,7 @@ import ./truck { Details, Truck }
 live records = storage.records<Truck>("trucks")
 
 pub live is_loading = @records.is_loading
+pub live is_unavailable = @records.is_unavailable
 pub live has_failed = @records.has_failed
 pub live unreadable_count = @records.unreadable.size
 
@@ -14,7 +15,7 @@ pub fn all() -> List<Truck> { @records.all.values() }
 
 // Unless this is true, a truck that isn't listed may still be saved.
 pub fn are_all_read() -> Bool {
-  not @is_loading and not @records.is_unavailable and @unreadable_count == 0
+  not @is_loading and not @is_unavailable and @unreadable_count == 0
 }
 
 pub fn is_surely_empty() -> Bool { are_all_read() and @records.all.is_empty() }

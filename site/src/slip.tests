@@ -1,5 +1,5 @@
 import test_tabs { css, open_tab, wait }
-import ./helpers { at_door, faces, score, tap }
+import ./helpers { acme_at, at_door, faces, nine_o_clock, score, store_truck, tap }
 
 with test_tabs
 
@@ -145,4 +145,15 @@ test "a copied timeline gives no reason where none was tapped" {
   tab.click(at_door(1, ".name"))
   tab.click("Copy")
   expect tab.copied() is some(text) and text.contains("AM  Waiting on warehouse, 5s\n")
+}
+
+test "a truck can't be put back once another has come and gone at its door" {
+  tab = open_tab("/")
+  tab.click("Release door 2")
+  wait(10m)
+  expect tab.is_visible("Put back at door 2")
+  var next = acme_at(2)
+  next.stay.release(nine_o_clock + 10 * 60)
+  store_truck(tab, next)
+  expect not tab.is_visible("Put back at door 2")
 }

@@ -114,3 +114,19 @@ pub proof fn putting_back_shares_no_door(trucks: [Truck], gone: Truck, now: Seco
   require can_put_back(trucks, gone, now)
   claim not shares_a_door(put_back(gone), trucks)
 }
+
+// The time since the release is added to the stay, so none of it may be another truck's.
+pub proof fn putting_back_charges_no_second_twice(
+  trucks: [Truck],
+  gone: Truck,
+  now: Second,
+  second: Second,
+) {
+  require can_put_back(trucks, gone, now)
+  require not was_there(gone, second, now) and was_there(put_back(gone), second, now)
+  claim not trucks.any(other => other.door == gone.door and was_there(other, second, now))
+}
+
+spec fn was_there(truck: Truck, second: Second, now: Second) -> Bool {
+  truck.stay.taps[0].at <= second < truck.stay.end(now)
+}

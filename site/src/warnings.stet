@@ -15,6 +15,8 @@ pub view Warnings() {
     </p>
   }
   if dock.has_failed_to_save {
-    <p role="alert">"Your latest changes aren't saved yet. Keep this page open, and free some space."</p>
+    <p role="alert">
+      "Your latest changes aren't saved yet. Keep this page open, and free some space."
+    </p>
   }
 }

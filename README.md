@@ -38,7 +38,7 @@ The claims are in site/src, and promises.stet is the place to start. A proof cov
 - A timeline's lines are in order of time. A time at which free time ran out is found just when the truck is over.
 - The score is the sum of every truck's tallies since the shift began, and each side's reasons add up to it.
 - A correction changes only the details that were typed. It loses no tap, and never makes a real truck a sample.
-- A door is judged taken just when another truck is at it, except that a released truck may be corrected to any door. A release can be taken back just when it's at most 15 minutes old and the door is free. A check-in, correction or putting back that's allowed gives the truck no door that another has.
+- A door is judged taken just when another truck is at it, except that a released truck may be corrected to any door. A release can be taken back just when it's at most 15 minutes old and no truck has been at the door since, so it charges no second that another truck spent there. A check-in, correction or putting back that's allowed gives the truck no door that another has.
 
 ### Proved of the page's handlers
 
@@ -74,7 +74,7 @@ If two tabs save at the very same moment, the later change to a truck wins, and 
 - Waiting before the appointment uses no free time, but still counts in the tallies and the score.
 - A stay runs from check-in to release. A truck's details can be corrected at any time, which reworks its fee, but the times of its taps can't.
 - A reason covers the whole of the running tap, and Undo takes back the two together. Tapping the reason again removes it. Another reason within a minute corrects it, and a later one starts a new line of the timeline, which Undo treats as a tap.
-- A release can be taken back for 15 minutes, if the door is still free. The time between goes to the side that had the clock.
+- A release can be taken back for 15 minutes, if the door has stayed free. The time between goes to the side that had the clock.
 - A shift lasts until someone starts the next. A truck that's there for both is split between their scores.
 - If the phone's clock is set back, a stay waits at its last tap until the clock catches up.
 

@@ -8,7 +8,7 @@ import ./truck { Truck }
 
 // Leaves out the trucks that had gone by `start`, which can add nothing to the score.
 pub fn trucks_since(trucks: [Truck], start: Second) -> List<Truck> {
-  trucks.filter(truck => truck.stay.is_at_door() or truck.stay.end(start) > start)
+  trucks.filter(truck => not truck.stay.had_ended_by(start))
 }
 
 spec fn all_charged(trucks: [Truck], side: Side, start: Second, now: Second) -> Int {

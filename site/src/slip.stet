@@ -65,7 +65,7 @@ view Buttons(truck: Truck) {
     <button on.click={copy_text()}><Icon name={icons.clipboard}/>"Copy"</button>
     <button on.click={sheets.open(:correction(truck.id))}><Icon name={icons.pencil}/>"Edit"</button>
     <button on.click={delete()}><Icon name={icons.trash}/>"Delete"</button>
-    if can_put_back(dock.at_doors, truck, clock.now) {
+    if can_put_back(dock.trucks, truck, clock.now) {
       <button
         class="ghost put-back"
         on.click={

@@ -35,6 +35,8 @@ pub fn Stay.last_tap(self) -> Tap { @taps[@taps.size - 1] }
 
 pub fn Stay.is_at_door(self) -> Bool { @released is none }
 
+pub fn Stay.had_ended_by(self, time: Second) -> Bool { @released is some(at) and at <= time }
+
 // How far the stay has got. If the phone's clock is set back, it waits at the last tap.
 pub fn Stay.end(self, now: Second) -> Second {
   claim if @released is some(at) { result == at }

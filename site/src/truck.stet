@@ -121,10 +121,15 @@ pub fn in_the_way(trucks: [Truck], door: Door?, mover: read Truck?) -> Truck? {
 
 pub fn can_put_back(trucks: [Truck], gone: Truck, now: Second) -> Bool {
   spec is_recent = gone.stay.released is some(at) and now <= at + 15 * 60
-  claim result == (is_recent and not trucks.any(truck => occupies(truck, gone.door)))
+  spec was_followed = trucks.any(
+    truck => occupies(truck, gone.door)
+      or (truck.door == gone.door and truck.stay.end(now) > gone.stay.end(now))
+  )
+  claim result == (is_recent and not was_followed)
 
   released = gone.stay.released else return false
-  now - released <= seconds_to_put_back and occupant(trucks, gone.door) is none
+  now - released <= seconds_to_put_back
+    and trucks.all(truck => truck.door != gone.door or truck.stay.had_ended_by(released))
 }
 
 pub fn first_free_door(trucks: [Truck]) -> Door? {

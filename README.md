@@ -45,7 +45,7 @@ The claims are in site/src, and promises.stet is the place to start. A proof cov
 These claims are mostly in dock.stet and app.stet, and rest on Stet's experimental model of a page. They stop at the calls into saved_trucks.stet. That those write the record that they're given is only tested.
 
 - Undo and Redo write only the stay of the truck that they're called for. So they leave other doors alone, and keep a correction. That each button passes its own truck is only tested.
-- A check-in, a tap, a reason, a release and a new shift are dated by reading the phone's clock afresh, so never by the time from before it slept. No test covers this, since a test's page can't be put to sleep.
+- A check-in, a tap, a reason, a release and a new shift are dated by reading the phone's clock afresh, so never by the time from before it slept.
 - Putting a truck back first checks its rule again, against all the saved trucks and a fresh reading of the clock.
 - No handler deletes a real truck, or starts a new shift, without a yes in a dialog.
 

@@ -84,12 +84,15 @@ class Tab:
     def wait_for_text(self, text):
         self.wait_until(f"document.body.innerText.includes({json.dumps(text)})")
 
-    def click(self, label):
-        """Presses the first button whose name begins with `label`."""
+    def click(self, label, just_after=""):
+        """Presses the first button whose name begins with `label`.
+
+        No timer runs between the script `just_after` and the press.
+        """
         button = f"""[...document.querySelectorAll("button")]
             .find(it => (it.ariaLabel ?? it.textContent).startsWith({json.dumps(label)}))"""
         self.wait_until(button)
-        self.run(f"{button}.click()")
+        self.run(f"{just_after}; {button}.click()")
 
     def wait_until_saved(self):
         """The page objects to being left until its changes are on disk."""

@@ -8,6 +8,10 @@ REFUSE_READS = """IDBDatabase.prototype.transaction = () => {
     throw new DOMException("The connection was lost.", "UnknownError")
 }"""
 
+# The clock stands at 09:00, and moves only when the phone is said to have slept.
+HOLD_CLOCK = "window.phoneTime = new Date(2027, 2, 1, 9).getTime(); Date.now = () => phoneTime"
+AN_HOUR_ASLEEP = "phoneTime += 3600_000"
+
 
 class DeviceFaults(unittest.TestCase):
     def test_a_refused_read_is_not_taken_for_an_empty_dock(self):
@@ -30,6 +34,17 @@ class DeviceFaults(unittest.TestCase):
             tab.wait_for_text(words)
             tab.wait_for_text("couldn't be read")
             self.assertNotIn("sample", tab.text())
+
+    def test_a_press_just_after_waking_is_dated_by_the_new_time(self):
+        tab = Tab(self)
+        tab.visit(HOLD_CLOCK)
+        for button in ["Counting", "On driver", "On us", "Undo at door 1"]:
+            tab.click(button, just_after=AN_HOUR_ASLEEP)
+        tab.wait_for_text("Door 1: 1h back to “On driver”")
+        tab.click("Release door 1", just_after=AN_HOUR_ASLEEP)
+        tab.wait_for_text("Released")
+        self.assertIn("10:00 AM Working Counting 1h 10:15 AM Free time ran out", tab.text())
+        self.assertIn("11:00 AM Waiting on driver 3h 2:00 PM Released", tab.text())
 
 
 unittest.main()

@@ -46,5 +46,13 @@ class DeviceFaults(unittest.TestCase):
         self.assertIn("10:00 AM Working Counting 1h 10:15 AM Free time ran out", tab.text())
         self.assertIn("11:00 AM Waiting on driver 3h 2:00 PM Released", tab.text())
 
+    def test_putting_back_too_late_says_so(self):
+        tab = Tab(self)
+        tab.visit(HOLD_CLOCK)
+        tab.click("Release door 2")
+        tab.click("Put back at door 2", just_after=AN_HOUR_ASLEEP)
+        tab.wait_for_text("It's too late to put this truck back.")
+        self.assertIn("9:00 AM Released", tab.text())
+
 
 unittest.main()

@@ -5,6 +5,7 @@ import widgets/toasts
 import ./clock
 import ./dock
 import ./report
+import ./saved_trucks
 import ./sheets
 import ./sides { Side }
 import ./stay { Second }
@@ -61,18 +62,21 @@ view Buttons(truck: Truck) {
     }
   }
 
+  fn put_back() {
+    // Either the truck is put back, or she's told that it wasn't.
+    claim saved_trucks.change_stay called or toasts.show called
+    claim before sheets.close() { saved_trucks.change_stay called }
+
+    dock.put_back(truck.id)
+    sheets.close()
+  }
+
   <div class="buttons">
     <button on.click={copy_text()}><Icon name={icons.clipboard}/>"Copy"</button>
     <button on.click={sheets.open(:correction(truck.id))}><Icon name={icons.pencil}/>"Edit"</button>
     <button on.click={delete()}><Icon name={icons.trash}/>"Delete"</button>
     if can_put_back(dock.trucks, truck, clock.now) {
-      <button
-        class="ghost put-back"
-        on.click={
-          dock.put_back(truck.id)
-          sheets.close()
-        }
-      >
+      <button class="ghost put-back" on.click={put_back()}>
         <Icon name={icons.undo_2}/>
         "Put back at door {truck.door}"
       </button>

@@ -141,7 +141,8 @@ pub fn release(id: Str) {
   change_stay(id, it => it.release(now))
 }
 
-pub fn put_back(id: Str) {
+// Returns false, and does nothing, if it's too late.
+pub fn put_back(id: Str) -> Bool {
   // The button may have been drawn before the phone slept, so the rule is asked again.
   claim before change_stay(changed, _) {
     any truck.can_put_back(others, asked, at) returned true {
@@ -151,10 +152,10 @@ pub fn put_back(id: Str) {
     }
   }
 
-  gone = find(id) else return
-  if truck.can_put_back(saved_trucks.all(), gone, clock.read()) {
-    change_stay(id, it => it.resume())
-  }
+  gone = find(id) else return false
+  if not truck.can_put_back(saved_trucks.all(), gone, clock.read()) { return false }
+  change_stay(id, it => it.resume())
+  true
 }
 
 pub fn delete(gone: Truck) { saved_trucks.remove(gone) }

@@ -67,8 +67,11 @@ view Buttons(truck: Truck) {
     claim saved_trucks.change_stay called or toasts.show called
     claim before sheets.close() { saved_trucks.change_stay called }
 
-    dock.put_back(truck.id)
-    sheets.close()
+    if dock.put_back(truck.id) {
+      sheets.close()
+    } else {
+      toasts.show("It's too late to put this truck back.")
+    }
   }
 
   <div class="buttons">

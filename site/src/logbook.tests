@@ -96,3 +96,10 @@ test "the log says when a truck is missing from it" {
   tab.store_file("trucks/sample-RW-9302", "nonsense".bytes)
   expect download_rows(tab).size == 1 and tab.has_text(css("body"), "couldn't be read")
 }
+
+test "a search for March 20 doesn't find March 1" {
+  tab = open_tab("/")
+  tab.click("Log")
+  tab.type("Search by carrier, trailer or date", "Mar 20")
+  expect tab.count(css(".row-link")) == 0
+}

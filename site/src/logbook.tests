@@ -1,6 +1,7 @@
 import csv
-import test_tabs { BrowserTab, css, open_tab, wait }
-import ./helpers { acme_at, store_truck }
+import test_tabs { BrowserTab, css, open_blank_tab, open_tab, wait }
+import ./helpers { acme_at, nine_o_clock, store_truck }
+import ./stay { Stay }
 import ./truck { Truck }
 
 with test_tabs
@@ -102,4 +103,35 @@ test "a search for March 20 doesn't find March 1" {
   tab.click("Log")
   tab.type("Search by carrier, trailer or date", "Mar 20")
   expect tab.count(css(".row-link")) == 0
+}
+
+fn search(tab: BrowserTab, typed: Str) -> List<Text> {
+  tab.type("Search by carrier, trailer or date", typed)
+  tab.texts(css("td.wide-only"))
+}
+
+test "each day of a month finds just its own truck, and part of a trailer finds them all" {
+  set_time_limit(120s)
+  tab = open_blank_tab()
+  tab.set_language(each("en-US", "en-GB"))
+  tab.visit("/")
+  tab.click("Clear samples")
+
+  // A truck's door is its day, and its trailer has every digit.
+  for day in 1..=31 {
+    var stay = Stay(:working, nine_o_clock + (day - 1) * 86_400)
+    stay.release(stay.arrival() + 60)
+    store_truck(tab, Truck { ..acme_at(day), trailer: "T-1234567890", stay })
+  }
+
+  tab.click("Log")
+  for day in 1..=31 {
+    for typed in ["Mar {day}", "{day} mar 2027", "Mar {day}, 2027", "acme 456 mar {day}"] {
+      expect search(tab, typed) == ["{day}"]
+    }
+  }
+
+  for typed in ["45", "acme 45", "t-12 mar", "mar 2027"] {
+    expect search(tab, typed).size == 25 and tab.has_text(css("main"), "of 31")
+  }
 }

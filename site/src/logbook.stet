@@ -1,6 +1,7 @@
 // The trucks that have gone, for the argument that comes weeks later.
 import browser
 import fields
+import text_search
 import extra/data_table
 import ./dock
 import ./free_time { Usd }
@@ -40,12 +41,38 @@ fn entry_for(truck: Truck) -> Entry? {
   }
 }
 
+// The table finds each typed word anywhere in a row, so "Mar 20" would find "Mar 1, 2027". Where a
+// search relies on the date, a number that could be a day has to be found whole.
+fn is_on_another_day(entry: Entry, typed: [Text]) -> Bool {
+  days = typed
+    .map(word => word.replace(",", ""))
+    .filter(word => word.size <= 2 and word.parse_digits(10) is not none)
+  if days.is_empty() { return false }
+
+  names = "{entry.carrier} {entry.trailer}"
+  relies_on_date = typed.any(word => not text_search.contains(names, word))
+  relies_on_date and not days.all(day => numbers_in("{names} {entry.date}").has(day))
+}
+
+fn numbers_in(text: Str) -> List<Text> {
+  var digits = ""
+  for byte in text.bytes {
+    digits.push(if byte.is_digit() { byte } else { ' ' })
+  }
+
+  digits.words().list().map(number => "{number}")
+}
+
 fn download() {
   Files.download(File([spreadsheet.of_released(dock.trucks)], "dock-log.csv"))
 }
 
 pub view Logbook() {
+  var query = data_table.Query {}
+
   live entries = dock.trucks.filter_map(entry_for)
+  live typed = @query.search_words()
+  live rows = @entries.filter(entry => not is_on_another_day(entry, @typed))
   live columns = [
     data_table.column("carrier", "Carrier", also_shows: ["trailer", "date"]),
     data_table.column("arrived", "Arrived", searchable: false),
@@ -54,7 +81,14 @@ pub view Logbook() {
     data_table.column("driver", "On driver", searchable: false),
     data_table.column("fee", "Fee", cell_class: "card-top", searchable: false),
   ]
-  live table = data_table.table(@entries, entry => entry.id, @columns, default_sort: "-arrived")
+  live table = data_table.table(
+    @rows,
+    entry => entry.id,
+    @columns,
+    query: @query,
+    default_sort: "-arrived",
+    on.query: @query = value,
+  )
 
   <div class="logbook">
     <header>

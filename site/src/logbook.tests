@@ -113,7 +113,8 @@ fn search(tab: BrowserTab, typed: Str) -> List<Text> {
 test "each day of a month finds just its own truck, and part of a trailer finds them all" {
   set_time_limit(120s)
   tab = open_blank_tab()
-  tab.set_language(each("en-US", "en-GB"))
+  (language, comma) = each(("en-US", ","), ("en-GB", ""))
+  tab.set_language(language)
   tab.visit("/")
   tab.click("Clear samples")
 
@@ -126,7 +127,7 @@ test "each day of a month finds just its own truck, and part of a trailer finds 
 
   tab.click("Log")
   for day in 1..=31 {
-    for typed in ["Mar {day}", "{day} mar 2027", "Mar {day}, 2027", "acme 456 mar {day}"] {
+    for typed in ["Mar {day}", "{day} mar 2027", "Mar {day}{comma} 2027", "acme 456 mar {day}"] {
       expect search(tab, typed) == ["{day}"]
     }
   }

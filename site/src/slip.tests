@@ -1,5 +1,5 @@
 import test_tabs { css, open_tab, wait }
-import ./helpers { acme_at, at_door, faces, nine_o_clock, score, store_truck, tap }
+import ./helpers { acme_at, at_door, correct, faces, nine_o_clock, score, store_truck, tap }
 
 with test_tabs
 
@@ -156,4 +156,11 @@ test "a truck can't be put back once another has come and gone at its door" {
   next.stay.release(nine_o_clock + 10 * 60)
   store_truck(tab, next)
   expect not tab.is_visible("Put back at door 2")
+}
+
+test "an appointment in another year says which" {
+  tab = open_tab("/")
+  correct(tab, 2, "Appointment", "2028-03-01T07:35")
+  tab.click("Release door 2")
+  expect tab.texts(css(".lines li")).last() == "Mar 1, 2028, 7:35 AM Appointment"
 }

@@ -19,11 +19,15 @@ pub fn time_of_day(at: Second) -> Text { locale.moment_time(Moment.from_seconds(
 
 pub fn date(at: Second) -> Text { locale.moment_date(Moment.from_seconds(at)) }
 
-// Names the day too, unless it's the one that `nearby` is on.
+// Names the day and the year too, unless they're those of `nearby`.
 pub fn time_near(at: Second, nearby: Second) -> Text {
   if date(at) == date(nearby) { return time_of_day(at) }
+  if year(at) is none or year(at) != year(nearby) { return "{date(at)}, {time_of_day(at)}" }
   "{locale.moment_date(Moment.from_seconds(at), :month_and_day)}, {time_of_day(at)}"
 }
+
+// This is none if the browser doesn't know its time zone.
+fn year(at: Second) -> Int? { locale.local_date(Moment.from_seconds(at))?.year }
 
 pub fn money(amount: Usd) -> Text { locale.money(amount, "USD") }
 

@@ -1,10 +1,14 @@
 import messages
 import ./helpers { nine_o_clock }
 
-test "no two days within three years are written alike" with Intl = messages.English {} {
+const zones: List<Duration?> = [none, -10h, 0s]
+
+test "no two days within three years are written alike" {
   var written = Set<Text>()
-  for day in -1100..=1100 {
-    written.add(time_near(nine_o_clock + day * 86_400, nine_o_clock))
+  with Intl = messages.English { offset: zones[each(0..3)] } {
+    for day in -1100..=1100 {
+      written.add(time_near(nine_o_clock + day * 86_400, nine_o_clock))
+    }
   }
 
   expect written.size == 2201

@@ -12,6 +12,8 @@ REFUSE_READS = """IDBDatabase.prototype.transaction = () => {
 HOLD_CLOCK = "window.phoneTime = new Date(2027, 2, 1, 9).getTime(); Date.now = () => phoneTime"
 AN_HOUR_ASLEEP = "phoneTime += 3600_000"
 
+NOTE_ASKING = "StorageManager.prototype.persist = async () => (window.wasAsked = true)"
+
 
 class DeviceFaults(unittest.TestCase):
     def test_a_refused_read_is_not_taken_for_an_empty_dock(self):
@@ -53,6 +55,22 @@ class DeviceFaults(unittest.TestCase):
         tab.click("Put back at door 2", just_after=AN_HOUR_ASLEEP)
         tab.wait_for_text("It's too late to put this truck back.")
         self.assertIn("9:00 AM Released", tab.text())
+
+    def test_the_browser_is_asked_not_to_evict_a_real_truck(self):
+        tab = Tab(self)
+        tab.visit(NOTE_ASKING)
+        tab.wait_for_text("Kestrel")
+        self.assertIsNone(tab.run("window.wasAsked"))
+        check_in(tab, "Acme")
+        tab.wait_until("window.wasAsked")
+
+
+def check_in(tab, carrier):
+    tab.click("Check in")
+    tab.wait_until("document.activeElement.matches('dialog input')")
+    tab.call("Input.insertText", text=carrier)
+    tab.click("Start the clock")
+    tab.wait_for_text(carrier)
 
 
 unittest.main()

@@ -64,6 +64,7 @@ pub fn check_in(details: Details, side: Side) {
 
   insist_on_free(details.door, none)
   saved_trucks.add(Truck(page.uuid(), details, Stay(side, clock.read())))
+  saved_trucks.ask_to_keep()
 }
 
 // `shown` is what the form opened with. Another tab may have corrected the truck since.

@@ -1,5 +1,6 @@
 // The trucks that this browser keeps, each in a record of its own. The records are private, so
 // every write is a call of a function here, which the claims in dock.stet and app.stet can name.
+import browser
 import storage
 import ./stay { Stay }
 import ./truck { Details, Truck }
@@ -35,3 +36,12 @@ pub fn remove(truck: Truck) { @records.remove(truck.id) }
 
 // Any write also saves the changes that failed before it. No truck has this key.
 pub fn save_again() { @records.remove("") }
+
+// A browser that's short of space may erase the log unless it has agreed to keep it. Some put that
+// question to the person, so it's asked only once there's a real truck to lose.
+pub action ask_to_keep() {
+  skip if running
+
+  if not window.is_secure_context { return }
+  _ = await navigator.storage.persist() catch _ { return }
+}

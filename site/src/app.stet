@@ -31,7 +31,7 @@ claim before dock.set_shift_start(at) { dialog.confirm returned true and clock.h
 
 // A truck is only added at a door that was found free, or to a dock that's known to be empty.
 claim before saved_trucks.add(added) {
-  dock.was_found_free(added.door) or saved_trucks.is_surely_empty returned true
+  dock.was_found_free(added.door, none) or saved_trucks.is_surely_empty returned true
 }
 
 table Screen | label: Str {

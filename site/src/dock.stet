@@ -59,7 +59,7 @@ pub fn start_shift() { set_shift_start(clock.read()) }
 fn set_shift_start(at: Second) { @desk.change(it => it.shift_start = at) }
 
 pub fn check_in(details: Details, side: Side) {
-  claim before saved_trucks.add(added) { was_found_free(added.door) }
+  claim before saved_trucks.add(added) { was_found_free(added.door, none) }
   claim before saved_trucks.add(added) { clock.has_just_read(added.stay.arrival()) }
 
   insist_on_free(details.door, none)
@@ -69,7 +69,10 @@ pub fn check_in(details: Details, side: Side) {
 
 // `shown` is what the form opened with. Another tab may have corrected the truck since.
 pub fn correct(id: Str, shown: Details, typed: Details) {
-  claim before saved_trucks.correct(_, saved) { was_found_free(saved.door) }
+  claim before saved_trucks.correct(_, saved) {
+    any find(sought) returned mover { sought == id and was_found_free(saved.door, mover) }
+  }
+
   claim before saved_trucks.correct(changed, saved) {
     any find(sought) returned some(latest) {
       sought == id
@@ -90,14 +93,15 @@ fn insist_on_free(door: Door, mover: Truck?) {
   }
 }
 
-pub spec fn was_found_free(door: Door) -> Bool {
-  any truck.in_the_way(others, asked, _) returned none {
-    saved_trucks.all returned others and asked == some(door)
+pub spec fn was_found_free(door: Door, mover: Truck?) -> Bool {
+  any truck.in_the_way(others, asked, asker) returned none {
+    saved_trucks.all returned others and asked == some(door) and asker == mover
   }
 }
 
 pub fn tap(id: Str, side: Side) {
   claim before Stay.tap(_, _, at) { clock.has_just_read(at) }
+  claim before change_stay(changed, _) { changed == id }
 
   now = clock.read()
   change_stay(id, it => it.tap(side, now))
@@ -105,6 +109,7 @@ pub fn tap(id: Str, side: Side) {
 
 pub fn toggle_reason(id: Str, reason: Reason) {
   claim before Stay.toggle_reason(_, _, at) { clock.has_just_read(at) }
+  claim before change_stay(changed, _) { changed == id }
 
   now = clock.read()
   change_stay(id, it => it.toggle_reason(reason, now))
@@ -137,6 +142,7 @@ pub fn redo(id: Str, before: Stay) -> Bool {
 
 pub fn release(id: Str) {
   claim before Stay.release(_, at) { clock.has_just_read(at) }
+  claim before change_stay(changed, _) { changed == id }
 
   now = clock.read()
   change_stay(id, it => it.release(now))

@@ -90,6 +90,9 @@ pub data Line { at: Second, event: Event }
 
 pub fn lines(stay: Stay, terms: Terms, now: Second) -> List<Line> {
   claim every index in 1..result.size { result[index - 1].at <= result[index].at }
+  claim every stretch in stretches(stay, now) {
+    result.has(Line { at: stretch.from, event: :stretch(stretch) })
+  }
 
   var found: List<Line> = [
     Line { at: stay.arrival(), event: :milestone(:arrived) },

@@ -102,6 +102,7 @@ pub spec fn was_found_free(door: Door, mover: Truck?) -> Bool {
 pub fn tap(id: Str, side: Side) {
   claim before Stay.tap(_, _, at) { clock.has_just_read(at) }
   claim before change_stay(changed, _) { changed == id }
+  claim never uses Storage.set_file except [change_stay]
 
   now = clock.read()
   change_stay(id, it => it.tap(side, now))
@@ -110,6 +111,7 @@ pub fn tap(id: Str, side: Side) {
 pub fn toggle_reason(id: Str, reason: Reason) {
   claim before Stay.toggle_reason(_, _, at) { clock.has_just_read(at) }
   claim before change_stay(changed, _) { changed == id }
+  claim never uses Storage.set_file except [change_stay]
 
   now = clock.read()
   change_stay(id, it => it.toggle_reason(reason, now))
@@ -143,6 +145,7 @@ pub fn redo(id: Str, before: Stay) -> Bool {
 pub fn release(id: Str) {
   claim before Stay.release(_, at) { clock.has_just_read(at) }
   claim before change_stay(changed, _) { changed == id }
+  claim never uses Storage.set_file except [change_stay]
 
   now = clock.read()
   change_stay(id, it => it.release(now))

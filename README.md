@@ -9,6 +9,19 @@ It's written in Stet, and has no server. Stet's pages are experimental, and this
     stet prove          # proves the claims
     stet release        # writes the site to site/dist
 
+## Questions for the owner
+
+The brief doesn't settle these, and each can cost something.
+
+1. **Should Undo take back a reason by itself?** Today it takes back the whole running tap. So brushing a reason and pressing Undo moves all of that tap's minutes to the side before. A notice says so, but its Redo lasts ten seconds, and ends at the next Undo or Release at any door.
+2. **Should an old reason be fixed for good?** Taking a reason off and tapping another relabels the whole running tap, however long it is. It could start a new line instead, but then a wrong reason couldn't be mended late.
+3. **Should the first side be correctable?** A truck starts on Working unless she picks another, and neither Undo nor Edit can change that. Those minutes use free time even if the wait was the driver's.
+4. **Should samples be kept out of the record?** Until they're cleared, they count in the score, the log and the CSV, unmarked. Clear samples doesn't ask, even about one that she has renamed and used as a real truck.
+5. **Should a closed form keep what was typed?** Escape, a swipe or a tap outside it drops its entries.
+6. **Should the timeline say that part of a minute is free?** It shows 16m 15s over at $75 an hour as $20.00, where a driver would work out $20.31.
+7. **Should the page warn about the phone's clock?** Releasing a truck while the clock is set back loses up to the whole of its running tap. When daylight saving ends, the lengths are right, but 1:10 AM can follow 1:50 AM with no zone named.
+8. **Is more than one window in use at once?** Two taps on one truck within about 10 ms lose one, and two check-ins can then share a door. Allowing only one window to make changes would stop that.
+
 ## Using it
 
 The first visit has sample trucks to play with. **Clear samples** removes just those, even if they've been edited.
@@ -20,7 +33,9 @@ The first visit has sample trucks to play with. **Clear samples** removes just t
 
 **Shift** splits the score by reason, and starts a new shift. **Log** finds any released truck's timeline, and downloads them all as CSV.
 
-The clocks run on while the page is closed, and after one visit it opens without a network. Everything is kept in that browser alone, so download the log now and then.
+The clocks run on while the page is closed, and after one visit it opens without a network. Everything is kept in that browser alone. Each check-in asks it not to erase the log when it's short of space, but it may say no, so download the log now and then.
+
+The bottom bar warns for as long as a saved truck can't be read, or a change can't be saved. Saving is tried again every five seconds.
 
 ## The rules
 
@@ -35,18 +50,21 @@ The claims are in site/src, and promises.stet is the place to start. A proof cov
 - Undo hands all of the last tap's time to the side before it, and changes no other tally of that truck's, unless the phone's clock has been set back to before that tap. A tap that's undone leaves no trace.
 - A fee is for the whole minutes over, rounded down to the cent. So it's never for more than the time over, and falls short of it by less than a minute and a cent.
 - Passing time changes none of a released truck's tallies, nor its fee.
-- A timeline's lines are in order of time. A time at which free time ran out is found just when the truck is over.
+- A timeline has a line for every stretch, and its lines are in order of time. A time at which free time ran out is found just when the truck is over.
 - The score is the sum of every truck's tallies since the shift began, and each side's reasons add up to it.
 - A correction changes only the details that were typed. It loses no tap, and never makes a real truck a sample.
 - A door is judged taken just when another truck is at it, except that a released truck may be corrected to any door. A release can be taken back just when it's at most 15 minutes old and no truck has been at the door since, so it charges no second that another truck spent there. A check-in, correction or putting back that's allowed gives the truck no door that another has.
 
 ### Proved of the page's handlers
 
-These claims are mostly in dock.stet and app.stet, and rest on Stet's experimental model of a page. They stop at the calls into saved_trucks.stet. That those write the record that they're given is only tested.
+These claims are mostly in dock.stet and app.stet, and rest on Stet's experimental model of a page. They stop at the calls into saved_trucks.stet. That those read and write the record that they're asked for is only tested.
 
 - Undo and Redo write only the stay of the truck that they're called for. So they leave other doors alone, and keep a correction. That each button passes its own truck is only tested.
+- A tap, a reason and a release change no other truck's stay.
+- Saving an Edit form writes each detail that differs from what it opened with, and keeps the latest value of every other, so it doesn't take back another tab's correction. That the form remembers what it opened with is only tested.
 - A check-in, a tap, a reason, a release and a new shift are dated by reading the phone's clock afresh, so never by the time from before it slept.
-- Putting a truck back first checks its rule again, against all the saved trucks and a fresh reading of the clock.
+- Putting a truck back first checks its rule again, against all the saved trucks and a fresh reading of the clock. If it's refused, a notice is shown and the timeline stays open.
+- No handler adds a truck unless it has found its door free, or has asked whether the dock is surely empty and been told yes. That the answer is no after a failed read is only tested.
 - No handler deletes a real truck, or starts a new shift, without a yes in a dialog.
 
 ### Checked at run time
@@ -54,15 +72,19 @@ These claims are mostly in dock.stet and app.stet, and rest on Stet's experiment
 - Each check-in and correction checks its door against all the saved trucks just before it's saved, and panics if it's taken. It's proved that this check comes first, and tested that the form refuses such a door before it gets that far.
 - A saved truck is refused as it's read if it has no arrival, or its times run backward.
 
-If two tabs save at the very same moment, the later change to a truck wins, and two trucks can share a door.
+If two tabs save at the very same moment, the later change to a truck wins, and two trucks can share a door. So can a truck that's checked in while the one at its door can't be read.
+
+A record that's been altered by hand to a date over 18,000 years away isn't refused, and breaks the log or its download. The page can't write such a date.
 
 ### Only tested
 
 - The log and its CSV keep every released truck, from every shift.
+- A search for a day finds no other day's trucks, unless their carrier or trailer has what was typed.
+- The warnings about reading and saving, saving again, and asking the browser to keep the log.
 - The usual terms, and the terms that a carrier's suggestion brings back.
 - Redo is offered for ten seconds, brings the tap back, and is refused if the stay has changed since.
-- Samples are added only to an empty dock, and Clear samples removes them all.
-- The exact second at which free time ran out, which lines a timeline has, and which reason gets which minutes.
+- Clear samples removes all the samples.
+- The exact second at which free time ran out, which milestones a timeline has, and which reason gets which minutes.
 - Everything that the page draws, copies and downloads, which button calls which rule, saving, and using two tabs. dock.tests plays two tabs against a model that counts each second.
 - Opening without a network, in the simulated browser.
 
@@ -86,6 +108,8 @@ If two tabs save at the very same moment, the later change to a truck wins, and 
 | For proofs alone | meaning, promises |
 | The state | dock, saved_trucks, clock, samples |
 | The wording | words, report, spreadsheet |
-| The views | app, scoreboard, doors, strip, sheets, slip, truck_form, shift_review, logbook |
+| The views | app, scoreboard, doors, strip, sheets, slip, truck_form, shift_review, logbook, warnings |
+
+test/device_faults.py opens the built site in Chromium, to refuse its reads and put it to sleep, which a page test can't do. `stet test --scripts` runs it, and it needs Python 3.
 
 The page uses Stet's look, icons, dialogs, toasts, tabs, combobox and data table. It leaves out extra/undo, which keeps whole copies of a document in memory. A stay is already its own history, so Undo just drops the last tap, and still works after a reload.

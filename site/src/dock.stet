@@ -75,14 +75,14 @@ pub fn correct(id: Str, shown: Details, typed: Details) {
 
   claim before saved_trucks.correct(changed, saved) {
     any find(sought) returned some(latest) {
-      sought == id
-        and changed == id
-        and truck.loses_no_edit(saved, shown, typed, truck.details_of(latest))
+      sought == id and changed == id and truck.loses_no_edit(saved, shown, typed, latest)
     }
   }
 
+  claim find returned none or saved_trucks.correct called
+
   latest = find(id) else return
-  details = truck.details_of(latest).with_changes(shown, typed)
+  details = latest.details().with_changes(shown, typed)
   insist_on_free(details.door, latest)
   saved_trucks.correct(id, details)
 }

@@ -42,8 +42,12 @@ pub fn Truck.correct(edit self, details: Details) {
   self = Truck { ..Truck(@id, details, @stay), is_sample: @is_sample }
 }
 
-pub fn details_of(truck: Truck) -> Details {
+spec fn details_of(truck: Truck) -> Details {
   Details { door: truck.door, carrier: truck.carrier, trailer: truck.trailer, terms: truck.terms }
+}
+
+pub fn Truck.details(self) -> Details {
+  Details { door: @door, carrier: @carrier, trailer: @trailer, terms: @terms }
 }
 
 // Takes just the details that differ between `shown` and `typed`.
@@ -66,9 +70,9 @@ pub fn newest<T: Equal + Copy + Owned>(saved: T, shown: T, typed: T) -> T {
 
 // What it means to save a form that opened with `shown` and now holds `typed`. Each detail that was
 // changed in it is saved, and no other is disturbed, whatever has become of it since.
-pub spec fn loses_no_edit(saved: Details, shown: Details, typed: Details, latest: Details) -> Bool {
+pub spec fn loses_no_edit(saved: Details, shown: Details, typed: Details, latest: Truck) -> Bool {
   every detail: Detail {
-    agree_on(detail, saved, if agree_on(detail, shown, typed) { latest } else { typed })
+    agree_on(detail, saved, if agree_on(detail, shown, typed) { details_of(latest) } else { typed })
   }
 }
 

@@ -38,7 +38,7 @@ pub view CheckIn(on.done) {
 }
 
 pub view Correction(saved: Truck, on.done) {
-  var shown = truck.details_of(saved)
+  var shown = saved.details()
 
   <Form
     saved={saved}

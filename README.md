@@ -9,19 +9,6 @@ It's written in Stet, and has no server. Stet's pages are experimental, and this
     stet prove          # proves the claims
     stet release        # writes the site to site/dist
 
-## Questions for the owner
-
-The brief doesn't settle these, and each can cost something.
-
-1. **Should Undo take back a reason by itself?** Today it takes back the whole running tap. So brushing a reason and pressing Undo moves all of that tap's minutes to the side before. A notice says so, but its Redo lasts ten seconds, and ends at the next Undo or Release at any door.
-2. **Should an old reason be fixed for good?** Taking a reason off and tapping another relabels the whole running tap, however long it is. It could start a new line instead, but then a wrong reason couldn't be mended late.
-3. **Should the first side be correctable?** A truck starts on Working unless she picks another, and neither Undo nor Edit can change that. Those minutes use free time even if the wait was the driver's.
-4. **Should samples be kept out of the record?** Until they're cleared, they count in the score, the log and the CSV, unmarked. Clear samples doesn't ask, even about one that she has renamed and used as a real truck.
-5. **Should a closed form keep what was typed?** Escape, a swipe or a tap outside it drops its entries.
-6. **Should the timeline say that part of a minute is free?** It shows 16m 15s over at $75 an hour as $20.00, where a driver would work out $20.31.
-7. **Should the page warn about the phone's clock?** Releasing a truck while the clock is set back loses up to the whole of its running tap. When daylight saving ends, the lengths are right, but 1:10 AM can follow 1:50 AM with no zone named.
-8. **Is more than one window in use at once?** Two taps on one truck within about 10 ms lose one, and two check-ins can then share a door. Allowing only one window to make changes would stop that.
-
 ## Using it
 
 The first visit has sample trucks to play with. **Clear samples** removes just those, even if they've been edited.
@@ -72,10 +59,6 @@ These claims are mostly in dock.stet and app.stet, and rest on Stet's experiment
 - Each check-in and correction checks its door against all the saved trucks just before it's saved, and panics if it's taken. It's proved that this check comes first, and tested that the form refuses such a door before it gets that far.
 - A saved truck is refused as it's read if it has no arrival, or its times run backward.
 
-If two tabs save at the very same moment, the later change to a truck wins, and two trucks can share a door. So can a truck that's checked in while the one at its door can't be read.
-
-A record that's been altered by hand to a date over 18,000 years away isn't refused, and breaks the log or its download. The page can't write such a date.
-
 ### Only tested
 
 - The log and its CSV keep every released truck, from every shift.
@@ -90,15 +73,26 @@ A record that's been altered by hand to a date over 18,000 years away isn't refu
 
 ## Where the brief is silent
 
+The owner has accepted these rules, and the limits below.
+
 - Time is kept to the second. The score shows whole minutes, and a fee is for whole minutes over, rounded down to the cent.
 - A truck gets 120 free minutes and then $75 an hour, unless it's given other terms. A late truck keeps its whole allowance.
 - Waiting on the driver pauses the fee too, once free time has gone.
 - Waiting before the appointment uses no free time, but still counts in the tallies and the score.
 - A stay runs from check-in to release. A truck's details can be corrected at any time, which reworks its fee, but the times of its taps can't.
 - A reason covers the whole of the running tap, and Undo takes back the two together. Tapping the reason again removes it. Another reason within a minute corrects it, and a later one starts a new line of the timeline, which Undo treats as a tap.
+- Taking a reason off and tapping another relabels the whole running tap, however old it is. So a wrong reason can be mended late.
+- A truck starts on Working unless she picks another side, and neither Undo nor Edit can change that first side.
+- A form that's closed, by Escape, a swipe or a tap outside it, drops its entries.
 - A release can be taken back for 15 minutes, if the door has stayed free. The time between goes to the side that had the clock.
 - A shift lasts until someone starts the next. A truck that's there for both is split between their scores.
-- If the phone's clock is set back, a stay waits at its last tap until the clock catches up.
+
+## Limits
+
+- The page trusts the phone's clock. If that's set back, a stay waits at its last tap until the clock catches up, and a release meanwhile loses up to the whole of the running tap. When daylight saving ends, the lengths are right, but 1:10 AM can follow 1:50 AM with no zone named.
+- One person uses one window at a time. If two windows save within about 10 ms, the later change to a truck wins, and two trucks can share a door.
+- A truck that's checked in while the one at its door can't be read shares that door.
+- A record that's been altered by hand to a date over 18,000 years away isn't refused, and breaks the log or its download. The page can't write such a date.
 
 ## The code
 

@@ -41,6 +41,15 @@ pub fn tap(tab: BrowserTab, door: Int, side: Side) {
   tab.click(at_door(door, ".face.side-{side.name}"))
 }
 
+pub fn tap_reason(tab: BrowserTab, door: Int, label: Str) {
+  tab.click(at_door(door, ".reason", text: label))
+}
+
+// This is empty if no reason is lit.
+pub fn lit_reason(tab: BrowserTab, door: Int) -> Text {
+  tab.texts(at_door(door, ".reason[aria-pressed=true]")).join(", ")
+}
+
 // The times that are shown for working, on us and on the driver.
 pub fn faces(tab: BrowserTab, door: Int) -> List<Text> { tab.texts(at_door(door, ".face b")) }
 

@@ -1,5 +1,7 @@
 import test_tabs { css, open_tab, wait }
-import ./helpers { acme_at, at_door, correct, faces, free_time, store_truck, tap }
+import ./helpers {
+  acme_at, at_door, correct, faces, free_time, lit_reason, score, store_truck, tap, tap_reason,
+}
 
 with test_tabs
 
@@ -145,4 +147,13 @@ test "redo is offered for ten seconds" {
   expect tab.is_visible("Redo")
   wait(2s)
   expect not tab.is_visible("Redo") and faces(tab, 2) == ["1:15:11", "0:00:00", "0:09:00"]
+}
+
+test "undo after a stray reason brings the reason back, and moves no minute" {
+  tab = open_tab("/")
+  tap_reason(tab, 4, "Not in cab")
+  tab.click("Undo at door 4")
+  expect faces(tab, 4) == ["0:38:00", "0:06:00", "0:19:00"]
+  expect free_time(tab, 4) == "0:46:00 free, paused" and score(tab) == "On us 83, On them 99"
+  expect lit_reason(tab, 4) == "Not in cab" and tab.is_visible("Door 4: back to “Not in cab”")
 }

@@ -2,9 +2,18 @@
 // cover the rules, and this covers which button calls which, and with what.
 import random
 import test_tabs { BrowserTab, css, open_tab, wait }
-import ./helpers { acme_at, faces, free_time, nine_o_clock, store_truck }
+import ./helpers { acme_at, faces, free_time, lit_reason, nine_o_clock, store_truck, tap_reason }
 
-type Press = tap(Side) | undo | undo_and_redo | release | release_and_put_back | new_shift | reload
+type Press =
+  | tap(Side)
+  | reason(position: Int)
+  | undo
+  | undo_and_redo
+  | release
+  | release_and_put_back
+  | new_shift
+  | reload
+
 data Step { tab: Int, bay: Int, press: Press, pause: Int }
 
 // A page is slow to open, so a few long sessions take the place of many generated ones. Each truck
@@ -25,19 +34,29 @@ fn session(seed: u64) -> List<Step> {
 
   steps[34] = Step { ..steps[34], bay: 0, press: :release }
   steps[38] = Step { ..steps[38], bay: 1, press: :release }
+  for _ in 0..16 {
+    at = rng.below(steps.size)
+    steps.insert(at, Step { ..steps[at], press: :reason(rng.below(2)) })
+  }
+
   steps
 }
+
+// What was lit after a press that changed something.
+data Lit { at: Int, side: Side, reason: Text = "" }
 
 // Its times are in seconds since 09:00, when the truck arrived.
 data Bay {
   door: Door,
   due: Int,
   holders: List<Side> = [],
-  taps: List<(Int, Side)> = [(0, :working)],
+  history: List<Lit> = [Lit { at: 0, side: :working }],
   is_occupied: Bool = true,
 }
 
-fn Bay.running(self) -> Side { @taps[@taps.size - 1].1 }
+fn Bay.running(self) -> Side { @history[@history.size - 1].side }
+
+fn Bay.reason(self) -> Text { @history[@history.size - 1].reason }
 
 fn Bay.held(self, side: Side, from: Int) -> Int {
   @holders[from.clamp(0, @holders.size)..].count(holder => holder == side)
@@ -57,13 +76,19 @@ fn Bay.press(edit self, tab: BrowserTab, press: Press) {
   match press {
     :tap(side) => {
       helpers.tap(tab, @door, side)
-      if side != @running() { @taps.push((@holders.size, side)) }
+      if side != @running() { @history.push(Lit { at: @holders.size, side }) }
     }
-    :undo | :undo_and_redo if @taps.size == 1 => expect tab.is_disabled("Undo at door {@door}")
+    :reason(position) => {
+      label = Reason.all.filter(it => it.side == @running())[position].label
+      tap_reason(tab, @door, label)
+      reason = if label == @reason() { "" } else { label }
+      @history.push(Lit { at: @holders.size, side: @running(), reason })
+    }
+    :undo | :undo_and_redo if @history.size == 1 => expect tab.is_disabled("Undo at door {@door}")
     :undo => {
       tab.click("Undo at door {@door}")
-      (at, _) = @taps.pop() else panic("there's a tap to undo")
-      for second in at..@holders.size { @holders[second] = @running() }
+      mistake = @history.pop() else panic("there's a press to undo")
+      for second in mistake.at..@holders.size { @holders[second] = @running() }
     }
     :undo_and_redo => {
       tab.click("Undo at door {@door}")
@@ -88,6 +113,7 @@ fn expect_shown(tab: BrowserTab, bays: [Bay], shift_began: Int) {
   for bay in occupied {
     expect faces(tab, bay.door) == Side.all.map(side => digits(bay.held(side, 0)))
     expect free_time(tab, bay.door).starts_with(bay.free_time())
+    expect lit_reason(tab, bay.door) == bay.reason()
   }
 
   ours = bays.sum(bay => bay.held(:us, shift_began))

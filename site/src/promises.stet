@@ -52,6 +52,30 @@ pub proof fn an_undone_tap_leaves_no_trace(stay: Stay, side: Side, now: Second) 
   claim undone(tapped(stay, side, now)) == stay
 }
 
+pub proof fn an_undone_reason_leaves_no_trace(stay: Stay, reason: Reason, now: Second) {
+  require explained(stay, reason, now) != stay
+  claim undone(explained(stay, reason, now)) == stay
+}
+
+// Minutes that were right stay right, however long it is before she notices the stray reason.
+pub proof fn undoing_a_reason_changes_no_figure(
+  stay: Stay,
+  terms: Terms,
+  reason: Reason,
+  now: Second,
+  later: Second,
+) {
+  require explained(stay, reason, now) != stay and now <= later
+
+  spec pressed = explained(stay, reason, now)
+  claim every from: Second {
+    tally.since(undone(pressed), from, later) == tally.since(pressed, from, later)
+  }
+  claim tally.whole(undone(pressed), later) == tally.whole(pressed, later)
+  claim account(undone(pressed), terms, later) == account(pressed, terms, later)
+  claim fee(undone(pressed), terms, later) == fee(pressed, terms, later)
+}
+
 // What the driver was shown is what the log says weeks later.
 pub proof fn a_release_stops_every_figure(stay: Stay, terms: Terms, now: Second, later: Second) {
   require stay.released is not none

@@ -56,3 +56,45 @@ test "a reason is refused for another side, or once the truck has gone" {
   stay.toggle_reason(:no_crew, 15)
   expect stay.taps == [Tap { at: 0, side: :us }]
 }
+
+// A pause below zero is the phone's clock being set back.
+type Pause = Int where -30 <= it <= 90
+type Position = Int where 0 <= it <= 3
+type Step = tap(Side) | reason(Position) | undo | release_and_resume | reload
+
+test "undo walks back through every press that changed anything, as far as the check-in" (
+  first_side: Side,
+  steps: List<(Pause, Step)>,
+) {
+  var stay = Stay(first_side, 0), now = 0, history = List<Stay>()
+  for (pause, step) in steps {
+    now += pause
+    before = copy stay
+    match step {
+      :tap(side) => stay.tap(side, now)
+      :reason(position) => {
+        offered = Reason.all.filter(reason => reason.side == before.last_tap().side)
+        stay.toggle_reason(offered[position], now)
+      }
+      :undo => {
+        stay.undo()
+        expect stay == (history.pop() else before)
+      }
+      :release_and_resume => {
+        stay.release(now)
+        stay.resume()
+      }
+      :reload => stay = json.decode<Stay>(json.encode(stay))
+    }
+
+    if step is (:tap(_) | :reason(_)) and stay != before { history.push(before) }
+    expect stay.can_undo() == not history.is_empty()
+  }
+
+  for earlier in reverse history {
+    stay.undo()
+    expect stay == earlier
+  }
+
+  expect stay == Stay(first_side, 0)
+}

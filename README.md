@@ -15,7 +15,7 @@ The first visit has sample trucks to play with. **Clear samples** removes just t
 
 1. **Check in** a truck as it backs up, with its appointment, its free time and its hourly fee. Picking a carrier from the suggestions brings back its last terms.
 2. Tap **Working**, **On us** or **On driver** to give that side the passing time. A second tap, on the row below, adds a reason. The strip shows the free time left, and then the fee.
-3. **Undo** takes back that door's last tap, and offers **Redo** for ten seconds.
+3. **Undo** takes back that door's last press of a side or a reason, and offers **Redo** for ten seconds.
 4. **Release** stops the clock, and shows a timeline for the driver with the sum that leads to the fee. Tap a carrier's name to see it sooner, to copy it, or to edit or delete the truck.
 
 **Shift** splits the score by reason, and starts a new shift. **Log** finds any released truck's timeline, and downloads them all as CSV.
@@ -34,7 +34,8 @@ The claims are in site/src, and promises.stet is the place to start. A proof cov
 - Each second is charged to the side that was tapped last, and to no other. A tap moves no time that has passed, and a reason changes no tally.
 - A reason is added, removed or corrected, or starts a new line, as is set out below.
 - Free time is used by just those seconds, from the appointment on, that were worked or spent waiting on us. So no fee builds up before the appointment, or while the driver has the clock.
-- Undo hands all of the last tap's time to the side before it, and changes no other tally of that truck's, unless the phone's clock has been set back to before that tap. A tap that's undone leaves no trace.
+- A press of a side or a reason that's undone leaves no trace in the stay.
+- Undoing a side hands all of its time to the side before it, and changes no other tally of that truck's. Undoing a reason changes no tally, free time or fee. Both hold unless the phone's clock has been set back to before that press.
 - A fee is for the whole minutes over, rounded down to the cent. So it's never for more than the time over, and falls short of it by less than a minute and a cent.
 - Passing time changes none of a released truck's tallies, nor its fee.
 - A timeline has a line for every stretch, and its lines are in order of time. A time at which free time ran out is found just when the truck is over.
@@ -65,7 +66,7 @@ These claims are mostly in dock.stet and app.stet, and rest on Stet's experiment
 - A search for a day finds no other day's trucks, unless their carrier or trailer has what was typed.
 - The warnings about reading and saving, saving again, and asking the browser to keep the log.
 - The usual terms, and the terms that a carrier's suggestion brings back.
-- Redo is offered for ten seconds, brings the tap back, and is refused if the stay has changed since.
+- Redo is offered for ten seconds, brings the press back, and is refused if the stay has changed since.
 - Clear samples removes all the samples.
 - The exact second at which free time ran out, which milestones a timeline has, and which reason gets which minutes.
 - Everything that the page draws, copies and downloads, which button calls which rule, saving, and using two tabs. dock.tests plays two tabs against a model that counts each second.
@@ -80,8 +81,10 @@ The owner has accepted these rules, and the limits below.
 - Waiting on the driver pauses the fee too, once free time has gone.
 - Waiting before the appointment uses no free time, but still counts in the tallies and the score.
 - A stay runs from check-in to release. A truck's details can be corrected at any time, which reworks its fee, but the times of its taps can't.
-- A reason covers the whole of the running tap, and Undo takes back the two together. Tapping the reason again removes it. Another reason within a minute corrects it, and a later one starts a new line of the timeline, which Undo treats as a tap.
+- A reason covers the whole of the running tap. Tapping the reason again removes it. Another reason within a minute corrects it, and a later one starts a new line of the timeline.
 - Taking a reason off and tapping another relabels the whole running tap, however old it is. So a wrong reason can be mended late.
+- Undo takes back the last press that changed anything at that door, one at a time, as far as the check-in. So a side and then a reason take two Undos. After a reason is undone, the notice names the one that now stands, or says that there's none.
+- A tap that a sample came with, or that was saved before reasons could be undone, is undone together with its reason.
 - A truck starts on Working unless she picks another side, and neither Undo nor Edit can change that first side.
 - A form that's closed, by Escape, a swipe or a tap outside it, drops its entries.
 - A release can be taken back for 15 minutes, if the door has stayed free. The time between goes to the side that had the clock.
@@ -106,4 +109,4 @@ The owner has accepted these rules, and the limits below.
 
 test/device_faults.py opens the built site in Chromium, to refuse its reads and put it to sleep, which a page test can't do. `stet test --scripts` runs it, and it needs Python 3.
 
-The page uses Stet's look, icons, dialogs, toasts, tabs, combobox and data table. It leaves out extra/undo, which keeps whole copies of a document in memory. A stay is already its own history, so Undo just drops the last tap, and still works after a reload.
+The page uses Stet's look, icons, dialogs, toasts, tabs, combobox and data table. It leaves out extra/undo, which keeps whole copies of a document in memory. A stay is its own history, since each tap keeps the reasons that it has had, so Undo still works after a reload.

@@ -117,7 +117,7 @@ pub fn toggle_reason(id: Str, reason: Reason) {
   change_stay(id, it => it.toggle_reason(reason, now))
 }
 
-// Returns the truck as it was, for `redo`, or none if it had no tap to undo.
+// Returns the truck as it was, for `redo`, or none if it had no press to undo.
 pub fn undo(id: Str) -> Truck? {
   // Undo leaves other doors alone.
   claim before change_stay(changed, _) { changed == id }

@@ -38,7 +38,7 @@ pub proof fn a_reason_moves_no_time(stay: Stay, reason: Reason, now: Second, lat
 }
 
 pub proof fn undo_hands_the_time_back(stay: Stay, side: Side, now: Second) {
-  require stay.can_undo() and stay.last_tap().at <= now
+  require stay.can_undo() and stay.last_tap().replaced.is_empty() and stay.last_tap().at <= now
 
   spec mistake = stay.last_tap()
   spec previous = stay.taps[stay.taps.size - 2]

@@ -90,6 +90,7 @@ fn stay_of(sample: Sample, now: Second) -> Stay {
   for (minutes, reason) in sample.taps {
     stay.tap(reason.side, now - minutes * 60)
     stay.toggle_reason(reason, now - minutes * 60)
+    stay.forget_replaced_reasons()
   }
 
   if sample.released is some(minutes) { stay.release(now - minutes * 60) }

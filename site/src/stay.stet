@@ -8,7 +8,23 @@ pub type Second = Int where -(1 << 40) <= it <= 1 << 40
 
 const seconds_to_correct_a_reason = 60
 
-pub data Tap { at: Second, side: Side, reason: Reason? = none, reason_given_at: Second = 0 }
+pub data Tap {
+  at: Second,
+  side: Side,
+  reason: Reason? = none,
+  reason_given_at: Second = 0,
+
+  // What each press of a reason has replaced, oldest first, for Undo to put back.
+  replaced: List<ReplacedReason> = [],
+}
+
+pub data ReplacedReason { reason: Reason?, given_at: Second }
+
+fn Tap.replace_reason(edit self, reason: Reason?, now: Second) {
+  @replaced.push(ReplacedReason { reason: @reason, given_at: @reason_given_at })
+  @reason = reason
+  @reason_given_at = now
+}
 
 // The first tap is the truck's arrival.
 pub type Stay { pub readonly taps: List<Tap>, pub readonly released: Second? = none }
@@ -83,29 +99,47 @@ pub fn Stay.toggle_reason(edit self, reason: Reason, now: Second) {
   if not @is_at_door() or reason.side != last.side { return }
 
   if last.reason == some(reason) {
-    @taps[@taps.size - 1].reason = none
+    @taps[@taps.size - 1].replace_reason(none, now)
   } else if last.reason is none or now - last.reason_given_at < seconds_to_correct_a_reason {
-    @taps[@taps.size - 1] = Tap { ..last, reason, reason_given_at: now }
+    @taps[@taps.size - 1].replace_reason(reason, now)
   } else {
-    @taps.push(Tap { at: @end(now), side: last.side, reason, reason_given_at: now })
+    @taps.push(Tap { at: @end(now), side: last.side, reason, reason_given_at: now, replaced: [] })
   }
 }
+
+// After this, Undo takes back the running tap together with its reason.
+pub fn Stay.forget_replaced_reasons(edit self) { @taps[@taps.size - 1].replaced.clear() }
 
 pub fn Stay.can_undo(self) -> Bool {
-  claim result == (@released is none and @taps.size > 1)
+  claim result == (@released is none and (@taps.size > 1 or @taps[0].replaced.size > 0))
 
-  @is_at_door() and @taps.size > 1
+  @is_at_door() and (@taps.size > 1 or not @last_tap().replaced.is_empty())
 }
 
-// Forgets the last tap, so the one before it runs on as if it had never been stopped.
+// Takes back the last press. If that replaced a reason, the reason is put back. Otherwise it began
+// the last tap, which is forgotten, so the one before runs on as if it had never been stopped.
 pub fn Stay.undo(edit self) {
-  claim if old @can_undo() {
-    @taps + [old @last_tap()] == old @taps and @is_at_door()
-  } else {
+  spec running = old @last_tap()
+  claim if not old @can_undo() {
     identical(self, old self)
+  } else if running.replaced.is_empty() {
+    @taps + [running] == old @taps and @is_at_door()
+  } else {
+    @taps == (old @taps)[..old @taps.size - 1] + [@last_tap()]
+      and @last_tap().at == running.at
+      and @last_tap().side == running.side
+      and @is_at_door()
   }
 
-  if @can_undo() { @taps.truncate(@taps.size - 1) }
+  if not @can_undo() { return }
+
+  edit last = @taps[@taps.size - 1]
+  if last.replaced.pop() is some(earlier) {
+    last.reason = earlier.reason
+    last.reason_given_at = earlier.given_at
+  } else {
+    @taps.truncate(@taps.size - 1)
+  }
 }
 
 pub fn Stay.release(edit self, now: Second) {

@@ -12,7 +12,7 @@ import ./words
 
 const warning_seconds = 15 * 60
 
-// One undo too many would lose a real tap for good, so the latest can be redone.
+// One undo too many would lose a real press for good, so the latest can be redone.
 action undo(id: Text) {
   restart if running
 
@@ -26,7 +26,12 @@ action undo(id: Text) {
 fn undo_notice(before: Truck) -> Text {
   claim before Stay.end(_, at) { clock.has_just_read(at) }
 
-  [.., previous, mistake] = before.stay.taps else panic("an undo needs two taps")
+  if before.stay.last_tap().replaced.last() is some(restored) {
+    reason = restored.reason.map(it => "“{it.label}”") else "no reason"
+    return "Door {before.door}: back to {reason}"
+  }
+
+  [.., previous, mistake] = before.stay.taps else panic("the arrival can't be undone")
   time = words.length(before.stay.end(clock.read()) - mistake.at)
   heir = if previous.side == mistake.side { previous.reason?.label } else { none }
   "Door {before.door}: {time} back to “{heir else previous.side.short_label}”"

@@ -157,3 +157,83 @@ test "undo after a stray reason brings the reason back, and moves no minute" {
   expect free_time(tab, 4) == "0:46:00 free, paused" and score(tab) == "On us 83, On them 99"
   expect lit_reason(tab, 4) == "Not in cab" and tab.is_visible("Door 4: back to “Not in cab”")
 }
+
+test "after a reload, undo takes back one press at a time, as far as the check-in" {
+  set_time_limit(120s)
+  tab = open_tab("/")
+  store_truck(tab, acme_at(9))
+  wait(10m)
+  tap(tab, 9, :us)
+  for (pause, reason) in [
+    (1m, "No crew"),
+    (30s, "No forklift"),
+    (510s, "Paperwork"),
+    (5m, "Paperwork"),
+  ] {
+    wait(pause)
+    tap_reason(tab, 9, reason)
+  }
+
+  wait(5m)
+  tab.reload()
+  for reason in ["Paperwork", "No forklift", "No crew", ""] {
+    tab.click("Undo at door 9")
+    expect lit_reason(tab, 9) == reason and faces(tab, 9) == ["0:10:00", "0:20:00", "0:00:00"]
+    named = if reason == "" { "no reason" } else { "“{reason}”" }
+    expect tab.has_text(css(".toast"), "back to {named}")
+  }
+
+  tab.click("Undo at door 9")
+  expect faces(tab, 9) == ["0:30:00", "0:00:00", "0:00:00"] and tab.is_disabled("Undo at door 9")
+  expect tab.is_visible("Door 9: 20m back to “Working”")
+}
+
+test "a reason on the first side is undone and redone, and a press that did nothing isn't counted" {
+  tab = open_tab("/")
+  store_truck(tab, acme_at(9))
+  wait(5m)
+  tap_reason(tab, 9, "Unloading")
+  tap(tab, 9, :working)
+  tab.click("Undo at door 9")
+  expect lit_reason(tab, 9) == "" and tab.is_visible("Door 9: back to no reason")
+  expect faces(tab, 9) == ["0:05:00", "0:00:00", "0:00:00"] and tab.is_disabled("Undo at door 9")
+  tab.click("Redo")
+  expect lit_reason(tab, 9) == "Unloading" and tab.is_enabled("Undo at door 9")
+}
+
+test "a reason that's brought back is as old as it was, so the next starts a new line" {
+  set_time_limit(120s)
+  tab = open_tab("/")
+  store_truck(tab, acme_at(9))
+  wait(10m)
+  tap(tab, 9, :us)
+  tap_reason(tab, 9, "No crew")
+  wait(10m)
+  tap_reason(tab, 9, "No crew")
+  tab.click("Undo at door 9")
+  wait(30s)
+  tap_reason(tab, 9, "No forklift")
+  wait(570s)
+  tab.click("Release door 9")
+  expect tab.texts(css(".stretch")) == [
+    "9:00 AM Working 10m",
+    "9:10 AM Waiting on warehouse No crew 10m 30s",
+    "9:20 AM Waiting on warehouse No forklift 9m 30s",
+  ]
+}
+
+test "a truck that was saved with no replaced reasons opens, and its old taps are undone whole" {
+  tab = open_tab("/")
+  saved = `{"id":"old","door":9,"carrier":"Acme","trailer":"","is_sample":false,`
+    + `"terms":{"appointment":1803889800,"free_minutes":120,"hourly_fee":75.00},"stay":{"taps":[`
+    + `{"at":1803889800,"side":"working","reason":"loading","reason_given_at":1803889805},`
+    + `{"at":1803890400,"side":"us","reason":"no_crew","reason_given_at":1803890405}]}}`
+  tab.store_file("trucks/old", saved.bytes)
+  tab.reload()
+  tap_reason(tab, 9, "No crew")
+  tab.click("Undo at door 9")
+  expect lit_reason(tab, 9) == "No crew" and faces(tab, 9) == ["0:10:00", "0:20:00", "0:00:00"]
+  tab.click("Undo at door 9")
+  expect lit_reason(tab, 9) == "Loading" and faces(tab, 9) == ["0:30:00", "0:00:00", "0:00:00"]
+  expect tab.is_disabled("Undo at door 9")
+}

@@ -1,4 +1,5 @@
 // Steps and questions that the page tests share. A test's clock starts at 09:00 on 2027-03-01.
+import csv
 import json
 import test_tabs { BrowserTab, css }
 import ./free_time { Terms }
@@ -58,3 +59,10 @@ pub fn free_time(tab: BrowserTab, door: Int) -> Text {
 }
 
 pub fn score(tab: BrowserTab) -> Text { tab.texts(css(".score")).join(", ") }
+
+// The rows below the headings.
+pub fn download_rows(tab: BrowserTab) -> List<List<Text>> {
+  tab.click("Download CSV")
+  [file] = tab.downloads() else panic("one file is downloaded")
+  csv.rows(file.text(), ',')[1..]
+}

@@ -1,17 +1,10 @@
 import csv
 import test_tabs { BrowserTab, css, open_blank_tab, open_tab, wait }
-import ./helpers { acme_at, nine_o_clock, store_truck }
+import ./helpers { acme_at, download_rows, nine_o_clock, store_truck }
 import ./stay { Stay }
 import ./truck { Truck }
 
 with test_tabs
-
-// The rows below the headings.
-fn download_rows(tab: BrowserTab) -> List<List<Text>> {
-  tab.click("Download CSV")
-  [file] = tab.downloads() else panic("one file is downloaded")
-  csv.rows(file.text(), ',')[1..]
-}
 
 test "the log lists the released trucks, with the latest arrival first" {
   tab = open_tab("/")

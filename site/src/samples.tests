@@ -1,6 +1,6 @@
 // The samples are kept out of the real record.
 import test_tabs { BrowserTab, css, open_tab, wait }
-import ./helpers { acme_at, at_door, download_rows, nine_o_clock, score, store_truck }
+import ./helpers { acme_at, at_door, correct, download_rows, nine_o_clock, score, store_truck, tap }
 
 with test_tabs
 
@@ -47,4 +47,64 @@ test "a sample that's renamed is still marked, and its form says what will becom
   expect tab.has_text(at_door(1, "header"), "Zed") and tab.has_text(at_door(1, "header"), "Sample")
   tab.click("Clear samples")
   expect tab.is_visible("Every door is free")
+}
+
+// The score with its bar, the Shift screen, and the CSV if there is one.
+fn record(tab: BrowserTab) -> List<Text> {
+  tab.click("Shift")
+  var shown = tab.texts(css(".scores, .review"))
+  for side in ["us", "driver"] {
+    shown.push(tab.attribute(css(".tug .side-{side}"), "style") else "")
+  }
+
+  tab.click("Log")
+  if tab.is_enabled("Download CSV") {
+    tab.click("Download CSV")
+    shown.push(tab.downloads().last()?.text() else panic("a file is downloaded"))
+  }
+
+  tab.click("Doors")
+  shown
+}
+
+type Done = nothing | sample_tapped | sample_edited_and_released | new_shift
+
+test "beside a real truck, clearing the samples changes nothing in the record" {
+  set_time_limit(120s)
+  tab = open_tab("/")
+  var real = Truck { ..acme_at(9), stay: Stay(:us, nine_o_clock - 600) }
+  real.stay.tap(:driver, nine_o_clock - 180)
+  if each(false, true) { real.stay.release(nine_o_clock - 60) }
+  store_truck(tab, real)
+  match Done.all[each(0..Done.all.size)] {
+    :nothing => {}
+    :sample_tapped => tap(tab, 1, :us)
+    :sample_edited_and_released => {
+      correct(tab, 2, "Trailer or load", "A")
+      for button in ["Release door 2", "Close"] { tab.click(button) }
+    }
+    :new_shift => for button in ["Shift", "Start a new shift", "Start it", "Doors"] {
+      tab.click(button)
+    }
+  }
+
+  wait(5s)
+  before = record(tab)
+  tab.click("Clear samples")
+  expect record(tab) == before
+}
+
+test "wherever a truck is named, it's marked just if it's a sample" {
+  tab = open_tab("/")
+  tab.click("Clear samples")
+  is_sample = each(true, false)
+  store_truck(tab, Truck { ..acme_at(9), is_sample })
+  expect tab.has_text(css(".strip"), "Sample") == is_sample
+  for button in ["Release door 9", "Copy"] { tab.click(button) }
+  expect tab.has_text(css(".slip"), "Sample") == is_sample
+  expect tab.copied() is some(text) and text.contains("Sample") == is_sample
+  tab.click("Edit")
+  expect tab.has_text(css("form"), "Clear samples will delete it") == is_sample
+  for button in ["Close", "Log"] { tab.click(button) }
+  expect tab.has_text(css("tbody tr"), "Sample") == is_sample
 }

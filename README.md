@@ -11,7 +11,7 @@ It's written in Stet, and has no server. Stet's pages are experimental, and this
 
 ## Using it
 
-The first visit has sample trucks to play with. **Clear samples** removes just those, even if they've been edited.
+The first visit has sample trucks to play with. Each is marked "Sample" on its strip, in the log, on its timeline and in the copied text, even after an edit. **Clear samples** removes just those, as their Edit form says.
 
 1. **Check in** a truck as it backs up, with its appointment, its free time and its hourly fee. Picking a carrier from the suggestions brings back its last terms.
 2. Tap **Working**, **On us** or **On driver** to give that side the passing time. A second tap, on the row below, adds a reason. The strip shows the free time left, and then the fee.

@@ -5,6 +5,7 @@ import text_search
 import extra/data_table
 import ./dock
 import ./free_time { Usd }
+import ./sample_mark { SampleMark }
 import ./sheets
 import ./spreadsheet
 import ./stay { Second }
@@ -21,6 +22,7 @@ data Entry {
   us: Int,
   driver: Int,
   fee: Usd,
+  is_sample: Bool,
 }
 
 Entry is fields.Fields
@@ -38,6 +40,7 @@ fn entry_for(truck: Truck) -> Entry? {
     us: tally.us,
     driver: tally.driver,
     fee: truck.fee(released),
+    is_sample: truck.is_sample,
   }
 }
 
@@ -112,6 +115,7 @@ view Cell(entry: Entry, field: Str) {
     "carrier" => <button class="plain row-link" on.click={sheets.open(:timeline(entry.id))}>
       <b>{entry.carrier}</b>
       <small>" {entry.trailer}"</small>
+      if entry.is_sample { " " <SampleMark/> }
     </button>
     "arrived" => <span>"{entry.date}, " <time>{words.time_of_day(entry.arrived)}</time></span>
     "door" => "{entry.door}"

@@ -10,8 +10,8 @@ test "the log lists the released trucks, with the latest arrival first" {
   tab = open_tab("/")
   tab.click("Log")
   expect tab.texts(css("tbody tr")) == [
-    "Northline Freight NL-3018 Mar 1, 2027, 5:12 AM 2 11m 24m $0.00",
-    "Redwing Transport RW-9302 Mar 1, 2027, 5:10 AM 3 33m 31m $28.75",
+    "Northline Freight NL-3018 Sample Mar 1, 2027, 5:12 AM 2 11m 24m $0.00",
+    "Redwing Transport RW-9302 Sample Mar 1, 2027, 5:10 AM 3 33m 31m $28.75",
   ]
 }
 
@@ -61,7 +61,7 @@ test "the log and its download keep the trucks of earlier shifts" {
 
   // A truck that was there for both shifts is logged whole.
   expect tab.texts(css("tbody tr"))[0]
-    == "Kestrel Cold Chain KC-208 Mar 1, 2027, 7:36 AM 2 27m 9m $20.00"
+    == "Kestrel Cold Chain KC-208 Sample Mar 1, 2027, 7:36 AM 2 27m 9m $20.00"
   expect download_rows(tab).map(row => row[1..9].join("|")) == [
     "RW-9302|3|Mar 1, 2027|2:05:00|0:33:00|0:31:00|0:23:00|28.75",
     "NL-3018|2|Mar 1, 2027|1:32:00|0:11:00|0:24:00|0:00:00|0.00",

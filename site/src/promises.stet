@@ -71,6 +71,7 @@ pub proof fn undoing_a_reason_changes_no_figure(
   claim every from: Second {
     tally.since(undone(pressed), from, later) == tally.since(pressed, from, later)
   }
+
   claim tally.whole(undone(pressed), later) == tally.whole(pressed, later)
   claim account(undone(pressed), terms, later) == account(pressed, terms, later)
   claim fee(undone(pressed), terms, later) == fee(pressed, terms, later)

@@ -43,7 +43,8 @@ pub fn as_text(truck: Truck, now: Second) -> Text {
     .map(line => "{words.time_near(line.at, truck.stay.arrival())}  {describe(line.event)}")
   totals = Side.all.map(side => "{side.label}: {words.length(truck.tally(now).of(side))}")
   figures = working_out(truck, now).map(it => "{it.label}: {it.value}")
-  heading = "{truck.carrier}\n{subtitle(truck)}\n{verdict(truck, now)}"
+  mark = if truck.is_sample { " (Sample)" } else { "" }
+  heading = "{truck.carrier}{mark}\n{subtitle(truck)}\n{verdict(truck, now)}"
   [heading, lines.join("\n"), totals.join("\n"), figures.join("\n")].join("\n\n")
 }
 

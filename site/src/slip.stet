@@ -5,6 +5,7 @@ import widgets/toasts
 import ./clock
 import ./dock
 import ./report
+import ./sample_mark { SampleMark }
 import ./saved_trucks
 import ./sheets
 import ./sides { Side }
@@ -15,7 +16,10 @@ import ./words
 
 pub view Slip(truck: Truck) {
   <div class="slip">
-    <p class="subtitle">{report.subtitle(truck)}</p>
+    <p class="subtitle">
+      if truck.is_sample { <SampleMark/> " " }
+      {report.subtitle(truck)}
+    </p>
     <p class="verdict" class.owed={truck.fee(clock.now) > 0}>{report.verdict(truck, clock.now)}</p>
     <Ribbon truck={truck}/>
     <dl class="totals">

@@ -10,7 +10,7 @@ test "releasing a truck frees its door, and shows a timeline that has stopped" {
   tab.click("Release door 2")
   wait(1m)
   expect tab.texts(css(".door")) == ["1", "4", "7"]
-  expect tab.texts(css(".slip p")) == ["Door 2 · KC-208 · Mar 1, 2027", "$20.00 waiting fee"]
+  expect tab.texts(css(".slip p")) == ["Sample Door 2 · KC-208 · Mar 1, 2027", "$20.00 waiting fee"]
   expect tab.texts(css(".totals div"))
     == ["Working 50m 15s", "Waiting on warehouse 26m", "Waiting on driver 9m"]
   expect tab.texts(css(".lines li")) == [
@@ -102,7 +102,7 @@ test "the timeline can be copied, and names the day of a line that's past midnig
   tab.click("Release door 4")
   tab.click("Copy")
   expect tab.copied() == some("""
-    Big Sky Haulage
+    Big Sky Haulage (Sample)
     Door 4 · 53-1190 · Mar 1, 2027
     No waiting fee
 

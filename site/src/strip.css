@@ -1,4 +1,5 @@
 .strip {
+  position: relative;
   display: grid;
   grid-template-columns: minmax(0, 1fr) 3.25rem;
   gap: 6px;
@@ -45,6 +46,9 @@ header {
 .name :global(svg) { flex: none; color: var(--dim) }
 .name span, .name small { overflow: hidden; text-overflow: ellipsis; white-space: nowrap }
 .name small { color: var(--dim); font-size: 0.75rem }
+
+/* This sits on the strip's top edge, so it takes no room from the name. */
+.strip :global(.sample-mark) { position: absolute; top: 0; inset-inline-start: 3rem; translate: 0 -50% }
 
 .free { flex: none; display: grid; line-height: 1.15; text-align: end }
 .free b { font-size: 1.3rem; font-weight: 700 }

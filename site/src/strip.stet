@@ -4,6 +4,7 @@ import widgets/toasts
 import ./clock
 import ./dock
 import ./free_time
+import ./sample_mark { SampleMark }
 import ./sheets
 import ./sides { Reason, Side }
 import ./stay { Stay }
@@ -54,6 +55,7 @@ pub view Strip(truck: Truck) {
           if not truck.trailer.is_empty() { " · {truck.trailer}" }
         </small>
       </button>
+      if truck.is_sample { <SampleMark/> }
       <FreeTime truck={truck}/>
     </header>
     <Fuse truck={truck}/>

@@ -84,6 +84,9 @@ view Form(saved: read Truck? = none, on.save: Details, children: view()) {
   }
 
   <form autocomplete="off" on.submit={on.save(details() else return)}>
+    if saved is some(edited) and edited.is_sample {
+      <p>"This truck is a sample, so Clear samples will delete it, even after an edit."</p>
+    }
     <CarrierField name={edit @carrier} on.pick={reuse(value)}/>
     <div class="pair">
       <label>"Door" <input inputmode="numeric" required value={edit @door}/></label>

@@ -170,7 +170,8 @@ test "a form that was left open doesn't take back another tab's correction" {
   correct(other, 2, "Free minutes", "240")
   tab.type("Trailer or load", "KC-209")
   tab.click("Save")
-  expect tab.texts(css(".slip p")) == ["Door 2 · KC-209 · Mar 1, 2027", "No waiting fee so far"]
+  expect tab.texts(css(".slip p"))
+    == ["Sample Door 2 · KC-209 · Mar 1, 2027", "No waiting fee so far"]
 }
 
 test "a form that was left open follows its truck to another door" {
@@ -181,5 +182,5 @@ test "a form that was left open follows its truck to another door" {
   store_truck(tab, acme_at(2))
   tab.type("Trailer or load", "KC-209")
   tab.click("Save")
-  expect tab.texts(css(".subtitle")) == ["Door 9 · KC-209 · Mar 1, 2027"]
+  expect tab.texts(css(".subtitle")) == ["Sample Door 9 · KC-209 · Mar 1, 2027"]
 }

@@ -18,7 +18,7 @@ The first visit has sample trucks to play with. Each is marked "Sample" on its s
 3. **Undo** takes back that door's last press of a side or a reason, and offers **Redo** for ten seconds.
 4. **Release** stops the clock, and shows a timeline for the driver with the sum that leads to the fee. Tap a carrier's name to see it sooner, to copy it, or to edit or delete the truck.
 
-**Shift** splits the score by reason, and starts a new shift. **Log** finds any released truck's timeline, and downloads them all as CSV.
+**Shift** splits the score by reason, and starts a new shift. **Log** finds any released truck's timeline, and downloads the real ones as CSV.
 
 The clocks run on while the page is closed, and after one visit it opens without a network. Everything is kept in that browser alone. Each check-in asks it not to erase the log when it's short of space, but it may say no, so download the log now and then.
 
@@ -39,7 +39,9 @@ The claims are in site/src, and promises.stet is the place to start. A proof cov
 - A fee is for the whole minutes over, rounded down to the cent. So it's never for more than the time over, and falls short of it by less than a minute and a cent.
 - Passing time changes none of a released truck's tallies, nor its fee.
 - A timeline has a line for every stretch, and its lines are in order of time. A time at which free time ran out is found just when the truck is over.
-- The score is the sum of every truck's tallies since the shift began, and each side's reasons add up to it.
+- While any real truck is saved, at a door or released, the trucks that count toward the score are just the real ones. With none, they're the samples.
+- The trucks that are picked for the CSV include every real one that's released, and no sample. Once there's a real truck, taking the samples away changes neither these nor the trucks that count.
+- The score is the sum of the counted trucks' tallies since the shift began, and each side's reasons add up to it.
 - A correction changes only the details that were typed. It loses no tap, and never makes a real truck a sample.
 - A door is judged taken just when another truck is at it, except that a released truck may be corrected to any door. A release can be taken back just when it's at most 15 minutes old and no truck has been at the door since, so it charges no second that another truck spent there. A check-in, correction or putting back that's allowed gives the truck no door that another has.
 
@@ -62,7 +64,9 @@ These claims are mostly in dock.stet and app.stet, and rest on Stet's experiment
 
 ### Only tested
 
-- The log and its CSV keep every released truck, from every shift.
+- The log keeps every released truck, from every shift, and its CSV has a row for each real one. Download CSV can't be pressed while there's none.
+- Once there's a real truck, Clear samples changes nothing that the score, the Shift screen or the CSV shows.
+- Samples are marked, and real trucks aren't.
 - A search for a day finds no other day's trucks, unless their carrier or trailer has what was typed.
 - The warnings about reading and saving, saving again, and asking the browser to keep the log.
 - The usual terms, and the terms that a carrier's suggestion brings back.
@@ -88,7 +92,7 @@ The owner has accepted these rules, and the limits below.
 - A truck starts on Working unless she picks another side, and neither Undo nor Edit can change that first side.
 - A form that's closed, by Escape, a swipe or a tap outside it, drops its entries.
 - A release can be taken back for 15 minutes, if the door has stayed free. The time between goes to the side that had the clock.
-- A shift lasts until someone starts the next. A truck that's there for both is split between their scores.
+- The first shift starts with the first truck that counts toward the score. A shift lasts until someone starts the next. A truck that's there for both is split between their scores.
 
 ## Limits
 

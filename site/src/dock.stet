@@ -19,9 +19,11 @@ live desk = storage.slot("desk", Desk {}, area: :unsent)
 pub live trucks = saved_trucks.all()
 pub live at_doors = truck.at_doors(@trucks)
 
-// The first shift starts with the first truck.
-pub live shift_start = @desk.value.shift_start else @trucks.map(it => it.stay.arrival()).min()
-pub live shift_trucks = shift.trucks_since(@trucks, @shift_start else 0)
+live scored = shift.scored(@trucks)
+
+// The first shift starts with the first truck that counts.
+pub live shift_start = @desk.value.shift_start else @scored.map(it => it.stay.arrival()).min()
+pub live shift_trucks = shift.trucks_since(@scored, @shift_start else 0)
 pub live score = shift.score(@shift_trucks, @shift_start else 0, clock.now)
 
 pub live has_failed_to_save = saved_trucks.has_failed or @desk.has_failed

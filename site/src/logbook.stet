@@ -96,7 +96,9 @@ pub view Logbook() {
   <div class="logbook">
     <header>
       <h2>"Released trucks"</h2>
-      <button disabled={@entries.is_empty()} on.click={download()}>"Download CSV"</button>
+      <button disabled={spreadsheet.listed(dock.trucks).is_empty()} on.click={download()}>
+        "Download CSV"
+      </button>
     </header>
     <data_table.Search table={@table} label="Search by carrier, trailer or date"/>
     <data_table.Table

@@ -1,10 +1,21 @@
 import csv
 import test_tabs { BrowserTab, css, open_blank_tab, open_tab, wait }
 import ./helpers { acme_at, download_rows, nine_o_clock, store_truck }
+import ./samples
 import ./stay { Stay }
 import ./truck { Truck }
 
 with test_tabs
+
+// The download holds no sample, so its tests save the same trucks as real ones.
+fn open_with_real_trucks() -> BrowserTab {
+  tab = open_tab("/")
+  for sample in samples.trucks(nine_o_clock) {
+    store_truck(tab, Truck { ..sample, is_sample: false })
+  }
+
+  tab
+}
 
 test "the log lists the released trucks, with the latest arrival first" {
   tab = open_tab("/")
@@ -36,7 +47,7 @@ test "an empty log says what it's for" {
 }
 
 test "the download has each released truck's figures and timeline" {
-  tab = open_tab("/")
+  tab = open_with_real_trucks()
   tab.click("Log")
   tab.click("Download CSV")
   [file] = tab.downloads() else panic("one file is downloaded")
@@ -48,7 +59,7 @@ test "the download has each released truck's figures and timeline" {
 }
 
 test "the log and its download keep the trucks of earlier shifts" {
-  tab = open_tab("/")
+  tab = open_with_real_trucks()
   tab.click("Shift")
   tab.click("Start a new shift")
   tab.click("Start it")
@@ -61,7 +72,7 @@ test "the log and its download keep the trucks of earlier shifts" {
 
   // A truck that was there for both shifts is logged whole.
   expect tab.texts(css("tbody tr"))[0]
-    == "Kestrel Cold Chain KC-208 Sample Mar 1, 2027, 7:36 AM 2 27m 9m $20.00"
+    == "Kestrel Cold Chain KC-208 Mar 1, 2027, 7:36 AM 2 27m 9m $20.00"
   expect download_rows(tab).map(row => row[1..9].join("|")) == [
     "RW-9302|3|Mar 1, 2027|2:05:00|0:33:00|0:31:00|0:23:00|28.75",
     "NL-3018|2|Mar 1, 2027|1:32:00|0:11:00|0:24:00|0:00:00|0.00",
@@ -85,7 +96,7 @@ test "a name can't break the download's columns, or run as a formula" {
 }
 
 test "the log says when a truck is missing from it" {
-  tab = open_tab("/")
+  tab = open_with_real_trucks()
   tab.click("Log")
   tab.store_file("trucks/sample-RW-9302", "nonsense".bytes)
   expect download_rows(tab).size == 1 and tab.has_text(css("body"), "couldn't be read")

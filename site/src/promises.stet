@@ -1,10 +1,12 @@
 // The dock's rules that compare one call with another, each proved for every stay.
 import ./free_time { Terms, account, fee }
 import ./meaning { seconds_held }
+import ./shift
 import ./sides { Reason, Side }
+import ./spreadsheet
 import ./stay { Second, Stay }
 import ./tally
-import ./truck { Details, Truck, can_put_back, in_the_way, occupies }
+import ./truck { Details, Truck, can_put_back, in_the_way, occupies, real_ones }
 
 // Nobody is charged for a second during which another side had the clock.
 pub proof fn a_side_gets_just_its_own_seconds(stay: Stay, side: Side, from: Second, now: Second) {
@@ -154,4 +156,10 @@ pub proof fn putting_back_charges_no_second_twice(
 
 spec fn was_there(truck: Truck, second: Second, now: Second) -> Bool {
   truck.stay.taps[0].at <= second < truck.stay.end(now)
+}
+
+pub proof fn clearing_the_samples_changes_no_record(trucks: [Truck]) {
+  require trucks.any(truck => not truck.is_sample)
+  claim shift.scored(real_ones(trucks)) == shift.scored(trucks)
+  claim spreadsheet.listed(real_ones(trucks)) == spreadsheet.listed(trucks)
 }

@@ -4,7 +4,19 @@ import ./sides { Side }
 import ./stay { Second }
 import ./tally { Tally }
 import ./timeline { seconds_from }
-import ./truck { Truck }
+import ./truck { Truck, real_ones }
+
+// The trucks that the score and the Shift screen go by.
+pub fn scored(trucks: [Truck]) -> List<Truck> {
+  claim if trucks.all(truck => truck.is_sample) {
+    result == trucks
+  } else {
+    result == trucks.filter(truck => not truck.is_sample)
+  }
+
+  real = real_ones(trucks)
+  if real.is_empty() { trucks } else { real }
+}
 
 // Leaves out the trucks that had gone by `start`, which can add nothing to the score.
 pub fn trucks_since(trucks: [Truck], start: Second) -> List<Truck> {

@@ -1,7 +1,7 @@
 // The log as a CSV file, which keeps the record somewhere safer than one phone.
 import csv
 import ./report
-import ./truck { Truck }
+import ./truck { Truck, real_ones }
 import ./words
 
 const headings: List<Text> = [
@@ -9,11 +9,22 @@ const headings: List<Text> = [
   "Timeline",
 ]
 
+// The trucks that get a row.
+pub fn listed(trucks: [Truck]) -> List<Truck> {
+  // A carrier is never sent a made-up truck, and no real one that has gone is left out.
+  claim every truck in result { not truck.is_sample and truck.stay.released is not none }
+  claim every truck in trucks {
+    truck.is_sample or truck.stay.released is none or result.has(truck)
+  }
+
+  real_ones(trucks).filter(truck => not truck.stay.is_at_door())
+}
+
 pub fn of_released(trucks: [Truck]) -> Text {
   var file = csv.Writer.for_people(',', columns: [:words, :words])
   file.write_row(headings)
-  for truck in trucks.sorted_by(it => it.stay.arrival()) {
-    released = truck.stay.released else continue
+  for truck in listed(trucks).sorted_by(it => it.stay.arrival()) {
+    released = truck.stay.released else panic("only a released truck is listed")
     tally = truck.tally(released)
     file.write_row([
       truck.carrier,

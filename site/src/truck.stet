@@ -95,6 +95,8 @@ pub fn Truck.account(self, now: Second) -> Account { free_time.account(@stay, @t
 
 pub fn Truck.fee(self, now: Second) -> Usd { free_time.fee(@stay, @terms, now) }
 
+pub fn real_ones(trucks: [Truck]) -> List<Truck> { trucks.filter(truck => not truck.is_sample) }
+
 // The trucks keep to the order of their doors, so no strip moves as time passes.
 pub fn at_doors(trucks: [Truck]) -> List<Truck> {
   claim is_permutation(result, trucks.filter(truck => truck.stay.is_at_door()))

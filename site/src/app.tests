@@ -85,3 +85,25 @@ test "random use never panics" {
   set_time_limit(180s)
   open_tab("/").run_random_steps(60)
 }
+
+test "the bottom bar can be used while the notice after an undo shows" {
+  set_time_limit(120s)
+  tab = open_tab("/")
+  (width, height) = each((390, 844), (320, 568))
+  tab.resize(width, height)
+  tab.click("Undo at door 2")
+  expect not tab.bounding_box(css(".toast")).overlaps(tab.bounding_box("Check in"))
+  for (button, shown) in [
+    ("Shift", "This shift"),
+    ("Log", "Released trucks"),
+    ("Doors", "Clear samples"),
+    ("Check in", "Start the clock"),
+  ] {
+    tab.click(button)
+    expect tab.is_visible(shown) and tab.is_visible("Redo")
+  }
+
+  tab.click("Close")
+  tab.click("Redo")
+  expect faces(tab, 2) == ["0:49:00", "0:26:00", "0:09:00"]
+}

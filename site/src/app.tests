@@ -1,4 +1,4 @@
-import test_tabs { css, open_tab, wait }
+import test_tabs { BrowserTab, css, open_tab, wait }
 import ./helpers { at_door, faces, tap }
 
 with test_tabs
@@ -106,4 +106,50 @@ test "the bottom bar can be used while the notice after an undo shows" {
   tab.click("Close")
   tab.click("Redo")
   expect faces(tab, 2) == ["0:49:00", "0:26:00", "0:09:00"]
+}
+
+// Besides the page's toasts, there are Stet's own notices, such as the one for a failed save.
+fn expect_clear_of_the_bar(tab: BrowserTab, count: Int) {
+  notices = tab.bounding_boxes(css(".toast, #notices")).filter(box => box.height > 0.0)
+  bar = tab.bounding_box(css(".page > footer"))
+  expect notices.size == count
+  for index, notice in notices {
+    expect 0.0 <= notice.y and notice.y + notice.height <= bar.y
+    expect not notices[..index].any(other => other.overlaps(notice))
+  }
+}
+
+test "no notice covers the bottom bar, its warnings or another notice, or moves a strip" {
+  set_time_limit(120s)
+  tab = open_tab("/")
+  (width, height) = each((390, 844), (320, 568), (1280, 800))
+  tab.resize(width, height)
+  strips = tab.bounding_boxes(css(".strip"))
+  tab.click("Undo at door 1")
+  expect_clear_of_the_bar(tab, 1)
+  tab.click(at_door(1, ".name"))
+  for button in ["Copy", "Close"] { tab.click(button) }
+  expect_clear_of_the_bar(tab, 2)
+
+  // The bar grows under a notice that's already showing.
+  wait(6s)
+  tab.store_file("trucks/damaged", "nonsense".bytes)
+  expect_clear_of_the_bar(tab, 1)
+  tab.set_storage_full(true)
+  tap(tab, 1, :us)
+  wait(2s)
+  expect tab.count(css("footer [role=alert]")) == 2
+  expect_clear_of_the_bar(tab, 2)
+  expect tab.bounding_boxes(css(".strip")) == strips
+}
+
+test "at the end of the page, a notice is clear of both the last strip and the bar" {
+  tab = open_tab("/")
+  tab.resize(320, 568)
+  tab.scroll_by(css(".scores"), 0.0, 2000.0)
+  strips = tab.bounding_boxes(css(".strip"))
+  tab.click("Undo at door 7")
+  expect_clear_of_the_bar(tab, 1)
+  notice = tab.bounding_box(css(".toast"))
+  expect tab.bounding_boxes(css(".strip")) == strips and not strips.any(it => it.overlaps(notice))
 }

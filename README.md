@@ -22,7 +22,7 @@ The first visit has sample trucks to play with. Each is marked "Sample" on its s
 
 The clocks run on while the page is closed, and after one visit it opens without a network. Everything is kept in that browser alone. Each check-in asks it not to erase the log when it's short of space, but it may say no, so download the log now and then.
 
-The bottom bar warns for as long as a saved truck can't be read, or a change can't be saved. Saving is tried again every five seconds.
+The bottom bar warns for as long as a saved truck can't be read, or a change can't be saved. Saving is tried again every five seconds. No notice covers the bar or its warnings, or moves a strip.
 
 ## The rules
 
@@ -69,6 +69,7 @@ These claims are mostly in dock.stet and app.stet, and rest on Stet's experiment
 - Samples are marked, and real trucks aren't.
 - A search for a day finds no other day's trucks, unless their carrier or trailer has what was typed.
 - The warnings about reading and saving, saving again, and asking the browser to keep the log.
+- Notices keep clear of the bottom bar, on two sizes of phone and a desktop.
 - The usual terms, and the terms that a carrier's suggestion brings back.
 - Redo is offered for ten seconds, brings the press back, and is refused if the stay has changed since.
 - Clear samples removes all the samples.

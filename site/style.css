@@ -33,5 +33,16 @@ button { touch-action: manipulation; -webkit-tap-highlight-color: transparent }
 
 :root:has(:modal) { overflow: hidden }
 
-/* A toast covers the bottom bar, where it hides no clock from the thumb. */
-.toasts { --toasts-inset: auto 1rem 4px auto }
+/* Toasts sit above the bottom bar, however tall its warnings make it. A browser that can't follow
+   the bar leaves room for its tallest. */
+.toasts { --toasts-inset: auto 1rem 11rem auto }
+
+@supports (position-anchor: --bottom-bar) {
+  .toasts { position-anchor: --bottom-bar; --toasts-inset: auto 1rem calc(anchor(top) + 8px) auto }
+}
+
+/* A sheet has its own buttons down there, so a toast goes to the top, beside Close. */
+:root:has(:modal) .toasts { --toasts-inset: 4px 3.5rem auto auto; max-width: min(24rem, 100vw - 4rem) }
+
+/* Stet's own notices, such as for a failed save, go under the score, clear of the bar and toasts. */
+#notices { top: 5.25rem; bottom: auto }

@@ -1,8 +1,10 @@
 .page { display: flex; flex-direction: column; min-height: 100dvh; background: var(--night) }
 
-main { flex: 1; width: 100%; max-width: var(--page-width); margin-inline: auto; padding: 12px 10px 20px }
+/* The room at its foot lets the last strip be scrolled clear of a toast. */
+main { flex: 1; width: 100%; max-width: var(--page-width); margin-inline: auto; padding: 12px 10px 5rem }
 
 footer {
+  anchor-name: --bottom-bar;
   position: sticky;
   bottom: 0;
   z-index: 5;

@@ -152,4 +152,23 @@ test "at the end of the page, a notice is clear of both the last strip and the b
   expect_clear_of_the_bar(tab, 1)
   notice = tab.bounding_box(css(".toast"))
   expect tab.bounding_boxes(css(".strip")) == strips and not strips.any(it => it.overlaps(notice))
+
+  // It stays where it is as the page scrolls, and on a shorter screen.
+  tab.scroll_by(css(".scores"), 0.0, -150.0)
+  expect (tab.bounding_box(css(".toast")).y - notice.y).abs() < 1.0
+  tab.click("Log")
+  expect (tab.bounding_box(css(".toast")).y - notice.y).abs() < 1.0
+}
+
+test "a notice covers none of the controls for checking in" {
+  set_time_limit(120s)
+  tab = open_tab("/")
+  (width, height) = each((390, 844), (320, 568))
+  tab.resize(width, height)
+  for button in ["Undo at door 2", "Check in"] { tab.click(button) }
+  wait(1s)
+  notice = tab.bounding_box(css(".toast"))
+  controls = tab.bounding_boxes(css(".frame :is(header, form) :is(button, input)"))
+  expect controls.size >= 11 and not controls.any(control => control.overlaps(notice))
+  expect notice.x >= 0.0 and notice.y >= 0.0
 }

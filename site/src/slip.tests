@@ -1,5 +1,7 @@
 import test_tabs { css, open_tab, wait }
-import ./helpers { acme_at, at_door, correct, faces, nine_o_clock, score, store_truck, tap }
+import ./helpers {
+  acme_at, at_door, correct, download_rows, faces, nine_o_clock, score, store_truck, tap,
+}
 
 with test_tabs
 
@@ -163,4 +165,32 @@ test "an appointment in another year says which" {
   correct(tab, 2, "Appointment", "2028-03-01T07:35")
   tab.click("Release door 2")
   expect tab.texts(css(".lines li")).last() == "Mar 1, 2028, 7:35 AM Appointment"
+}
+
+test "the sum ends with the whole minutes that the fee is for" {
+  tab = open_tab("/")
+  wait(75s)
+  for button in ["Release door 2", "Copy"] { tab.click(button) }
+  expect tab.texts(css(".working-out div"))[5..]
+    == ["Over, at $75.00 an hour 16m 15s", "Fee for 16 whole minutes $20.00"]
+  expect tab.copied() is some(text)
+    and text.ends_with("Over, at $75.00 an hour: 16m 15s\nFee for 16 whole minutes: $20.00")
+}
+
+test "the fee's line comes with the first second over, and is in the download too" {
+  (seconds, ending) = each(
+    (120, "Fee for 1 whole minute: $1.25"),
+    (119, "Fee for 0 whole minutes: $0.00"),
+    (61, "Fee for 0 whole minutes: $0.00"),
+    (60, "Free time left: 0m"),
+  )
+  tab = open_tab("/")
+  var acme = acme_at(9)
+  acme.terms.hourly_fee = 75
+  store_truck(tab, acme)
+  wait(1s * seconds)
+  tab.click("Release door 9")
+  expect tab.texts(css(".working-out div")).last() == ending.replace(":", "")
+  for button in ["Close", "Log"] { tab.click(button) }
+  expect download_rows(tab)[0][9].ends_with(ending)
 }

@@ -73,6 +73,7 @@ These claims are mostly in dock.stet and app.stet, and rest on Stet's experiment
 - The usual terms, and the terms that a carrier's suggestion brings back.
 - Redo is offered for ten seconds, brings the press back, and is refused if the stay has changed since.
 - Clear samples removes all the samples.
+- The sum that a driver is shown leads to his fee.
 - The exact second at which free time ran out, which milestones a timeline has, and which reason gets which minutes.
 - Everything that the page draws, copies and downloads, which button calls which rule, saving, and using two tabs. dock.tests plays two tabs against a model that counts each second.
 - Opening without a network, in the simulated browser.
@@ -81,7 +82,7 @@ These claims are mostly in dock.stet and app.stet, and rest on Stet's experiment
 
 The owner has accepted these rules, and the limits below.
 
-- Time is kept to the second. The score shows whole minutes, and a fee is for whole minutes over, rounded down to the cent.
+- Time is kept to the second. The score shows whole minutes, and a fee is for whole minutes over, rounded down to the cent. Whenever a truck is over, its sum ends with a line such as "Fee for 16 whole minutes: $20.00".
 - A truck gets 120 free minutes and then $75 an hour, unless it's given other terms. A late truck keeps its whole allowance.
 - Waiting on the driver pauses the fee too, once free time has gone.
 - Waiting before the appointment uses no free time, but still counts in the tallies and the score.
@@ -110,7 +111,7 @@ The owner has accepted these rules, and the limits below.
 | For proofs alone | meaning, promises |
 | The state | dock, saved_trucks, clock, samples |
 | The wording | words, report, spreadsheet |
-| The views | app, scoreboard, doors, strip, sheets, slip, truck_form, shift_review, logbook, warnings |
+| The views | app, scoreboard, doors, strip, sheets, slip, truck_form, shift_review, logbook, sample_mark, warnings |
 
 test/device_faults.py opens the built site in Chromium, to refuse its reads and put it to sleep, which a page test can't do. `stet test --scripts` runs it, and it needs Python 3.
 

@@ -20,6 +20,8 @@ pub data Account {
   over: Int,
 }
 
+pub fn Account.whole_minutes_over(self) -> Int { @over / 60 }
+
 pub fn account(stay: Stay, terms: Terms, now: Second) -> Account {
   claim result.early + result.on_driver + result.used == stay.length(now)
   claim result.left - result.over == terms.free_minutes * 60 - result.used
@@ -48,7 +50,7 @@ pub fn fee(stay: Stay, terms: Terms, now: Second) -> Usd {
   claim 0 <= result.units * 3600 <= seconds_over * terms.hourly_fee.units
   claim (result.units + 1) * 3600 > (seconds_over - 60) * terms.hourly_fee.units
 
-  minutes_over = account(stay, terms, now).over / 60
+  minutes_over = account(stay, terms, now).whole_minutes_over()
   Usd.units(minutes_over * terms.hourly_fee.units / 60)
 }
 

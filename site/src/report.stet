@@ -21,18 +21,22 @@ pub data Figure { key label: Text, value: Text }
 // The sum that leads from the whole stay to the fee, for the driver to check.
 pub fn working_out(truck: Truck, now: Second) -> List<Figure> {
   account = truck.account(now)
-  [
+  var figures: List<Figure> = [
     figure("Whole stay", truck.stay.length(now)),
     figure("− Before the appointment", account.early),
     figure("− Waiting on the driver after it", account.on_driver),
     figure("Counts against free time", account.used),
     figure("Free time allowed", truck.terms.free_minutes * 60),
-    if account.over > 0 {
-      figure("Over, at {words.money(truck.terms.hourly_fee)} an hour", account.over)
-    } else {
-      figure("Free time left", account.left)
-    },
   ]
+  if account.over > 0 {
+    minutes = account.whole_minutes_over().with_noun("whole minute", "whole minutes")
+    figures.push(figure("Over, at {words.money(truck.terms.hourly_fee)} an hour", account.over))
+    figures.push(Figure { label: "Fee for {minutes}", value: words.money(truck.fee(now)) })
+  } else {
+    figures.push(figure("Free time left", account.left))
+  }
+
+  figures
 }
 
 fn figure(label: Str, seconds: Int) -> Figure { Figure { label, value: words.length(seconds) } }

@@ -40,8 +40,8 @@ p, dl, dd, ol { margin: 0; padding: 0 }
 .working-out :is(dt, dd) { color: inherit; font: inherit }
 .working-out dd { white-space: nowrap }
 
-/* These two rows are the results of the rows above them. */
-.working-out div:is(:nth-child(4), :last-child) { border-top: 1px solid #0003; font-weight: 700 }
+/* These rows are the results of the rows above them. */
+.working-out div:is(:nth-child(4), :nth-child(n + 6)) { border-top: 1px solid #0003; font-weight: 700 }
 
 .buttons { display: flex; flex-wrap: wrap; gap: 8px; margin-top: 14px }
 .buttons button { flex: auto; height: 2.75rem }

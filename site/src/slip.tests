@@ -26,7 +26,7 @@ test "releasing a truck frees its door, and shows a timeline that has stopped" {
     "9:01 AM Released",
   ]
   expect tab.texts(css(".working-out dd"))
-    == ["1h 25m 15s", "0m", "9m", "1h 16m 15s", "1h", "16m 15s"]
+    == ["1h 25m 15s", "0m", "9m", "1h 16m 15s", "1h", "16m 15s", "$20.00"]
   expect tab.is_visible("Over, at $75.00 an hour")
 }
 

@@ -42,7 +42,7 @@ button { touch-action: manipulation; -webkit-tap-highlight-color: transparent }
 }
 
 /* A sheet has its own buttons down there, so a toast goes to the top, beside Close. */
-:root:has(:modal) .toasts { --toasts-inset: 4px 3.5rem auto auto; max-width: min(24rem, 100vw - 4rem) }
+:modal .toasts { --toasts-inset: 4px 3.5rem auto auto; max-width: min(24rem, 100vw - 4rem) }
 
 /* Stet's own notices, such as for a failed save, go under the score, clear of the bar and toasts. */
 #notices { top: 5.25rem; bottom: auto }

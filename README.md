@@ -34,7 +34,7 @@ The claims are in site/src, and promises.stet is the place to start. A proof cov
 - Each second is charged to the side that was tapped last, and to no other. A tap moves no time that has passed, and a reason changes no tally.
 - A reason is added, removed or corrected, or starts a new line, as is set out below.
 - Free time is used by just those seconds, from the appointment on, that were worked or spent waiting on us. So no fee builds up before the appointment, or while the driver has the clock.
-- A press of a side or a reason that's undone leaves no trace in the stay.
+- A press of a side or a reason that's undone leaves no trace in the stay. That this outlasts a reload is only tested.
 - Undoing a side hands all of its time to the side before it, and changes no other tally of that truck's. Undoing a reason changes no tally, free time or fee. Both hold unless the phone's clock has been set back to before that press.
 - A fee is for the whole minutes over, rounded down to the cent. So it's never for more than the time over, and falls short of it by less than a minute and a cent.
 - Passing time changes none of a released truck's tallies, nor its fee.
@@ -98,7 +98,7 @@ The owner has accepted these rules, and the limits below.
 
 ## Limits
 
-- The page trusts the phone's clock. If that's set back, a stay waits at its last tap until the clock catches up, and a release meanwhile loses up to the whole of the running tap. When daylight saving ends, the lengths are right, but 1:10 AM can follow 1:50 AM with no zone named.
+- The page trusts the phone's clock. If that's set back, a stay waits at its last tap until the clock catches up, and a release meanwhile loses up to the whole of the running tap. Undoing that tap, or a reason that started a new line, lets the stay fall back toward the clock's time. When daylight saving ends, the lengths are right, but 1:10 AM can follow 1:50 AM with no zone named.
 - One person uses one window at a time. If two windows save within about 10 ms, the later change to a truck wins, and two trucks can share a door.
 - A truck that's checked in while the one at its door can't be read shares that door.
 - A record that's been altered by hand to a date over 18,000 years away isn't refused, and breaks the log or its download. The page can't write such a date.

@@ -80,8 +80,6 @@ These claims are mostly in dock.stet and app.stet, and rest on Stet's experiment
 
 ## Where the brief is silent
 
-The owner has accepted these rules, and the limits below.
-
 - Time is kept to the second. The score shows whole minutes, and a fee is for whole minutes over, rounded down to the cent. Whenever a truck is over, its sum ends with a line such as "Fee for 16 whole minutes: $20.00".
 - A truck gets 120 free minutes and then $75 an hour, unless it's given other terms. A late truck keeps its whole allowance.
 - Waiting on the driver pauses the fee too, once free time has gone.

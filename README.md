@@ -17,12 +17,29 @@ The first visit has sample trucks to play with. Each is marked "Sample" on its s
 2. Tap **Working**, **On us** or **On driver** to give that side the passing time. A second tap, on the row below, adds a reason. The strip shows the free time left, and then the fee.
 3. **Undo** takes back that door's last press of a side or a reason, and offers **Redo** for ten seconds.
 4. **Release** stops the clock, and shows a timeline for the driver with the sum that leads to the fee. Tap a carrier's name to see it sooner, to copy it, or to edit or delete the truck.
+5. On a timeline, **Move arrival**, **Move release** and **Give a span** correct a late tap. Each correction is listed below the sum.
 
 **Shift** splits the score by reason, and starts a new shift. **Log** finds any released truck's timeline, and downloads the real ones as CSV.
 
 The clocks run on while the page is closed, and after one visit it opens without a network. Everything is kept in that browser alone. Each check-in asks it not to erase the log when it's short of space, but it may say no, so download the log now and then.
 
 The bottom bar warns for as long as a saved truck can't be read, or a change can't be saved. Saving is tried again every five seconds. No notice covers the bar or its warnings, or moves a strip.
+
+## Corrections
+
+- Moving the arrival or the release outward lengthens the first or last stretch. Moving it inward cuts off whatever falls outside.
+- A span of the stay can be given to a side, with one of its reasons or none. Picking a stretch fills in the form. At a door, Until may be "now", and then that side and reason keep the clock. Neighbours that are left with the same side and reason become one line.
+- A time is typed to the minute. One that's left at the minute that it was filled in with keeps its seconds. The form shows the whole stay and the fee that would result.
+- A correction is refused if a time is in the future, if the arrival wouldn't be before the release, if a span is empty, runs backward or reaches outside the stay, or if the stay would gain a second that another real truck spent at that door. That's judged at the save, by the records as they are then. So it's also refused if it needs a release that has been taken back, or runs until "now" for a truck that has gone.
+- Every figure, and Put back, goes by the corrected stay. Undo stops at the latest of these three corrections, and Redo is refused after one.
+- Each one is listed, oldest first, with when it was made, what changed, the fee just before and after, and any note. So is an Edit that changes the appointment, the free minutes or the hourly fee. A save that changes nothing isn't listed, and doesn't stop Undo.
+- The list is in the copied text and the CSV too. The CSV's last column counts its entries, and the log marks the truck "Corrected".
+
+These must always hold:
+
+- Every correction is listed, and nothing short of deleting the truck removes or alters its entry.
+- A correction changes only the seconds that it names, of that truck alone, and the three tallies still add up to the whole stay.
+- Moving an arrival or a release never puts two real trucks at one door in a second that they didn't already share.
 
 ## The rules
 
@@ -42,8 +59,8 @@ The claims are in site/src, and promises.stet is the place to start. A proof cov
 - While any real truck is saved, at a door or released, the trucks that count toward the score are just the real ones. With none, they're the samples.
 - The trucks that are picked for the CSV include every real one that's released, and no sample. Once there's a real truck, taking the samples away changes neither these nor the trucks that count.
 - The score is the sum of the counted trucks' tallies since the shift began, and each side's reasons add up to it.
-- A correction changes only the details that were typed. It loses no tap, and never makes a real truck a sample.
-- A door is judged taken just when another truck is at it, except that a released truck may be corrected to any door. A release can be taken back just when it's at most 15 minutes old and no truck has been at the door since, so it charges no second that another truck spent there. A check-in, correction or putting back that's allowed gives the truck no door that another has.
+- An Edit changes only the details that were typed. It loses no tap, and never makes a real truck a sample.
+- A door is judged taken just when another truck is at it, except that a released truck may be edited to any door. A release can be taken back just when it's at most 15 minutes old and no truck has been at the door since, so it charges no second that another truck spent there. A check-in, Edit or putting back that's allowed gives the truck no door that another has.
 
 ### Proved of the page's handlers
 
@@ -51,7 +68,7 @@ These claims are mostly in dock.stet and app.stet, and rest on Stet's experiment
 
 - Undo and Redo write only the stay of the truck that they're called for. So they leave other doors alone, and keep a correction. That each button passes its own truck is only tested.
 - A tap, a reason and a release change no other truck's stay.
-- Saving an Edit form writes each detail that differs from what it opened with, and keeps the latest value of every other, so it doesn't take back another tab's correction. That the form remembers what it opened with is only tested.
+- Saving an Edit form writes each detail that differs from what it opened with, and keeps the latest value of every other, so it doesn't take back another tab's edit. That the form remembers what it opened with is only tested.
 - A check-in, a tap, a reason, a release and a new shift are dated by reading the phone's clock afresh, so never by the time from before it slept.
 - Putting a truck back first checks its rule again, against all the saved trucks and a fresh reading of the clock. If it's refused, a notice is shown and the timeline stays open.
 - No handler adds a truck unless it has found its door free, or has asked whether the dock is surely empty and been told yes. That the answer is no after a failed read is only tested.
@@ -59,7 +76,7 @@ These claims are mostly in dock.stet and app.stet, and rest on Stet's experiment
 
 ### Checked at run time
 
-- Each check-in and correction checks its door against all the saved trucks just before it's saved, and panics if it's taken. It's proved that this check comes first, and tested that the form refuses such a door before it gets that far.
+- Each check-in and Edit checks its door against all the saved trucks just before it's saved, and panics if it's taken. It's proved that this check comes first, and tested that the form refuses such a door before it gets that far.
 - A saved truck is refused as it's read if it has no arrival, or its times run backward.
 
 ### Only tested
@@ -84,12 +101,12 @@ These claims are mostly in dock.stet and app.stet, and rest on Stet's experiment
 - A truck gets 120 free minutes and then $75 an hour, unless it's given other terms. A late truck keeps its whole allowance.
 - Waiting on the driver pauses the fee too, once free time has gone.
 - Waiting before the appointment uses no free time, but still counts in the tallies and the score.
-- A stay runs from check-in to release. A truck's details can be corrected at any time, which reworks its fee, but the times of its taps can't.
+- A stay runs from check-in to release. A truck's details can be edited at any time, which reworks its fee.
 - A reason covers the whole of the running tap. Tapping the reason again removes it. Another reason within a minute corrects it, and a later one starts a new line of the timeline.
 - Taking a reason off and tapping another relabels the whole running tap, however old it is. So a wrong reason can be mended late.
-- Undo takes back the last press that changed anything at that door, one at a time, as far as the check-in. So a side and then a reason take two Undos. After a reason is undone, the notice names the one that now stands, or says that there's none.
+- Undo takes back the last press that changed anything at that door, one at a time, as far as the check-in or the latest correction of its times or sides. So a side and then a reason take two Undos. After a reason is undone, the notice names the one that now stands, or says that there's none.
 - A tap that a sample came with, or that was saved before reasons could be undone, is undone together with its reason.
-- A truck starts on Working unless she picks another side, and neither Undo nor Edit can change that first side.
+- A truck starts on Working unless she picks another side, and only giving a span can change that first side.
 - A form that's closed, by Escape, a swipe or a tap outside it, drops its entries.
 - A release can be taken back for 15 minutes, if the door has stayed free. The time between goes to the side that had the clock.
 - The first shift starts with the first truck that counts toward the score. A shift lasts until someone starts the next. A truck that's there for both is split between their scores.

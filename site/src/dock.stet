@@ -71,22 +71,23 @@ pub fn check_in(details: Details, side: Side) {
 
 // `shown` is what the form opened with. Another tab may have corrected the truck since.
 pub fn correct(id: Str, shown: Details, typed: Details) {
-  claim before saved_trucks.correct(_, saved) {
+  claim before saved_trucks.correct(_, saved, _) {
     any find(sought) returned mover { sought == id and was_found_free(saved.door, mover) }
   }
 
-  claim before saved_trucks.correct(changed, saved) {
+  claim before saved_trucks.correct(changed, saved, _) {
     any find(sought) returned some(latest) {
       sought == id and changed == id and truck.loses_no_edit(saved, shown, typed, latest)
     }
   }
 
+  claim before saved_trucks.correct(_, _, at) { clock.has_just_read(at) }
   claim find returned none or saved_trucks.correct called
 
   latest = find(id) else return
   details = latest.details().with_changes(shown, typed)
   insist_on_free(details.door, latest)
-  saved_trucks.correct(id, details)
+  saved_trucks.correct(id, details, clock.read())
 }
 
 fn insist_on_free(door: Door, mover: Truck?) {

@@ -1,7 +1,7 @@
 // Steps and questions that the page tests share. A test's clock starts at 09:00 on 2027-03-01.
 import csv
 import json
-import test_tabs { BrowserTab, css }
+import test_tabs { BrowserTab, css, open_tab }
 import ./free_time { Terms }
 import ./sides { Side }
 import ./stay { Second, Stay }
@@ -20,6 +20,19 @@ pub fn acme_at(door: Door) -> Truck {
     stay: Stay(:working, nine_o_clock),
   }
 }
+
+// Acme is at door 9 from 09:00, with 30 free minutes and then $60 an hour, and there's no sample.
+pub fn open_with_acme(first_side: Side = :working) -> BrowserTab {
+  tab = open_tab("/")
+  tab.click("Clear samples")
+  var acme = Truck { ..acme_at(9), stay: Stay(first_side, nine_o_clock) }
+  acme.terms.free_minutes = 30
+  store_truck(tab, acme)
+  tab
+}
+
+// The Corrections list of the timeline that's open.
+pub fn listed(tab: BrowserTab) -> List<Text> { tab.texts(css(".corrections li")) }
 
 // Saves a truck as another tab would. That's quicker than the form, which needs Chromium.
 pub fn store_truck(tab: BrowserTab, truck: Truck) {

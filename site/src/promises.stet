@@ -112,8 +112,8 @@ pub proof fn stalling_earns_nothing(stay: Stay, terms: Terms, now: Second, later
   claim fee(stay, terms, later) == fee(stay, terms, now)
 }
 
-fn corrected(take truck: Truck, details: Details) -> Truck {
-  truck.correct(details)
+fn corrected(take truck: Truck, details: Details, now: Second) -> Truck {
+  truck.correct(details, now)
   truck
 }
 
@@ -132,9 +132,9 @@ pub proof fn a_check_in_shares_no_door(trucks: [Truck], id: Str, details: Detail
   claim not shares_a_door(Truck(id, details, stay), trucks)
 }
 
-pub proof fn a_correction_shares_no_door(trucks: [Truck], mover: Truck, details: Details) {
+pub proof fn a_correction_shares_no_door(trucks: [Truck], mover: Truck, details: Details, now: Second) {
   require in_the_way(trucks, details.door, mover) is none
-  claim not shares_a_door(corrected(mover, details), trucks)
+  claim not shares_a_door(corrected(mover, details, now), trucks)
 }
 
 pub proof fn putting_back_shares_no_door(trucks: [Truck], gone: Truck, now: Second) {

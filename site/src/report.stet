@@ -1,4 +1,6 @@
 // The wording of a truck's timeline.
+import ./corrections { Change }
+import ./free_time { Terms }
 import ./sides { Side }
 import ./stay { Second }
 import ./timeline { Event }
@@ -41,6 +43,47 @@ pub fn working_out(truck: Truck, now: Second) -> List<Figure> {
 
 fn figure(label: Str, seconds: Int) -> Figure { Figure { label, value: words.length(seconds) } }
 
+pub data Entry { time: Text, text: Text }
+
+pub fn entries(truck: Truck) -> List<Entry> {
+  arrival = truck.stay.arrival()
+  truck.corrections.map(it => {
+    fee = "Fee {words.money(it.fee_before)} to {words.money(it.fee_after)}."
+    note = if it.note.is_empty() { "" } else { " Note: {it.note}" }
+    Entry {
+      time: words.time_near(it.made_at, arrival),
+      text: "{describe_change(it.change, arrival)} {fee}{note}",
+    }
+  })
+}
+
+fn describe_change(change: Change, arrival: Second) -> Text {
+  match change {
+    :terms(was, became) => "Terms changed: {changed_terms(was, became, arrival).join(", ")}."
+  }
+}
+
+fn changed_terms(was: Terms, became: Terms, arrival: Second) -> List<Text> {
+  var parts = List<Text>()
+  if was.appointment != became.appointment {
+    parts.push("appointment {two_times(was.appointment, became.appointment, arrival)}")
+  }
+
+  if was.free_minutes != became.free_minutes {
+    parts.push("{was.free_minutes} to {became.free_minutes} free minutes")
+  }
+
+  if was.hourly_fee != became.hourly_fee {
+    parts.push("{words.money(was.hourly_fee)} to {words.money(became.hourly_fee)} an hour")
+  }
+
+  parts
+}
+
+fn two_times(first: Second, second: Second, arrival: Second) -> Text {
+  "{words.time_near(first, arrival)} to {words.time_near(second, arrival)}"
+}
+
 // The whole timeline, to paste into a message.
 pub fn as_text(truck: Truck, now: Second) -> Text {
   lines = timeline.lines(truck.stay, truck.terms, now)
@@ -49,7 +92,11 @@ pub fn as_text(truck: Truck, now: Second) -> Text {
   figures = working_out(truck, now).map(it => "{it.label}: {it.value}")
   mark = if truck.is_sample { " (Sample)" } else { "" }
   heading = "{truck.carrier}{mark}\n{subtitle(truck)}\n{verdict(truck, now)}"
-  [heading, lines.join("\n"), totals.join("\n"), figures.join("\n")].join("\n\n")
+  text = [heading, lines.join("\n"), totals.join("\n"), figures.join("\n")].join("\n\n")
+  if truck.corrections.is_empty() { return text }
+
+  listed = entries(truck).map(entry => "{entry.time}  {entry.text}")
+  "{text}\n\nCorrections\n{listed.join("\n")}"
 }
 
 fn describe(event: Event) -> Text {

@@ -2,7 +2,7 @@
 // every write is a call of a function here, which the claims in dock.stet and app.stet can name.
 import browser
 import storage
-import ./stay { Stay }
+import ./stay { Second, Stay }
 import ./truck { Details, Truck }
 
 live records = storage.records<Truck>("trucks")
@@ -25,7 +25,9 @@ pub fn find(id: Str) -> Truck? { @records.all.get(id) }
 
 pub fn add(truck: Truck) { @records.set(truck.id, truck) }
 
-pub fn correct(id: Str, details: Details) { @records.change(id, it => it.correct(details)) }
+pub fn correct(id: Str, details: Details, now: Second) {
+  @records.change(id, it => it.correct(details, now))
+}
 
 // The change is given one truck's stay, so it can't touch that truck's details, or another door.
 pub fn change_stay(id: Str, make_change: pure fn(edit Stay)) {

@@ -28,7 +28,7 @@ p, dl, dd, ol { margin: 0; padding: 0 }
 .lines { margin-block: 14px; padding-top: 12px; border-top: 1px dashed #0004; list-style: none }
 .lines li { display: grid; grid-template-columns: 4.3rem 1fr auto; margin: 0 }
 .lines li > * { padding-block: 4px }
-.lines time { color: var(--dim); font-size: 0.8rem; line-height: 1.17rem }
+time { color: var(--dim); font-size: 0.8rem; line-height: 1.17rem }
 .lines div { padding-inline: 10px 6px; border-inline-start: 4px solid var(--side, #0002) }
 .lines strong { color: var(--side) }
 .lines small { display: block; color: inherit; font-size: 0.8rem }
@@ -42,6 +42,10 @@ p, dl, dd, ol { margin: 0; padding: 0 }
 
 /* These rows are the results of the rows above them. */
 .working-out div:is(:nth-child(4), :nth-child(n + 6)) { border-top: 1px solid #0003; font-weight: 700 }
+
+.corrections { margin-top: 14px }
+.corrections h3 { margin: 0; font-size: 1rem }
+.corrections li { display: grid; grid-template-columns: 4.3rem minmax(0, 1fr); margin: 6px 0 0; overflow-wrap: anywhere }
 
 .buttons { display: flex; flex-wrap: wrap; gap: 8px; margin-top: 14px }
 .buttons button { flex: auto; height: 2.75rem }

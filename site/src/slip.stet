@@ -36,8 +36,20 @@ pub view Slip(truck: Truck) {
         <div><dt>{figure.label}</dt><dd>{figure.value}</dd></div>
       }
     </dl>
+    if not truck.corrections.is_empty() { <Corrections truck={truck}/> }
     <Buttons truck={truck}/>
   </div>
+}
+
+view Corrections(truck: Truck) {
+  <section class="corrections">
+    <h3>"Corrections"</h3>
+    <ol>
+      for index, entry in report.entries(truck) key index {
+        <li><time>{entry.time}</time><div>{entry.text}</div></li>
+      }
+    </ol>
+  </section>
 }
 
 view Buttons(truck: Truck) {

@@ -1,6 +1,7 @@
 // One visit by a truck to a door.
 import json { Json }
 import text_search
+import ./corrections { Correction }
 import ./free_time { Account, Terms, Usd }
 import ./stay { Second, Stay }
 import ./tally { Tally }
@@ -18,6 +19,9 @@ pub data Truck {
   terms: Terms,
   stay: Stay,
   is_sample: Bool = false,
+
+  // Oldest first. They're kept outside the stay, where no press, Undo or Redo can reach them.
+  corrections: List<Correction> = [],
 }
 
 pub Truck is Json
@@ -27,19 +31,28 @@ pub data Details { door: Door, carrier: Text, trailer: Text, terms: Terms }
 
 pub fn Truck.new(id: Str, take details: Details, take stay: Stay) -> Truck {
   claim result.id == id and details_of(result) == details and result.stay == stay
-  claim not result.is_sample
+  claim not result.is_sample and result.corrections.is_empty()
 
   Details { door, carrier, trailer, terms } = take details
   Truck { id, door, carrier, trailer, terms, stay }
 }
 
-pub fn Truck.correct(edit self, details: Details) {
+pub fn Truck.correct(edit self, details: Details, now: Second) {
   claim details_of(self) == details
 
   // No tap is lost, and a real truck never becomes one that Clear samples would delete.
   claim @id == old @id and @stay == old @stay and @is_sample == old @is_sample
 
-  self = Truck { ..Truck(@id, details, @stay), is_sample: @is_sample }
+  if details.terms != @terms {
+    @corrections.push(Correction {
+      made_at: now,
+      change: :terms(@terms, details.terms),
+      fee_before: @fee(now),
+      fee_after: free_time.fee(@stay, details.terms, now),
+    })
+  }
+
+  self = Truck { ..Truck(@id, details, @stay), is_sample: @is_sample, corrections: @corrections }
 }
 
 spec fn details_of(truck: Truck) -> Details {

@@ -1,0 +1,18 @@
+// What's listed about each correction. It keeps the figures as they stood, so that nothing which
+// happens to the truck later can alter them.
+import json { Json }
+import ./free_time { Terms, Usd }
+import ./stay { Second }
+
+pub type Change = terms(was: Terms, became: Terms)
+
+pub data Correction {
+  made_at: Second,
+  change: Change,
+  fee_before: Usd,
+  fee_after: Usd,
+  note: Text = "",
+}
+
+pub Change is Json
+pub Correction is Json

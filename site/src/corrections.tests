@@ -1,0 +1,60 @@
+import test_tabs { css, open_tab, wait }
+import ./helpers { at_door, correct, faces, listed, open_with_acme, tap }
+
+with test_tabs
+
+test "an Edit of the terms is one entry, dated if it's on another day, and a trailer's is none" {
+  set_time_limit(120s)
+  open_with_acme().close()
+  wait(1h)
+  first = open_tab("/")
+  first.click("Release door 9")
+  expect not first.is_visible("Corrections")
+  first.close()
+  wait(47h)
+  tab = open_tab("/")
+  for button in ["Log", css(".row-link"), "Edit"] { tab.click(button) }
+  tab.type("Free minutes", "45")
+  tab.type("Then $ an hour", "80")
+  tab.click("Save")
+  entry = "Terms changed: 30 to 45 free minutes, $60.00 to $80.00 an hour. Fee $30.00 to $20.00."
+  expect tab.is_visible("Corrections") and listed(tab) == ["Mar 3, 9:00 AM {entry}"]
+
+  tab.click("Edit")
+  tab.type("Trailer or load", "A-1")
+  for button in ["Save", "Copy"] { tab.click(button) }
+  expect listed(tab) == ["Mar 3, 9:00 AM {entry}"]
+  expect tab.copied() is some(text)
+    and text.ends_with("minutes: $20.00\n\nCorrections\nMar 3, 9:00 AM  {entry}")
+}
+
+test "an Edit's entry keeps its fees as time passes, and neither stops Undo nor goes with it" {
+  set_time_limit(120s)
+  tab = open_with_acme()
+  tap(tab, 9, :us)
+  wait(2m)
+  correct(tab, 9, "Free minutes", "1")
+  wait(1m)
+  correct(tab, 9, "Appointment", "2027-03-02T08:00")
+  tab.click("Undo at door 9")
+  expect faces(tab, 9) == ["0:03:00", "0:00:00", "0:00:00"]
+  tab.click("Redo")
+  tab.reload()
+  tab.click(at_door(9, ".name"))
+  expect listed(tab) == [
+    "9:02 AM Terms changed: 30 to 1 free minutes. Fee $0.00 to $1.00.",
+    "9:03 AM Terms changed: appointment 9:00 AM to Mar 2, 8:00 AM. Fee $2.00 to $0.00.",
+  ]
+}
+
+test "a truck that was saved before there were corrections opens unchanged, with none" {
+  tab = open_tab("/")
+  saved = `{"id":"old","door":9,"carrier":"Acme","trailer":"","is_sample":false,`
+    + `"terms":{"appointment":1803888000,"free_minutes":30,"hourly_fee":60.00},`
+    + `"stay":{"taps":[{"at":1803888000,"side":"working","reason_given_at":0,"replaced":[]},`
+    + `{"at":1803890400,"side":"us","reason_given_at":0,"replaced":[]}]}}`
+  tab.store_file("trucks/old", saved.bytes)
+  expect faces(tab, 9) == ["0:40:00", "0:20:00", "0:00:00"] and tab.is_enabled("Undo at door 9")
+  tab.click(at_door(9, ".name"))
+  expect tab.is_visible("$30.00 waiting fee so far") and not tab.is_visible("Corrections")
+}

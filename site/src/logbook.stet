@@ -23,6 +23,7 @@ data Entry {
   driver: Int,
   fee: Usd,
   is_sample: Bool,
+  is_corrected: Bool,
 }
 
 Entry is fields.Fields
@@ -41,6 +42,7 @@ fn entry_for(truck: Truck) -> Entry? {
     driver: tally.driver,
     fee: truck.fee(released),
     is_sample: truck.is_sample,
+    is_corrected: not truck.corrections.is_empty(),
   }
 }
 
@@ -118,6 +120,7 @@ view Cell(entry: Entry, field: Str) {
       <b>{entry.carrier}</b>
       <small>" {entry.trailer}"</small>
       if entry.is_sample { " " <SampleMark/> }
+      if entry.is_corrected { " " <span class="badge warning">"Corrected"</span> }
     </button>
     "arrived" => <span>"{entry.date}, " <time>{words.time_of_day(entry.arrived)}</time></span>
     "door" => "{entry.door}"

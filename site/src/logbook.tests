@@ -91,7 +91,7 @@ test "a name can't break the download's columns, or run as a formula" {
   tab.click("Log")
   [row] = download_rows(tab) else panic("one truck has gone")
   expect row[..3].join("|") == `'=Müller, "Söhne"|'0042|3`
-  expect row.size == 10 and row[9].starts_with("'=Müller")
+  expect row.size == 11 and row[9].starts_with("'=Müller")
   expect tab.downloads()[0].body.starts_with("\u{feff}")
 }
 
@@ -139,4 +139,28 @@ test "each day of a month finds just its own truck, and part of a trailer finds 
   for typed in ["45", "acme 45", "t-12 mar", "mar 2027"] {
     expect search(tab, typed).size == 25 and tab.has_text(css("main"), "of 31")
   }
+}
+
+test "the log marks just the corrected trucks, and the download lists and counts their entries" {
+  set_time_limit(120s)
+  tab = open_with_real_trucks()
+  for button in ["Log", css(".row-link", showing: "NL-3018")] { tab.click(button) }
+  for minutes in ["100", "99"] {
+    tab.click("Edit")
+    tab.type("Free minutes", minutes)
+    tab.click("Save")
+  }
+
+  tab.click("Close")
+  expect tab.texts(css(".row-link"))
+    == ["Northline Freight NL-3018 Corrected", "Redwing Transport RW-9302"]
+  tab.click("Download CSV")
+  [headings, redwing, northline] = csv.rows(tab.downloads()[0].text(), ',') else panic("no rows")
+  expect [headings[10], redwing[10], northline[10]].join("|") == "Corrections|0|2"
+  expect not redwing[9].contains("Corrections")
+  expect northline[9].ends_with("""
+    Corrections
+    9:00 AM  Terms changed: 120 to 100 free minutes. Fee $0.00 to $3.75.
+    9:00 AM  Terms changed: 100 to 99 free minutes. Fee $3.75 to $5.00.
+    """)
 }

@@ -6,7 +6,7 @@ import ./words
 
 const headings: List<Text> = [
   "Carrier", "Trailer", "Door", "Date", "Working", "On us", "On driver", "Over free time", "Fee",
-  "Timeline",
+  "Timeline", "Corrections",
 ]
 
 // The trucks that get a row.
@@ -37,6 +37,7 @@ pub fn of_released(trucks: [Truck]) -> Text {
       words.digits(truck.account(released).over),
       "{truck.fee(released)}",
       report.as_text(truck, released),
+      "{truck.corrections.size}",
     ])
   }
 

@@ -16,6 +16,9 @@ pub data Tap {
 
   // What each press of a reason has replaced, oldest first, for Undo to put back.
   replaced: List<ReplacedReason> = [],
+
+  // A correction was made while this was the last tap, so Undo stops here.
+  is_settled: Bool = false,
 }
 
 pub data ReplacedReason { reason: Reason?, given_at: Second }
@@ -103,7 +106,14 @@ pub fn Stay.toggle_reason(edit self, reason: Reason, now: Second) {
   } else if last.reason is none or now - last.reason_given_at < seconds_to_correct_a_reason {
     @taps[@taps.size - 1].replace_reason(reason, now)
   } else {
-    @taps.push(Tap { at: @end(now), side: last.side, reason, reason_given_at: now, replaced: [] })
+    @taps.push(Tap {
+      at: @end(now),
+      side: last.side,
+      reason,
+      reason_given_at: now,
+      replaced: [],
+      is_settled: false,
+    })
   }
 }
 
@@ -111,9 +121,14 @@ pub fn Stay.toggle_reason(edit self, reason: Reason, now: Second) {
 pub fn Stay.forget_replaced_reasons(edit self) { @taps[@taps.size - 1].replaced.clear() }
 
 pub fn Stay.can_undo(self) -> Bool {
-  claim result == (@released is none and (@taps.size > 1 or @taps[0].replaced.size > 0))
+  spec running = @taps[@taps.size - 1]
+  claim result
+    == (@released is none
+      and (running.replaced.size > 0 or (@taps.size > 1 and not running.is_settled)))
 
-  @is_at_door() and (@taps.size > 1 or not @last_tap().replaced.is_empty())
+  last = @last_tap()
+  is_fixed = @taps.size == 1 or last.is_settled
+  @is_at_door() and (not is_fixed or not last.replaced.is_empty())
 }
 
 // Takes back the last press. If that replaced a reason, the reason is put back. Otherwise it began
@@ -153,4 +168,32 @@ pub fn Stay.resume(edit self) {
   claim @is_at_door() and @taps == old @taps
 
   @released = none
+}
+
+// Lengthens the first stretch, or cuts off whatever came before `to`.
+pub fn Stay.move_arrival(edit self, to: Second) {
+  require not @had_ended_by(to)
+
+  @taps.remove_range(0, count_made_by(@taps, max(to, @arrival())) - 1)
+  @taps[0].at = to
+  @settle()
+}
+
+// Lengthens the last stretch, or cuts off whatever came from `to` on. A tap in the very second of
+// the release has no stretch, so it isn't the one that's lengthened.
+pub fn Stay.move_release(edit self, to: Second) {
+  require not @is_at_door() and @arrival() < to
+
+  last_second_kept = max(@arrival(), min(to, @end(to)) - 1)
+  @taps.truncate(count_made_by(@taps, last_second_kept))
+  @released = to
+  @settle()
+}
+
+fn count_made_by(taps: [Tap], second: Int) -> Int { taps.partition_point(tap => tap.at <= second) }
+
+// Puts every press so far beyond the reach of Undo.
+fn Stay.settle(edit self) {
+  @forget_replaced_reasons()
+  @taps[@taps.size - 1].is_settled = true
 }

@@ -98,3 +98,46 @@ test "undo walks back through every press that changed anything, as far as the c
 
   expect stay == Stay(first_side, 0)
 }
+
+fn sides_from(stay: Stay) -> Text { stay.taps.map(tap => "{tap.at} {tap.side.name}").join(", ") }
+
+test "moving an end outward lengthens the stretch that's shown, and not a tap with no time" {
+  var stay = Stay(:working, 100)
+  stay.tap(:us, 100)
+  stay.tap(:driver, 200)
+  stay.tap(:working, 300)
+  stay.release(300)
+  stay.move_arrival(40)
+  stay.move_release(360)
+  expect sides_from(stay) == "40 us, 200 driver" and stay.released == 360
+}
+
+test "moving an end inward to the very second of a tap leaves nothing of what's cut off" {
+  var stay = Stay(:working, 100)
+  stay.tap(:us, 200)
+  stay.tap(:driver, 300)
+  stay.release(400)
+  stay.move_arrival(200)
+  stay.move_release(300)
+  expect sides_from(stay) == "200 us" and stay.released == 300
+}
+
+test "a stay with no length grows on the side that had the clock" {
+  var stay = Stay(:working, 100)
+  stay.tap(:us, 100)
+  stay.release(100)
+  if each(true, false) { stay.move_arrival(40) } else { stay.move_release(160) }
+  expect stay.length(900) == 60 and stay.last_tap().side == :us
+}
+
+test "undo takes back the presses since a move, and none from before it" {
+  var stay = Stay(:working, 100)
+  stay.tap(:us, 200)
+  stay.toggle_reason(:no_crew, 210)
+  stay.move_arrival(40)
+  moved = copy stay
+  stay.toggle_reason(:no_crew, 300)
+  stay.tap(:driver, 310)
+  for _ in 0..3 { stay.undo() }
+  expect stay == moved and not stay.can_undo() and stay.last_tap().reason == some(Reason.no_crew)
+}

@@ -4,7 +4,10 @@ import json { Json }
 import ./free_time { Terms, Usd }
 import ./stay { Second }
 
-pub type Change = terms(was: Terms, became: Terms)
+pub type Change =
+  | arrival(was: Second, became: Second)
+  | release(was: Second, became: Second)
+  | terms(was: Terms, became: Terms)
 
 pub data Correction {
   made_at: Second,

@@ -59,6 +59,8 @@ pub fn entries(truck: Truck) -> List<Entry> {
 
 fn describe_change(change: Change, arrival: Second) -> Text {
   match change {
+    :arrival(was, became) => "Arrival moved from {two_times(was, became, arrival)}."
+    :release(was, became) => "Release moved from {two_times(was, became, arrival)}."
     :terms(was, became) => "Terms changed: {changed_terms(was, became, arrival).join(", ")}."
   }
 }

@@ -4,6 +4,7 @@ import json { Json }
 import page
 import storage
 import ./clock
+import ./correcting { Request }
 import ./samples
 import ./saved_trucks { change_stay, find }
 import ./shift
@@ -100,6 +101,15 @@ pub spec fn was_found_free(door: Door, mover: Truck?) -> Bool {
   any truck.in_the_way(others, asked, asker) returned none {
     saved_trucks.all returned others and asked == some(door) and asker == mover
   }
+}
+
+// Returns false, and does nothing, if it's refused.
+pub fn correct_stay(id: Str, request: Request, note: Str) -> Bool {
+  latest = find(id) else return false
+  now = clock.read()
+  if correcting.refusal(saved_trucks.all(), latest, request, now) is not none { return false }
+  saved_trucks.correct_stay(id, request, note, now)
+  true
 }
 
 pub fn tap(id: Str, side: Side) {

@@ -2,6 +2,7 @@
 // every write is a call of a function here, which the claims in dock.stet and app.stet can name.
 import browser
 import storage
+import ./correcting { Request }
 import ./stay { Second, Stay }
 import ./truck { Details, Truck }
 
@@ -27,6 +28,10 @@ pub fn add(truck: Truck) { @records.set(truck.id, truck) }
 
 pub fn correct(id: Str, details: Details, now: Second) {
   @records.change(id, it => it.correct(details, now))
+}
+
+pub fn correct_stay(id: Str, request: Request, note: Str, now: Second) {
+  @records.change(id, it => correcting.apply(edit it, request, note, now))
 }
 
 // The change is given one truck's stay, so it can't touch that truck's details, or another door.

@@ -2,11 +2,17 @@
 import icons { Icon }
 import widgets/dialog
 import ./clock
+import ./correction_form { MoveArrival, MoveRelease }
 import ./saved_trucks
 import ./slip { Slip }
-import ./truck_form { CheckIn, Correction }
+import ./truck_form { CheckIn, EditDetails }
 
-pub type Sheet = timeline(id: Text) | check_in | correction(id: Text)
+pub type Sheet =
+  | timeline(id: Text)
+  | check_in
+  | details(id: Text)
+  | arrival(id: Text)
+  | release(id: Text)
 
 var current: Sheet? = none
 
@@ -25,9 +31,19 @@ pub view CurrentSheet() {
 
   match sheet {
     :check_in => <Frame title="Check in a truck"><CheckIn on.done={close()}/></Frame>
-    :correction(id) => if saved_trucks.find(id) is some(truck) {
+    :details(id) => if saved_trucks.find(id) is some(truck) {
       <Frame title="Edit details">
-        <Correction key={id} saved={truck} on.done={open(:timeline(id))}/>
+        <EditDetails key={id} saved={truck} on.done={open(:timeline(id))}/>
+      </Frame>
+    }
+    :arrival(id) => if saved_trucks.find(id) is some(truck) {
+      <Frame title="Move the arrival">
+        <MoveArrival key={id} truck={truck} on.done={open(:timeline(id))}/>
+      </Frame>
+    }
+    :release(id) => if saved_trucks.find(id) is some(truck) {
+      <Frame title="Move the release">
+        <MoveRelease key={id} truck={truck} on.done={open(:timeline(id))}/>
       </Frame>
     }
     :timeline(id) => if saved_trucks.find(id) is some(truck) {

@@ -49,6 +49,7 @@ time { color: var(--dim); font-size: 0.8rem; line-height: 1.17rem }
 
 .buttons { display: flex; flex-wrap: wrap; gap: 8px; margin-top: 14px }
 .buttons button { flex: auto; height: 2.75rem }
+.corrector { display: flex; flex-wrap: wrap; gap: 8px; width: 100% }
 .buttons .put-back { width: 100% }
 
 @media print {

@@ -37,7 +37,7 @@ pub view CheckIn(on.done) {
   </Form>
 }
 
-pub view Correction(saved: Truck, on.done) {
+pub view EditDetails(saved: Truck, on.done) {
   var shown = saved.details()
 
   <Form

@@ -1,0 +1,14 @@
+form { display: grid; grid-template-columns: minmax(0, 1fr); gap: 12px }
+p, dl, dd { margin: 0 }
+.hint { color: var(--dim); font-size: 0.85rem; overflow-wrap: anywhere }
+
+/* A phone zooms in on a field whose text is any smaller. */
+input[type="datetime-local"], input:not([type]) { width: 100%; min-width: 0; height: 2.75rem; font-size: 1rem }
+
+/* The figures and a refusal take the same room, so Save stays where it is. */
+.outcome { display: flex; align-items: center; justify-content: space-between; gap: 8px; min-height: 3.75rem; padding: 6px 12px; border-radius: 10px; background: var(--raised); overflow-wrap: anywhere }
+.outcome dt { color: var(--dim); font-size: 0.75rem }
+.outcome dd { font-size: 1.15rem; font-weight: 800 }
+.outcome div:last-child { text-align: end }
+
+.save { width: 100%; height: 3rem; font-size: 1rem; font-weight: 700 }

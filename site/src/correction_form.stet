@@ -1,0 +1,87 @@
+// The forms that correct a truck's times and sides.
+import ./clock
+import ./correcting { Refusal, Request }
+import ./dock
+import ./stay { Second }
+import ./truck { Truck, newest }
+import ./words
+
+// A field has no seconds, so this remembers the ones that it was filled in with.
+data TimeEntry { filled: Second, typed: Moment? }
+
+fn TimeEntry.new(at: Second) -> TimeEntry { TimeEntry { filled: at, typed: minute_of(at) } }
+
+fn minute_of(at: Second) -> Moment { Moment.from_seconds(at).round_down(1m) }
+
+fn TimeEntry.second(self) -> Second? {
+  typed = try @typed
+  if typed == minute_of(@filled) { @filled } else { typed.seconds() }
+}
+
+// If another tab moves the time, it stays there unless a new one is typed here.
+fn TimeEntry.or_saved(self, saved: Second) -> Second? { newest(saved, @filled, try @second()) }
+
+pub view MoveArrival(truck: Truck, on.done) {
+  var time = TimeEntry(truck.stay.arrival())
+
+  live request: Request? = @time.or_saved(truck.stay.arrival()).map(to => Request.arrival(to))
+
+  <Form truck={truck} request={@request} on.done={on.done()}>
+    <label>"Arrival" <input type="datetime-local" required value={edit @time.typed}/></label>
+  </Form>
+}
+
+pub view MoveRelease(truck: Truck, on.done) {
+  var time = TimeEntry(truck.stay.end(clock.now))
+
+  live request: Request? = @time.or_saved(truck.stay.end(clock.now)).map(to => Request.release(to))
+
+  <Form truck={truck} request={@request} on.done={on.done()}>
+    <label>"Release" <input type="datetime-local" required value={edit @time.typed}/></label>
+  </Form>
+}
+
+// The request is none while a time is blank or half typed.
+view Form(truck: Truck, request: Request?, on.done, children: view()) {
+  var note = ""
+
+  // Save is never disabled, since it's judged afresh. If it's refused, the outcome says why.
+  fn save() {
+    if dock.correct_stay(truck.id, request else return, @note.trim()) { on.done() }
+  }
+
+  <form autocomplete="off" on.submit={save()}>
+    <p class="hint">"{truck.carrier}, door {truck.door}"</p>
+    children()
+    <label>"Note" <input placeholder="Optional" value={edit @note}/></label>
+    if request is some(asked) { <Outcome truck={truck} request={asked}/> }
+    <button class="primary save">"Save"</button>
+  </form>
+}
+
+view Outcome(truck: Truck, request: Request) {
+  if correcting.refusal(dock.trucks, truck, request, clock.now) is some(refusal) {
+    <p class="outcome danger" role="alert">{explain(refusal, truck)}</p>
+  } else {
+    after = correcting.corrected(truck, request, "", clock.now)
+    <dl class="outcome">
+      <div><dt>"Whole stay"</dt><dd>{words.length(after.stay.length(clock.now))}</dd></div>
+      <div><dt>"Fee"</dt><dd>{words.money(after.fee(clock.now))}</dd></div>
+    </dl>
+  }
+}
+
+fn explain(refusal: Refusal, truck: Truck) -> Text {
+  match refusal {
+    :in_the_future => "That time is in the future."
+    :arrival_not_before_release => "The arrival has to be before the release."
+    :not_released => "This truck is back at its door, so it has no release to move."
+    :door_was_taken(other) => "{other.carrier} was at door {other.door} {period(other, truck)}."
+  }
+}
+
+fn period(described: Truck, corrected: Truck) -> Text {
+  nearby = corrected.stay.arrival()
+  until = described.stay.released.map(at => words.time_near(at, nearby)) else "now"
+  "from {words.time_near(described.stay.arrival(), nearby)} until {until}"
+}

@@ -1,0 +1,202 @@
+import test_tabs { BrowserTab, css, open_tab, wait }
+import ./helpers {
+  acme_at, at_door, download_rows, faces, listed, nine_o_clock, open_with_acme, store_truck, tap,
+}
+import ./stay { Stay }
+
+with test_tabs
+
+fn type_time(tab: BrowserTab, field: Str, time: Str) { tab.type(field, "2027-03-01T{time}") }
+
+// These begin at a timeline, and end there too unless they're refused.
+fn move_arrival(tab: BrowserTab, time: Str) {
+  tab.click("Move arrival")
+  type_time(tab, "Arrival", time)
+  tab.click("Save")
+}
+
+fn move_release(tab: BrowserTab, time: Str) {
+  tab.click("Move release")
+  type_time(tab, "Release", time)
+  tab.click("Save")
+}
+
+fn stretches(tab: BrowserTab) -> List<Text> { tab.texts(css(".stretch")) }
+
+fn refusal_shown(tab: BrowserTab) -> Text { tab.texts(css("form [role=alert]")).join(" ") }
+
+// The page is closed for a long wait, which would otherwise be drawn a second at a time.
+fn reopen_after(tab: BrowserTab, pause: Duration) -> BrowserTab {
+  tab.close()
+  wait(pause)
+  open_tab("/")
+}
+
+fn open_from_log(tab: BrowserTab) {
+  tab.click("Log")
+  tab.click(css(".row-link", showing: "Acme"))
+}
+
+fn birch_from(minutes_past_nine: Int) -> Truck {
+  stay = Stay(:working, nine_o_clock + minutes_past_nine * 60)
+  Truck { ..acme_at(9), id: "birch", carrier: "Birch", stay }
+}
+
+test "a late release is moved back, and the timeline, the log and the CSV all follow" {
+  set_time_limit(120s)
+  tab = reopen_after(open_with_acme(), 100m)
+  tab.click("Release door 9")
+  wait(5m)
+  expect tab.is_visible("$70.00 waiting fee") and tab.is_visible("Put back at door 9")
+  tab.click("Move release")
+  type_time(tab, "Release", "10:00")
+  tab.type("Note", " Gate log ")
+  expect tab.texts(css(".outcome div")) == ["Whole stay 1h", "Fee $30.00"]
+  tab.click("Save")
+  entry = "Release moved from 10:40 AM to 10:00 AM. Fee $70.00 to $30.00. Note: Gate log"
+  expect stretches(tab) == ["9:00 AM Working 1h"] and tab.is_visible("$30.00 waiting fee")
+  expect listed(tab) == ["10:45 AM {entry}"] and not tab.is_visible("Put back at door 9")
+
+  tab.reload()
+  tab.click("Log")
+  expect tab.texts(css("tbody tr")) == ["Acme Corrected Mar 1, 2027, 9:00 AM 9 0m 0m $30.00"]
+  [row] = download_rows(tab) else panic("one truck has gone")
+  expect row[4..9].join("|") == "1:00:00|0:00:00|0:00:00|0:30:00|30.00" and row[10] == "1"
+  expect row[9].ends_with("\n\nCorrections\n10:45 AM  {entry}")
+}
+
+test "what a move cuts off is gone, so moving back lengthens the stretch that's left" {
+  set_time_limit(120s)
+  first = open_with_acme()
+  wait(10m)
+  tap(first, 9, :us)
+  second = reopen_after(first, 30m)
+  tap(second, 9, :driver)
+  third = reopen_after(second, 20m)
+  third.click("Release door 9")
+  tab = reopen_after(third, 30m)
+  open_from_log(tab)
+  move_arrival(tab, "09:15")
+  expect stretches(tab) == ["9:15 AM Waiting on warehouse 25m", "9:40 AM Waiting on driver 20m"]
+  expect tab.is_visible("No waiting fee")
+  move_release(tab, "09:35")
+  expect stretches(tab) == ["9:15 AM Waiting on warehouse 20m"]
+  move_release(tab, "10:00")
+  expect stretches(tab) == ["9:15 AM Waiting on warehouse 45m"]
+  expect tab.is_visible("$15.00 waiting fee")
+  expect listed(tab) == [
+    "10:30 AM Arrival moved from 9:00 AM to 9:15 AM. Fee $10.00 to $0.00.",
+    "10:30 AM Release moved from 10:00 AM to 9:35 AM. Fee $0.00 to $0.00.",
+    "10:30 AM Release moved from 9:35 AM to 10:00 AM. Fee $0.00 to $15.00.",
+  ]
+}
+
+// It's 09:50. Acme left door 9 at 09:30, and Birch came at 09:40.
+fn open_with_acme_then_birch() -> BrowserTab {
+  first = reopen_after(open_with_acme(), 30m)
+  first.click("Release door 9")
+  tab = reopen_after(first, 20m)
+  store_truck(tab, birch_from(40))
+  tab
+}
+
+test "a refused move says why, keeps what was typed, and changes nothing" {
+  set_time_limit(120s)
+  (field, time, why) = each(
+    ("Arrival", "09:29", "Acme was at door 9 from 9:00 AM until 9:30 AM."),
+    ("Release", "09:41", "Birch was at door 9 from 9:40 AM until now."),
+    ("Arrival", "09:51", "That time is in the future."),
+    ("Release", "09:00", "The arrival has to be before the release."),
+  )
+  tab = open_with_acme_then_birch()
+  saved = ["acme-9", "birch"].map(id => tab.stored_file("trucks/{id}"))
+  if field == "Arrival" { tab.click(at_door(9, ".name")) } else { open_from_log(tab) }
+  tab.click("Move {field.lower_ascii()}")
+  type_time(tab, field, time)
+  tab.type("Note", "Gate log")
+  tab.click("Save")
+  expect refusal_shown(tab) == why
+  expect tab.value(field) == "2027-03-01T{time}" and tab.value("Note") == "Gate log"
+  expect ["acme-9", "birch"].map(id => tab.stored_file("trucks/{id}")) == saved
+}
+
+test "a truck may arrive just as another leaves, and has no release to move while it's there" {
+  tab = open_with_acme_then_birch()
+  tab.click(at_door(9, ".name"))
+  expect not tab.is_visible("Move release")
+  move_arrival(tab, "09:30")
+  expect faces(tab, 9) == ["0:20:00", "0:00:00", "0:00:00"] and listed(tab).size == 1
+}
+
+test "a time that isn't retyped keeps its seconds, so that save isn't listed and doesn't stop Undo" {
+  tab = open_with_acme()
+  wait(40s)
+  store_truck(tab, Truck { ..acme_at(9), stay: Stay(:working, nine_o_clock + 20) })
+  tap(tab, 9, :us)
+  wait(5s)
+  for button in ["Release door 9", "Move arrival", "Save", "Move release", "Save"] {
+    tab.click(button)
+  }
+
+  expect stretches(tab) == ["9:00 AM Working 20s", "9:00 AM Waiting on warehouse 5s"]
+  expect listed(tab).is_empty()
+  tab.click("Put back at door 9")
+  expect tab.is_enabled("Undo at door 9")
+}
+
+test "a release that's moved later can be put back, and Undo still stops at the move" {
+  first = open_with_acme()
+  wait(1m)
+  tap(first, 9, :us)
+  wait(1m)
+  first.click("Release door 9")
+  tab = reopen_after(first, 28m)
+  open_from_log(tab)
+  expect not tab.is_visible("Put back at door 9")
+  move_release(tab, "09:15")
+  for button in ["Put back at door 9", "Doors"] { tab.click(button) }
+  expect faces(tab, 9) == ["0:01:00", "0:29:00", "0:00:00"] and tab.is_disabled("Undo at door 9")
+  tab.click(at_door(9, ".name"))
+  expect listed(tab) == ["9:30 AM Release moved from 9:02 AM to 9:15 AM. Fee $0.00 to $0.00."]
+}
+
+test "a move is judged by what another tab has done since its form opened" {
+  set_time_limit(120s)
+  (tab, other) = (open_with_acme(), open_tab("/"))
+  wait(1m)
+  tab.click("Release door 9")
+  wait(3m)
+  tab.click("Move release")
+  type_time(tab, "Release", "09:03")
+  expect refusal_shown(tab) == ""
+  if each(true, false) {
+    store_truck(other, birch_from(2))
+    tab.click("Save")
+    expect refusal_shown(tab) == "Birch was at door 9 from 9:02 AM until now."
+  } else {
+    open_from_log(other)
+    other.click("Put back at door 9")
+    tab.click("Save")
+    expect refusal_shown(tab) == "This truck is back at its door, so it has no release to move."
+  }
+
+  expect not other.is_visible("Corrected") and not other.is_visible("Corrections")
+}
+
+test "a form that was left open doesn't take back another tab's move, or lose its entry" {
+  set_time_limit(120s)
+  (tab, other) = (open_with_acme(), open_tab("/"))
+  for it in [tab, other] { it.click(at_door(9, ".name")) }
+  tab.click("Move arrival")
+  move_arrival(other, "08:50")
+  tab.click("Save")
+  tab.click("Move arrival")
+  move_arrival(other, "08:40")
+  tab.type("Arrival", "2027-02-28T23:00")
+  tab.click("Save")
+  expect listed(other) == [
+    "Mar 1, 9:00 AM Arrival moved from Mar 1, 9:00 AM to Mar 1, 8:50 AM. Fee $0.00 to $0.00.",
+    "Mar 1, 9:00 AM Arrival moved from Mar 1, 8:50 AM to Mar 1, 8:40 AM. Fee $0.00 to $0.00.",
+    "Mar 1, 9:00 AM Arrival moved from Mar 1, 8:40 AM to 11:00 PM. Fee $0.00 to $0.00.",
+  ]
+}

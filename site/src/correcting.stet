@@ -1,14 +1,20 @@
 // The rules for correcting a truck's times and sides: what's refused, and what's listed.
 import ./corrections { Change, Correction }
-import ./stay { Second, Stay }
+import ./stay { Second, Span, Stay }
+import ./tally
+import ./timeline { Stretch }
 import ./truck { Truck }
 
-pub type Request = arrival(Second) | release(Second)
+pub type Request = arrival(Second) | release(Second) | span(Span)
 
 pub type Refusal =
   | in_the_future
   | arrival_not_before_release
   | not_released
+  | not_at_door
+  | empty_span
+  | backward_span
+  | outside_the_stay
   | door_was_taken(by: Truck)
 
 pub fn refusal(trucks: [Truck], truck: Truck, request: Request, now: Second) -> Refusal? {
@@ -24,6 +30,15 @@ pub fn refusal(trucks: [Truck], truck: Truck, request: Request, now: Second) -> 
       if to > now { return :in_the_future }
       if to <= stay.arrival() { return :arrival_not_before_release }
       :door_was_taken(try other_at_door(trucks, truck, released, to))
+    }
+    :span(span) => {
+      until = stay.end_of(span, now)
+      if span.from > now or (span.until else now) > now { return :in_the_future }
+      if span.until is none and not stay.is_at_door() { return :not_at_door }
+      if until == span.from { return :empty_span }
+      if until < span.from { return :backward_span }
+      if span.from < stay.arrival() or until > stay.end(now) { return :outside_the_stay }
+      none
     }
   }
 }
@@ -45,6 +60,7 @@ pub fn apply(edit truck: Truck, request: Request, note: Str, now: Second) {
   match request {
     :arrival(to) => truck.stay.move_arrival(to)
     :release(to) => truck.stay.move_release(to)
+    :span(span) => truck.stay.give(span, now)
   }
 
   fee_after = truck.fee(now)
@@ -61,6 +77,24 @@ fn change_made(stay: Stay, request: Request, now: Second) -> Change? {
   match request {
     :arrival(to) if to != stay.arrival() => :arrival(stay.arrival(), to)
     :release(to) if to != stay.end(now) => :release(stay.end(now), to)
+    :span(span) if not is_already_given(stay, span, now) => {
+      until = stay.end_of(span, now)
+      given = Stretch { from: span.from, until, side: span.side, reason: span.reason }
+      :span(tally.between(stay, span.from, until, now), given)
+    }
     else => none
   }
+}
+
+fn is_already_given(stay: Stay, span: Span, now: Second) -> Bool {
+  running = stay.last_tap()
+  if span.until is none and (running.side, running.reason) != (span.side, span.reason) {
+    return false
+  }
+
+  timeline.stretches(stay, now).all(
+    stretch => stretch.until <= span.from
+      or stretch.from >= stay.end_of(span, now)
+      or (stretch.side, stretch.reason) == (span.side, span.reason)
+  )
 }

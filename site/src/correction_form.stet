@@ -76,6 +76,10 @@ fn explain(refusal: Refusal, truck: Truck) -> Text {
     :in_the_future => "That time is in the future."
     :arrival_not_before_release => "The arrival has to be before the release."
     :not_released => "This truck is back at its door, so it has no release to move."
+    :not_at_door => "This truck has been released, so the span can't run until now."
+    :empty_span => "The span is empty. Until has to be after From."
+    :backward_span => "The span runs backward. Until has to be after From."
+    :outside_the_stay => "The span reaches outside the stay, which runs {period(truck, truck)}."
     :door_was_taken(other) => "{other.carrier} was at door {other.door} {period(other, truck)}."
   }
 }

@@ -3,10 +3,13 @@
 import json { Json }
 import ./free_time { Terms, Usd }
 import ./stay { Second }
+import ./tally { Tally }
+import ./timeline { Stretch }
 
 pub type Change =
   | arrival(was: Second, became: Second)
   | release(was: Second, became: Second)
+  | span(was: Tally, became: Stretch)
   | terms(was: Terms, became: Terms)
 
 pub data Correction {

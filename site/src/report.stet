@@ -3,7 +3,7 @@ import ./corrections { Change }
 import ./free_time { Terms }
 import ./sides { Side }
 import ./stay { Second }
-import ./timeline { Event }
+import ./timeline { Event, Stretch }
 import ./truck { Truck }
 import ./words
 
@@ -61,6 +61,11 @@ fn describe_change(change: Change, arrival: Second) -> Text {
   match change {
     :arrival(was, became) => "Arrival moved from {two_times(was, became, arrival)}."
     :release(was, became) => "Release moved from {two_times(was, became, arrival)}."
+    :span(was, given) => {
+      holders = Side.all.filter(side => was.of(side) > 0)
+      held = holders.map(side => "{side.label} {words.length(was.of(side))}").join(", ")
+      "{two_times(given.from, given.until, arrival)} given to {holder(given)}. Was {held}."
+    }
     :terms(was, became) => "Terms changed: {changed_terms(was, became, arrival).join(", ")}."
   }
 }
@@ -104,9 +109,11 @@ pub fn as_text(truck: Truck, now: Second) -> Text {
 fn describe(event: Event) -> Text {
   match event {
     :milestone(milestone) => milestone.label
-    :stretch(stretch) => {
-      reason = stretch.reason.map(it => " ({it.label})") else ""
-      "{stretch.side.label}{reason}, {words.length(stretch.seconds())}"
-    }
+    :stretch(stretch) => "{holder(stretch)}, {words.length(stretch.seconds())}"
   }
+}
+
+pub fn holder(stretch: Stretch) -> Text {
+  reason = stretch.reason.map(it => " ({it.label})") else ""
+  "{stretch.side.label}{reason}"
 }

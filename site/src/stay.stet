@@ -190,6 +190,36 @@ pub fn Stay.move_release(edit self, to: Second) {
   @settle()
 }
 
+// Part of a stay, and who is to have it. With no `until`, it runs to now and keeps the clock.
+pub data Span { from: Second, until: Second?, side: Side, reason: Reason? }
+
+pub fn Stay.end_of(self, span: Span, now: Second) -> Second { span.until else @end(now) }
+
+pub fn Stay.give(edit self, span: Span, now: Second) {
+  require @arrival() <= span.from < @end_of(span, now) <= @end(now)
+
+  until = @end_of(span, now)
+  earlier = count_made_by(@taps, span.from - 1)
+  later = count_made_by(@taps, until)
+  given = Tap { at: span.from, side: span.side, reason: span.reason }
+  next = if span.until is none or @had_ended_by(until) { given } else { @taps[later - 1] }
+  @taps = joined(@taps[..earlier] + [given, Tap { ..next, at: until }] + @taps[later..], now)
+  @settle()
+}
+
+// Makes one line of neighbours that are alike. A tap that's ahead of the phone's clock is kept,
+// since the stay may be waiting at it.
+fn joined(taps: [Tap], now: Second) -> List<Tap> {
+  var kept = List<Tap>()
+  for tap in taps {
+    if kept.last()?.at == some(tap.at) { kept.truncate(kept.size - 1) }
+    is_alike = kept.last() is some(last) and last.side == tap.side and last.reason == tap.reason
+    if not is_alike or tap.at > now { kept.push(tap) }
+  }
+
+  kept
+}
+
 fn count_made_by(taps: [Tap], second: Int) -> Int { taps.partition_point(tap => tap.at <= second) }
 
 // Puts every press so far beyond the reach of Undo.

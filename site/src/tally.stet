@@ -1,10 +1,12 @@
 // Adds up a stay's taps into its three tallies.
+import json { Json }
 import ./meaning { charged }
 import ./sides { Side }
 import ./stay { Second, Stay }
 
 // Seconds.
 pub data Tally { working: Int = 0, us: Int = 0, driver: Int = 0 }
+pub Tally is Json
 
 pub fn Tally.of(self, side: Side) -> Int {
   match side {
@@ -30,6 +32,15 @@ pub fn since(stay: Stay, from: Second, now: Second) -> Tally {
     working: seconds_of(stay, :working, from, now),
     us: seconds_of(stay, :us, from, now),
     driver: seconds_of(stay, :driver, from, now),
+  }
+}
+
+pub fn between(stay: Stay, from: Second, until: Second, now: Second) -> Tally {
+  (all, after) = (since(stay, from, now), since(stay, until, now))
+  Tally {
+    working: all.working - after.working,
+    us: all.us - after.us,
+    driver: all.driver - after.driver,
   }
 }
 

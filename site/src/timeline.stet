@@ -1,4 +1,5 @@
 // A stay told in order, as the driver is shown it.
+import json { Json }
 import ./free_time { Terms }
 import ./meaning { charged }
 import ./sides { Reason, Side }
@@ -6,6 +7,7 @@ import ./stay { Second, Stay }
 import ./tally
 
 pub data Stretch { from: Second, until: Second, side: Side, reason: Reason? }
+pub Stretch is Json
 
 pub fn Stretch.seconds(self) -> Int { @until - @from }
 

@@ -17,6 +17,12 @@ test "every screen fits a small phone, even with a long name and a day on the cl
   for door in [3, 2] {
     tab.click("Release door {door}")
     expect not tab.overflows_horizontally(css("dialog"))
+    tab.click("Give a span")
+    tab.click(css(".sides button", text: "On driver"))
+    tab.type("Note", "Transcontinentalrefrigeratedhaulagegatelog")
+    expect not tab.overflows_horizontally(css("dialog, .stretches button"))
+    tab.click("Save")
+    expect not tab.overflows_horizontally(css("dialog"))
     tab.click("Close")
   }
 

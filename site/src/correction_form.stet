@@ -2,7 +2,11 @@
 import ./clock
 import ./correcting { Refusal, Request }
 import ./dock
-import ./stay { Second }
+import ./report
+import ./sample_mark { SampleMark }
+import ./sides { Reason, Side }
+import ./stay { Second, Span, Stay }
+import ./timeline { Stretch }
 import ./truck { Truck, newest }
 import ./words
 
@@ -41,6 +45,105 @@ pub view MoveRelease(truck: Truck, on.done) {
   </Form>
 }
 
+data SpanEntry {
+  from: TimeEntry,
+  until: TimeEntry,
+  is_until_now: Bool,
+  side: Side,
+  reason: Reason?,
+}
+
+fn SpanEntry.new(stay: Stay, stretch: Stretch) -> SpanEntry {
+  SpanEntry {
+    from: TimeEntry(stretch.from),
+    until: TimeEntry(stretch.until),
+    is_until_now: stay.is_at_door() and stretch.from == stay.last_tap().at,
+    side: stretch.side,
+    reason: stretch.reason,
+  }
+}
+
+fn SpanEntry.request(self) -> Request? {
+  until: Second? = if @is_until_now { none } else { try @until.second() }
+  :span(Span { from: try @from.second(), until, side: @side, reason: @reason })
+}
+
+// A reason belongs to one side, so it can't follow the span to another.
+fn SpanEntry.choose(edit self, side: Side) {
+  if side != @side { @reason = none }
+  @side = side
+}
+
+// A stay that has no stretch yet gives an empty one.
+fn last_stretch(stay: Stay, now: Second) -> Stretch {
+  tap = stay.last_tap()
+  timeline.stretches(stay, now).last()
+    else Stretch { from: tap.at, until: tap.at, side: tap.side, reason: tap.reason }
+}
+
+pub view GiveSpan(truck: Truck, on.done) {
+  var span = SpanEntry(truck.stay, last_stretch(truck.stay, clock.now))
+
+  <Form truck={truck} request={@span.request()} on.done={on.done()}>
+    <Stretches
+      stay={truck.stay}
+      picked={@span.from.filled}
+      on.pick={@span = SpanEntry(truck.stay, value)}
+    />
+    <label>"From" <input type="datetime-local" required value={edit @span.from.typed}/></label>
+    <div class="until">
+      <label>
+        "Until"
+        <input
+          type="datetime-local"
+          required
+          disabled={@span.is_until_now}
+          value={edit @span.until.typed}
+        />
+      </label>
+      if truck.stay.is_at_door() or @span.is_until_now {
+        <label class="now"><input type="checkbox" checked={edit @span.is_until_now}/> "Now"</label>
+      }
+    </div>
+    <div class="sides" role="group" aria-label="Give it to">
+      for side in Side.all {
+        <button
+          type="button"
+          class="side-{side.name}"
+          aria-pressed={side == @span.side}
+          on.click={@span.choose(side)}
+        >
+          {side.short_label}
+        </button>
+      }
+    </div>
+    <select aria-label="Reason" value={edit @span.reason}>
+      <option value="">"No reason"</option>
+      for reason in Reason.all if reason.side == @span.side {
+        <option value={reason.name}>{reason.label}</option>
+      }
+    </select>
+  </Form>
+}
+
+view Stretches(stay: Stay, picked: Second, on.pick: Stretch) {
+  <div class="stretches" role="group" aria-labelledby="pick-a-stretch">
+    <p id="pick-a-stretch">"Pick a stretch, or type the times"</p>
+    for stretch in timeline.stretches(stay, clock.now) key stretch.from {
+      <button
+        type="button"
+        class="plain side-{stretch.side.name}"
+        aria-pressed={stretch.from == picked}
+        on.click={on.pick(stretch)}
+      >
+        <time>{words.time_near(stretch.from, stay.arrival())}</time>
+        <span>" {report.holder(stretch)} "</span>
+        <b>{words.length(stretch.seconds())}</b>
+      </button>
+    }
+  </div>
+}
+
 // The request is none while a time is blank or half typed.
 view Form(truck: Truck, request: Request?, on.done, children: view()) {
   var note = ""
@@ -51,7 +154,10 @@ view Form(truck: Truck, request: Request?, on.done, children: view()) {
   }
 
   <form autocomplete="off" on.submit={save()}>
-    <p class="hint">"{truck.carrier}, door {truck.door}"</p>
+    <p class="hint">
+      if truck.is_sample { <SampleMark/> " " }
+      "{truck.carrier}, door {truck.door}"
+    </p>
     children()
     <label>"Note" <input placeholder="Optional" value={edit @note}/></label>
     if request is some(asked) { <Outcome truck={truck} request={asked}/> }

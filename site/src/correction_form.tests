@@ -1,6 +1,7 @@
 import test_tabs { BrowserTab, css, open_tab, wait }
 import ./helpers {
-  acme_at, at_door, download_rows, faces, listed, nine_o_clock, open_with_acme, store_truck, tap,
+  acme_at, at_door, download_rows, faces, free_time, listed, lit_reason, nine_o_clock,
+  open_with_acme, score, store_truck, tap, tap_reason,
 }
 import ./stay { Stay }
 
@@ -199,4 +200,167 @@ test "a form that was left open doesn't take back another tab's move, or lose it
     "Mar 1, 9:00 AM Arrival moved from Mar 1, 8:50 AM to Mar 1, 8:40 AM. Fee $0.00 to $0.00.",
     "Mar 1, 9:00 AM Arrival moved from Mar 1, 8:40 AM to 11:00 PM. Fee $0.00 to $0.00.",
   ]
+}
+
+fn open_span_form(tab: BrowserTab) {
+  for button in [at_door(9, ".name"), "Give a span"] { tab.click(button) }
+}
+
+fn pick(tab: BrowserTab, position: Int) {
+  tab.click(css(".stretches button:nth-of-type({position})"))
+}
+
+fn choose(tab: BrowserTab, side: Str) { tab.click(css(".sides button", text: side)) }
+
+fn type_span(tab: BrowserTab, from: Str, until: Str) {
+  if tab.is_disabled("Until") { tab.click("Now") }
+  type_time(tab, "From", from)
+  type_time(tab, "Until", until)
+}
+
+fn lit_side(tab: BrowserTab) -> Text {
+  tab.texts(at_door(9, ".face[aria-pressed=true] span")).join(", ")
+}
+
+test "a span goes to the driver and comes back as one line, and the same again isn't listed" {
+  set_time_limit(120s)
+  tab = reopen_after(open_with_acme(), 50m)
+  open_span_form(tab)
+  type_span(tab, "09:10", "09:30")
+  choose(tab, "On driver")
+  tab.type("Reason", "Not in cab")
+  expect tab.texts(css(".outcome div")) == ["Whole stay 50m", "Fee $0.00"]
+  tab.click("Save")
+  expect stretches(tab)
+    == ["9:00 AM Working 10m", "9:10 AM Waiting on driver Not in cab 20m", "9:30 AM Working 20m"]
+  entries: List<Text> = [
+    "9:50 AM 9:10 AM to 9:30 AM given to Waiting on driver (Not in cab). Was Working 20m. "
+      + "Fee $20.00 to $0.00.",
+    "9:50 AM 9:10 AM to 9:30 AM given to Working. Was Waiting on driver 20m. Fee $0.00 to $20.00.",
+  ]
+  expect listed(tab) == entries[..1]
+  expect faces(tab, 9) == ["0:30:00", "0:00:00", "0:20:00"] and lit_side(tab) == "Working"
+  expect score(tab) == "On us 0, On them 20"
+
+  for _ in 0..2 {
+    tab.click("Give a span")
+    type_span(tab, "09:10", "09:30")
+    tab.click("Save")
+    expect stretches(tab) == ["9:00 AM Working 50m"] and listed(tab) == entries
+    expect tab.is_visible("$20.00 waiting fee so far")
+  }
+}
+
+test "a late tap is started earlier, and Undo takes back only what comes after" {
+  set_time_limit(120s)
+  tab = reopen_after(open_with_acme(), 20m + 40s)
+  tap(tab, 9, :us)
+  tap_reason(tab, 9, "No forklift")
+  wait(4m + 20s)
+  open_span_form(tab)
+  pick(tab, 2)
+  expect tab.value("From") == "2027-03-01T09:20" and tab.is_checked("Now")
+  type_time(tab, "From", "09:05")
+  for button in ["Save", "Close"] { tab.click(button) }
+  expect faces(tab, 9) == ["0:05:00", "0:20:00", "0:00:00"] and lit_reason(tab, 9) == "No forklift"
+  expect tab.is_disabled("Undo at door 9")
+
+  wait(5m)
+  tap(tab, 9, :driver)
+  wait(5m)
+  tab.click("Undo at door 9")
+  expect faces(tab, 9) == ["0:05:00", "0:30:00", "0:00:00"]
+  expect free_time(tab, 9) == "$5.00 0:05:00 over" and tab.is_disabled("Undo at door 9")
+  tab.click(at_door(9, ".name"))
+  expect listed(tab) == [
+    "9:25 AM 9:05 AM to 9:25 AM given to Waiting on warehouse (No forklift). "
+      + "Was Working 15m 40s, Waiting on warehouse 4m 20s. Fee $0.00 to $0.00.",
+  ]
+}
+
+test "a picked stretch keeps its seconds, even the first, and the running one keeps the clock" {
+  set_time_limit(120s)
+  tab = reopen_after(open_with_acme(), 12m + 30s)
+  tap(tab, 9, :us)
+  wait(7m + 30s)
+  open_span_form(tab)
+  pick(tab, 1)
+  choose(tab, "On driver")
+  tab.click("Save")
+  expect faces(tab, 9) == ["0:00:00", "0:07:30", "0:12:30"]
+  expect free_time(tab, 9) == "0:22:30 free time left"
+
+  tab.click("Give a span")
+  pick(tab, 2)
+  choose(tab, "Working")
+  tab.click("Save")
+  wait(5m)
+  expect faces(tab, 9) == ["0:12:30", "0:00:00", "0:12:30"] and lit_side(tab) == "Working"
+}
+
+test "each corrected second counts in the shift in which it falls" {
+  set_time_limit(120s)
+  first = reopen_after(open_with_acme(first_side: :us), 10m)
+  for button in ["Shift", "Start a new shift", "Start it"] { first.click(button) }
+  tab = reopen_after(first, 10m)
+  tab.click(at_door(9, ".name"))
+  move_arrival(tab, "08:30")
+  expect faces(tab, 9)[1] == "0:50:00" and free_time(tab, 9) == "0:10:00 free time left"
+  expect score(tab) == "On us 10, On them 0"
+
+  tab.click("Give a span")
+  type_span(tab, "09:05", "09:15")
+  choose(tab, "On driver")
+  tab.click("Save")
+  expect faces(tab, 9) == ["0:00:00", "0:40:00", "0:10:00"]
+  expect free_time(tab, 9) == "0:20:00 free time left" and score(tab) == "On us 5, On them 5"
+}
+
+test "a refused span says why, keeps what was typed, and changes nothing" {
+  set_time_limit(120s)
+  tab = open_with_acme_then_birch()
+  saved = tab.stored_file("trucks/acme-9")
+  open_from_log(tab)
+  tab.click("Give a span")
+  expect not tab.is_visible("Now")
+  choose(tab, "On us")
+  for (until, why) in [
+    ("09:31", "The span reaches outside the stay, which runs from 9:00 AM until 9:30 AM."),
+    ("09:20", "The span is empty. Until has to be after From."),
+    ("09:19", "The span runs backward. Until has to be after From."),
+    ("09:51", "That time is in the future."),
+  ] {
+    type_span(tab, "09:20", until)
+    tab.click("Save")
+    expect refusal_shown(tab) == why and tab.stored_file("trucks/acme-9") == saved
+    expect tab.value("From") == "2027-03-01T09:20" and tab.value("Until") == "2027-03-01T{until}"
+  }
+}
+
+test "a span drops a reason of its old side, and runs to the second of the save" {
+  tab = open_with_acme()
+  tap_reason(tab, 9, "Unloading")
+  wait(10s)
+  open_span_form(tab)
+  choose(tab, "Working")
+  expect tab.value("Reason") == "unloading"
+  choose(tab, "On us")
+  expect tab.texts(css("option"))
+    == ["No reason", "No forklift", "No crew", "Not staged", "Paperwork"]
+  wait(20s)
+  tab.click("Save")
+  expect stretches(tab) == ["9:00 AM Waiting on warehouse 30s"]
+}
+
+test "a span until now is refused once another tab has released the truck, and can be mended" {
+  (tab, other) = (open_with_acme(), open_tab("/"))
+  wait(10s)
+  open_span_form(tab)
+  choose(tab, "On us")
+  other.click("Release door 9")
+  wait(5s)
+  tab.click("Save")
+  expect refusal_shown(tab) == "This truck has been released, so the span can't run until now."
+  for button in ["Now", "Save"] { tab.click(button) }
+  expect stretches(other) == ["9:00 AM Waiting on warehouse 10s"]
 }

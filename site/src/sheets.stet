@@ -2,7 +2,7 @@
 import icons { Icon }
 import widgets/dialog
 import ./clock
-import ./correction_form { MoveArrival, MoveRelease }
+import ./correction_form { GiveSpan, MoveArrival, MoveRelease }
 import ./saved_trucks
 import ./slip { Slip }
 import ./truck_form { CheckIn, EditDetails }
@@ -13,6 +13,7 @@ pub type Sheet =
   | details(id: Text)
   | arrival(id: Text)
   | release(id: Text)
+  | span(id: Text)
 
 var current: Sheet? = none
 
@@ -44,6 +45,11 @@ pub view CurrentSheet() {
     :release(id) => if saved_trucks.find(id) is some(truck) {
       <Frame title="Move the release">
         <MoveRelease key={id} truck={truck} on.done={open(:timeline(id))}/>
+      </Frame>
+    }
+    :span(id) => if saved_trucks.find(id) is some(truck) {
+      <Frame title="Give a span to a side">
+        <GiveSpan key={id} truck={truck} on.done={open(:timeline(id))}/>
       </Frame>
     }
     :timeline(id) => if saved_trucks.find(id) is some(truck) {

@@ -99,6 +99,7 @@ view Buttons(truck: Truck) {
       if not truck.stay.is_at_door() {
         <button on.click={sheets.open(:release(truck.id))}>"Move release"</button>
       }
+      <button on.click={sheets.open(:span(truck.id))}>"Give a span"</button>
     </div>
     if can_put_back(dock.trucks, truck, clock.now) {
       <button class="ghost put-back" on.click={put_back()}>

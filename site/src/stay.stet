@@ -203,7 +203,7 @@ pub fn Stay.give(edit self, span: Span, now: Second) {
   later = count_made_by(@taps, until)
   given = Tap { at: span.from, side: span.side, reason: span.reason }
   next = if span.until is none or @had_ended_by(until) { given } else { @taps[later - 1] }
-  @taps = joined(@taps[..earlier] + [given, Tap { ..next, at: until }] + @taps[later..], now)
+  @taps = joined(@taps[..earlier] + [given, Tap { ..next, at: until, replaced: [] }] + @taps[later..], now)
   @settle()
 }
 

@@ -7,41 +7,53 @@ import ./sample_mark { SampleMark }
 import ./sides { Reason, Side }
 import ./stay { Second, Span, Stay }
 import ./timeline { Stretch }
-import ./truck { Truck, newest }
+import ./truck { Truck }
 import ./words
 
-// A field has no seconds, so this remembers the ones that it was filled in with.
-data TimeEntry { filled: Second, typed: Moment? }
+// A field has no seconds, so the time that it was filled in with stands until it's retyped.
+data TimeEntry { filled: Second, minute: Moment?, is_retyped: Bool = false }
 
-fn TimeEntry.new(at: Second) -> TimeEntry { TimeEntry { filled: at, typed: minute_of(at) } }
+fn TimeEntry.new(at: Second) -> TimeEntry {
+  TimeEntry { filled: at, minute: Moment.from_seconds(at).round_down(1m) }
+}
 
-fn minute_of(at: Second) -> Moment { Moment.from_seconds(at).round_down(1m) }
+fn TimeEntry.typed_or(self, standing: Second) -> Second? {
+  if @is_retyped { (try @minute).seconds() } else { standing }
+}
 
-fn TimeEntry.second(self) -> Second? {
-  typed = try @typed
-  if typed == minute_of(@filled) { @filled } else { typed.seconds() }
+fn TimeEntry.second(self) -> Second? { @typed_or(@filled) }
+
+view TimeField(label: Str, edit time: TimeEntry, is_disabled: Bool = false) {
+  <label>
+    {label}
+    <input
+      type="datetime-local"
+      required
+      disabled={is_disabled}
+      value={edit @time.minute}
+      on.input={@time.is_retyped = true}
+    />
+  </label>
 }
 
 // If another tab moves the time, it stays there unless a new one is typed here.
-fn TimeEntry.or_saved(self, saved: Second) -> Second? { newest(saved, @filled, try @second()) }
-
 pub view MoveArrival(truck: Truck, on.done) {
   var time = TimeEntry(truck.stay.arrival())
 
-  live request: Request? = @time.or_saved(truck.stay.arrival()).map(to => Request.arrival(to))
+  live request = @time.typed_or(truck.stay.arrival()).map(to => Request.arrival(to))
 
   <Form truck={truck} request={@request} on.done={on.done()}>
-    <label>"Arrival" <input type="datetime-local" required value={edit @time.typed}/></label>
+    <TimeField label="Arrival" time={edit @time}/>
   </Form>
 }
 
 pub view MoveRelease(truck: Truck, on.done) {
   var time = TimeEntry(truck.stay.end(clock.now))
 
-  live request: Request? = @time.or_saved(truck.stay.end(clock.now)).map(to => Request.release(to))
+  live request = @time.typed_or(truck.stay.end(clock.now)).map(to => Request.release(to))
 
   <Form truck={truck} request={@request} on.done={on.done()}>
-    <label>"Release" <input type="datetime-local" required value={edit @time.typed}/></label>
+    <TimeField label="Release" time={edit @time}/>
   </Form>
 }
 
@@ -90,17 +102,9 @@ pub view GiveSpan(truck: Truck, on.done) {
       picked={@span.from.filled}
       on.pick={@span = SpanEntry(truck.stay, value)}
     />
-    <label>"From" <input type="datetime-local" required value={edit @span.from.typed}/></label>
+    <TimeField label="From" time={edit @span.from}/>
     <div class="until">
-      <label>
-        "Until"
-        <input
-          type="datetime-local"
-          required
-          disabled={@span.is_until_now}
-          value={edit @span.until.typed}
-        />
-      </label>
+      <TimeField label="Until" time={edit @span.until} is_disabled={@span.is_until_now}/>
       if truck.stay.is_at_door() or @span.is_until_now {
         <label class="now"><input type="checkbox" checked={edit @span.is_until_now}/> "Now"</label>
       }
@@ -190,8 +194,9 @@ fn explain(refusal: Refusal, truck: Truck) -> Text {
   }
 }
 
+// This gives the seconds, or she couldn't see why 9:00 is outside a stay that began at 9:00:40.
 fn period(described: Truck, corrected: Truck) -> Text {
   nearby = corrected.stay.arrival()
-  until = described.stay.released.map(at => words.time_near(at, nearby)) else "now"
-  "from {words.time_near(described.stay.arrival(), nearby)} until {until}"
+  until = described.stay.released.map(at => words.exact_time_near(at, nearby)) else "now"
+  "from {words.exact_time_near(described.stay.arrival(), nearby)} until {until}"
 }

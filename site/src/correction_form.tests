@@ -364,3 +364,46 @@ test "a span until now is refused once another tab has released the truck, and c
   for button in ["Now", "Save"] { tab.click(button) }
   expect stretches(other) == ["9:00 AM Waiting on warehouse 10s"]
 }
+
+test "a retyped time is on the minute, and seconds are shown where they're all that differs" {
+  set_time_limit(120s)
+  tab = open_with_acme()
+  store_truck(tab, Truck { ..acme_at(9), stay: Stay(:working, nine_o_clock - 20) })
+  open_span_form(tab)
+  type_span(tab, "08:59", "09:00")
+  expect refusal_shown(tab)
+    == "The span reaches outside the stay, which runs from 8:59:40 AM until now."
+  for button in ["Close", at_door(9, ".name")] { tab.click(button) }
+  move_arrival(tab, "08:59")
+  expect stretches(tab) == ["8:59 AM Working 1m"]
+  expect listed(tab) == ["9:00 AM Arrival moved from 8:59:40 AM to 8:59 AM. Fee $0.00 to $0.00."]
+}
+
+test "a blank time isn't saved, and one that's centuries out can be mended" {
+  set_time_limit(120s)
+  tab = open_with_acme()
+  for button in [at_door(9, ".name"), "Move arrival"] { tab.click(button) }
+
+  // The field takes a year below 1000 to be half typed.
+  for time in ["", "0027-03-01T09:00", "9999-12-31T23:59"] {
+    tab.type("Arrival", time)
+    tab.click("Save")
+    expect tab.value("Arrival") == time
+  }
+
+  tab.type("Arrival", "1027-03-01T09:00")
+  tab.click("Save")
+  expect faces(tab, 9)[0] == "8765832:00:00"
+  move_arrival(tab, "08:30")
+  expect faces(tab, 9)[0] == "0:30:00" and listed(tab).size == 2
+}
+
+test "a double tap on Save doesn't put the truck back" {
+  set_time_limit(120s)
+  tab = reopen_after(open_with_acme(), 5m)
+  tab.resize(390, 640)
+  for button in ["Release door 9", "Move release"] { tab.click(button) }
+  type_time(tab, "Release", "09:03")
+  tab.double_click("Save")
+  expect stretches(tab) == ["9:00 AM Working 3m"] and listed(tab).size == 1
+}

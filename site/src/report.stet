@@ -87,7 +87,12 @@ fn changed_terms(was: Terms, became: Terms, arrival: Second) -> List<Text> {
   parts
 }
 
+// Two times in one minute are told apart by their seconds.
 fn two_times(first: Second, second: Second, arrival: Second) -> Text {
+  if first.floor_div(60) == second.floor_div(60) {
+    return "{words.exact_time_near(first, arrival)} to {words.exact_time_near(second, arrival)}"
+  }
+
   "{words.time_near(first, arrival)} to {words.time_near(second, arrival)}"
 }
 

@@ -20,10 +20,18 @@ pub fn time_of_day(at: Second) -> Text { locale.moment_time(Moment.from_seconds(
 pub fn date(at: Second) -> Text { locale.moment_date(Moment.from_seconds(at)) }
 
 // Names the day and the year too, unless they're those of `nearby`.
-pub fn time_near(at: Second, nearby: Second) -> Text {
-  if date(at) == date(nearby) { return time_of_day(at) }
-  if year(at) is none or year(at) != year(nearby) { return "{date(at)}, {time_of_day(at)}" }
-  "{locale.moment_date(Moment.from_seconds(at), :month_and_day)}, {time_of_day(at)}"
+pub fn time_near(at: Second, nearby: Second) -> Text { dated(time_of_day(at), at, nearby) }
+
+// The same, with the seconds if there are any.
+pub fn exact_time_near(at: Second, nearby: Second) -> Text {
+  if at % 60 == 0 { return time_near(at, nearby) }
+  dated(locale.moment_time(Moment.from_seconds(at), :medium), at, nearby)
+}
+
+fn dated(time: Str, at: Second, nearby: Second) -> Text {
+  if date(at) == date(nearby) { return time }
+  if year(at) is none or year(at) != year(nearby) { return "{date(at)}, {time}" }
+  "{locale.moment_date(Moment.from_seconds(at), :month_and_day)}, {time}"
 }
 
 // This is none if the browser doesn't know its time zone.

@@ -407,3 +407,19 @@ test "a double tap on Save doesn't put the truck back" {
   tab.double_click("Save")
   expect stretches(tab) == ["9:00 AM Working 3m"] and listed(tab).size == 1
 }
+
+test "Redo can't reverse a correction, even if the stay has come back to how Undo left it" {
+  set_time_limit(120s)
+  tab = open_with_acme()
+  tab.click(at_door(9, ".name"))
+  move_arrival(tab, "08:50")
+  tab.click("Close")
+  tap(tab, 9, :us)
+  wait(30s)
+  tab.click("Undo at door 9")
+  tab.click(at_door(9, ".name"))
+  for time in ["08:40", "08:50"] { move_arrival(tab, time) }
+  for button in ["Close", "Redo"] { tab.click(button) }
+  expect tab.is_visible("Door 9 has changed since, so that wasn't redone.")
+  expect faces(tab, 9) == ["0:10:30", "0:00:00", "0:00:00"]
+}

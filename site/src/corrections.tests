@@ -35,10 +35,11 @@ test "an Edit's entry keeps its fees as time passes, and neither stops Undo nor 
   wait(2m)
   correct(tab, 9, "Free minutes", "1")
   wait(1m)
-  correct(tab, 9, "Appointment", "2027-03-02T08:00")
   tab.click("Undo at door 9")
   expect faces(tab, 9) == ["0:03:00", "0:00:00", "0:00:00"]
+  correct(tab, 9, "Appointment", "2027-03-02T08:00")
   tab.click("Redo")
+  expect faces(tab, 9) == ["0:00:00", "0:03:00", "0:00:00"]
   tab.reload()
   tab.click(at_door(9, ".name"))
   expect listed(tab) == [

@@ -19,7 +19,7 @@ action undo(id: Text) {
 
   before = dock.undo(id) else return
   if not await toasts.show_with_button(undo_notice(before), "Redo") { return }
-  if not dock.redo(id, before.stay) {
+  if not dock.redo(id, before) {
     toasts.show("Door {before.door} has changed since, so that wasn't redone.")
   }
 }

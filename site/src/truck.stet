@@ -108,6 +108,9 @@ pub fn Truck.account(self, now: Second) -> Account { free_time.account(@stay, @t
 
 pub fn Truck.fee(self, now: Second) -> Usd { free_time.fee(@stay, @terms, now) }
 
+// How often its times or sides have been corrected.
+pub fn Truck.stay_corrections(self) -> Int { @corrections.count(it => it.change is not :terms(_, _)) }
+
 pub fn real_ones(trucks: [Truck]) -> List<Truck> { trucks.filter(truck => not truck.is_sample) }
 
 // The trucks keep to the order of their doors, so no strip moves as time passes.

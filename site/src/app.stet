@@ -4,6 +4,7 @@ import widgets/dialog
 import widgets/tabs
 import widgets/toasts
 import ./clock
+import ./correcting
 import ./dock
 import ./doors { Doors }
 import ./logbook { Logbook }
@@ -32,6 +33,17 @@ claim before dock.set_shift_start(at) { dialog.confirm returned true and clock.h
 // A truck is only added at a door that was found free, or to a dock that's known to be empty.
 claim before saved_trucks.add(added) {
   dock.was_found_free(added.door, none) or saved_trucks.is_surely_empty returned true
+}
+
+// A correction is judged as it's saved, by all the records and the phone's clock as they are then.
+claim before saved_trucks.correct_stay(id, request, _, now) {
+  any correcting.refusal(others, latest, asked, at) returned none {
+    saved_trucks.all returned others
+      and saved_trucks.find(id) returned some(latest)
+      and asked == request
+      and at == now
+      and clock.has_just_read(now)
+  }
 }
 
 table Screen | label: Str {

@@ -18,6 +18,13 @@ pub type Refusal =
   | door_was_taken(by: Truck)
 
 pub fn refusal(trucks: [Truck], truck: Truck, request: Request, now: Second) -> Refusal? {
+  claim (result is none)
+    == (fits(truck.stay, request, now)
+      and not trucks.any(other => is_crowded(other, truck, request)))
+  claim if result is some(:door_was_taken(other)) {
+    trucks.has(other) and is_crowded(other, truck, request)
+  }
+
   stay = truck.stay
   match request {
     :arrival(to) => {
@@ -43,6 +50,38 @@ pub fn refusal(trucks: [Truck], truck: Truck, request: Request, now: Second) -> 
   }
 }
 
+spec fn fits(stay: Stay, request: Request, now: Second) -> Bool {
+  match request {
+    :arrival(to) => to <= now and (stay.released is none or to < stay.end(now))
+    :release(to) => stay.released is not none and stay.taps[0].at < to <= now
+    :span(span) => match span.until {
+      some(until) => stay.taps[0].at <= span.from < until <= min(now, stay.end(now))
+      none =>
+        stay.released is none and stay.taps[0].at <= span.from < stay.end(now) and span.from <= now
+    }
+  }
+}
+
+// The request would give `truck` a second that `other`, a real one, spent at the same door.
+spec fn is_crowded(other: Truck, truck: Truck, request: Request) -> Bool {
+  other.id != truck.id and not other.is_sample and other.door == truck.door and any second: Second {
+    gains(truck.stay, request, second) and covers(other.stay, second)
+  }
+}
+
+spec fn gains(stay: Stay, request: Request, second: Second) -> Bool {
+  match request {
+    :arrival(to) => to <= second < stay.taps[0].at
+    :release(to) => stay.released is some(at) and at <= second < to
+    :span(_) => false
+  }
+}
+
+// A truck that hasn't been released has its door for all the time to come.
+pub spec fn covers(stay: Stay, second: Second) -> Bool {
+  stay.taps[0].at <= second and not stay.had_ended_by(second)
+}
+
 // Another real truck that was at this one's door for any second from `from` up to `until`.
 fn other_at_door(trucks: [Truck], truck: Truck, from: Second, until: Second) -> Truck? {
   trucks.first_where(
@@ -55,6 +94,18 @@ fn other_at_door(trucks: [Truck], truck: Truck, from: Second, until: Second) -> 
 
 // Carries out a request that isn't refused, and lists it, unless it would change nothing.
 pub fn apply(edit truck: Truck, request: Request, note: Str, now: Second) {
+  claim truck == Truck { ..old truck, stay: truck.stay, corrections: truck.corrections }
+
+  // The stay never changes without an entry, and no earlier entry is touched.
+  claim truck == old truck
+    or truck.corrections.last() is some(entry)
+      and truck.corrections == old truck.corrections + [entry]
+      and entry.made_at == now
+      and entry.note == note
+      and entry.fee_before == old truck.fee(now)
+      and entry.fee_after == truck.fee(now)
+      and stay.is_settled(truck.stay)
+
   change = change_made(truck.stay, request, now) else return
   fee_before = truck.fee(now)
   match request {
@@ -77,24 +128,11 @@ fn change_made(stay: Stay, request: Request, now: Second) -> Change? {
   match request {
     :arrival(to) if to != stay.arrival() => :arrival(stay.arrival(), to)
     :release(to) if to != stay.end(now) => :release(stay.end(now), to)
-    :span(span) if not is_already_given(stay, span, now) => {
+    :span(span) if not stay.already_has(span) => {
       until = stay.end_of(span, now)
       given = Stretch { from: span.from, until, side: span.side, reason: span.reason }
       :span(tally.between(stay, span.from, until, now), given)
     }
     else => none
   }
-}
-
-fn is_already_given(stay: Stay, span: Span, now: Second) -> Bool {
-  running = stay.last_tap()
-  if span.until is none and (running.side, running.reason) != (span.side, span.reason) {
-    return false
-  }
-
-  timeline.stretches(stay, now).all(
-    stretch => stretch.until <= span.from
-      or stretch.from >= stay.end_of(span, now)
-      or (stretch.side, stretch.reason) == (span.side, span.reason)
-  )
 }

@@ -105,6 +105,13 @@ pub spec fn was_found_free(door: Door, mover: Truck?) -> Bool {
 
 // Returns false, and does nothing, if it's refused.
 pub fn correct_stay(id: Str, request: Request, note: Str) -> Bool {
+  claim result == saved_trucks.correct_stay called
+  claim before saved_trucks.correct_stay(changed, asked, noted, _) {
+    changed == id and asked == request and noted == note
+  }
+
+  claim never uses Storage.set_file except [saved_trucks.correct_stay]
+
   latest = find(id) else return false
   now = clock.read()
   if correcting.refusal(saved_trucks.all(), latest, request, now) is not none { return false }
@@ -151,7 +158,10 @@ pub fn redo(id: Str, before: Truck) -> Bool {
   var undone = copy before.stay
   undone.undo()
   latest = find(id) else return false
-  if latest.stay != undone or latest.stay_corrections() != before.stay_corrections() { return false }
+  if latest.stay != undone or latest.stay_corrections() != before.stay_corrections() {
+    return false
+  }
+
   change_stay(id, it => it = before.stay)
   true
 }

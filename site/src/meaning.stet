@@ -1,11 +1,23 @@
 // What a list of taps means, said slowly and plainly for the proofs. None of this is built.
-import ./sides { Side }
+import ./sides { Reason, Side }
 import ./stay { Tap, are_in_order }
 
 // A second belongs to the side that was tapped last, or to nobody before the truck has arrived.
 pub spec fn holder(taps: [Tap], second: Int) -> Side? {
   last = taps.last() else return none
   if last.at <= second { some(last.side) } else { holder(taps[..taps.size - 1], second) }
+}
+
+// The same, with the reason too.
+pub spec fn label(taps: [Tap], second: Int) -> (Side, Reason?)? {
+  taps.last_where(tap => tap.at <= second).map(tap => (tap.side, tap.reason))
+}
+
+// So what's proved of a second's label carries over to the tallies.
+pub proof fn a_label_names_the_holder(taps: [Tap], second: Int) {
+  claim holder(taps, second) == label(taps, second).map(it => it.0)
+
+  if not taps.is_empty() { a_label_names_the_holder(taps[..taps.size - 1], second) }
 }
 
 // Counts a side's seconds one at a time.

@@ -1,10 +1,11 @@
 // The dock's rules that compare one call with another, each proved for every stay.
+import ./correcting { Request, covers, refusal }
 import ./free_time { Terms, account, fee }
-import ./meaning { seconds_held }
+import ./meaning { label, seconds_held }
 import ./shift
 import ./sides { Reason, Side }
 import ./spreadsheet
-import ./stay { Second, Stay }
+import ./stay { Second, Span, Stay, names }
 import ./tally
 import ./truck { Details, Truck, can_put_back, in_the_way, occupies, real_ones }
 
@@ -132,7 +133,12 @@ pub proof fn a_check_in_shares_no_door(trucks: [Truck], id: Str, details: Detail
   claim not shares_a_door(Truck(id, details, stay), trucks)
 }
 
-pub proof fn a_correction_shares_no_door(trucks: [Truck], mover: Truck, details: Details, now: Second) {
+pub proof fn a_correction_shares_no_door(
+  trucks: [Truck],
+  mover: Truck,
+  details: Details,
+  now: Second,
+) {
   require in_the_way(trucks, details.door, mover) is none
   claim not shares_a_door(corrected(mover, details, now), trucks)
 }
@@ -162,4 +168,60 @@ pub proof fn clearing_the_samples_changes_no_record(trucks: [Truck]) {
   require trucks.any(truck => not truck.is_sample)
   claim shift.scored(real_ones(trucks)) == shift.scored(trucks)
   claim spreadsheet.listed(real_ones(trucks)) == spreadsheet.listed(trucks)
+}
+
+// Whatever is corrected, no two real trucks come to share a second at a door.
+pub proof fn correcting_a_stay_charges_no_second_twice(
+  trucks: [Truck],
+  truck: Truck,
+  request: Request,
+  now: Second,
+  second: Second,
+) {
+  require refusal(trucks, truck, request, now) is none
+
+  claim if correcting.corrected(truck, request, "", now) returns after {
+    every other in real_ones(trucks) {
+      if other.id != truck.id and other.door == after.door and covers(other.stay, second) {
+        covers(truck.stay, second) or not covers(after.stay, second)
+      }
+    }
+  }
+}
+
+// A second that's in the stay both before and after keeps its side and reason, unless a span names
+// it, and then it has the span's.
+pub proof fn a_correction_changes_just_the_seconds_that_it_names(
+  truck: Truck,
+  request: Request,
+  note: Str,
+  now: Second,
+  second: Second,
+) {
+  require refusal([], truck, request, now) is none
+
+  spec arrival = if request is :arrival(to) { to } else { truck.stay.arrival() }
+  spec release = if request is :release(to) { some(to) } else { truck.stay.released }
+  claim if correcting.corrected(truck, request, note, now) returns after {
+    after.stay.arrival() == arrival and after.stay.released == release
+  }
+
+  claim if correcting.corrected(truck, request, note, now) returns after {
+    if covers(truck.stay, second) and covers(after.stay, second) {
+      if request is :span(span) and names(span, second) {
+        label(after.stay.taps, second) == some((span.side, span.reason))
+      } else {
+        label(after.stay.taps, second) == label(truck.stay.taps, second)
+      }
+    }
+  }
+}
+
+// Later presses are undone without a trace, as is proved above, which leads back to this stay.
+pub proof fn undo_stops_at_a_correction(truck: Truck, request: Request, note: Str, now: Second) {
+  require refusal([], truck, request, now) is none
+
+  claim if correcting.corrected(truck, request, note, now) returns after {
+    after == truck or (not after.stay.can_undo() and not put_back(after).stay.can_undo())
+  }
 }

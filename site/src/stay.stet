@@ -1,6 +1,7 @@
 // A truck's stay at a door, kept as the taps that were made on its three-sided clock. No tally is
 // stored, so none can drift, and the clock runs on while the phone sleeps.
 import json { Json }
+import ./meaning { label }
 import ./sides { Reason, Side }
 
 // A second on the wall clock, counted from the start of 1970. The range holds every Moment.
@@ -173,6 +174,12 @@ pub fn Stay.resume(edit self) {
 // Lengthens the first stretch, or cuts off whatever came before `to`.
 pub fn Stay.move_arrival(edit self, to: Second) {
   require not @had_ended_by(to)
+  claim @arrival() == to and @released == old @released and is_settled(self)
+  claim every second: Second {
+    if second >= to {
+      label(@taps, second) == label(old @taps, max(second, old @arrival()))
+    }
+  }
 
   @taps.remove_range(0, count_made_by(@taps, max(to, @arrival())) - 1)
   @taps[0].at = to
@@ -183,6 +190,14 @@ pub fn Stay.move_arrival(edit self, to: Second) {
 // the release has no stretch, so it isn't the one that's lengthened.
 pub fn Stay.move_release(edit self, to: Second) {
   require not @is_at_door() and @arrival() < to
+  claim @arrival() == old @arrival() and @released == some(to) and is_settled(self)
+
+  spec last_second = max(old @arrival(), old @end(to) - 1)
+  claim every second: Second {
+    if second < to {
+      label(@taps, second) == label(old @taps, min(second, last_second))
+    }
+  }
 
   last_second_kept = max(@arrival(), min(to, @end(to)) - 1)
   @taps.truncate(count_made_by(@taps, last_second_kept))
@@ -193,25 +208,76 @@ pub fn Stay.move_release(edit self, to: Second) {
 // Part of a stay, and who is to have it. With no `until`, it runs to now and keeps the clock.
 pub data Span { from: Second, until: Second?, side: Side, reason: Reason? }
 
+pub spec fn names(span: Span, second: Int) -> Bool {
+  span.from <= second and (span.until is none or span.until is some(until) and second < until)
+}
+
 pub fn Stay.end_of(self, span: Span, now: Second) -> Second { span.until else @end(now) }
+
+// Whether giving the span would change no second, and not who has the clock.
+pub fn Stay.already_has(self, span: Span) -> Bool {
+  require @arrival() <= span.from
+  claim result == every second: Second {
+    if names(span, second) { label(@taps, second) == some((span.side, span.reason)) }
+  }
+
+  every index in 0..@taps.size {
+    tap = @taps[index]
+    first = max(tap.at, span.from)
+    is_stopped = @taps.get(index + 1) is some(next) and next.at <= first
+    is_past = span.until is some(until) and until <= first
+    is_stopped or is_past or (tap.side == span.side and tap.reason == span.reason)
+  }
+}
 
 pub fn Stay.give(edit self, span: Span, now: Second) {
   require @arrival() <= span.from < @end_of(span, now) <= @end(now)
+  require (span.until else now) <= now and span.from <= now
+  claim @arrival() == old @arrival() and @released == old @released and @end(now) == old @end(now)
+  claim is_settled(self)
+  claim every second: Second {
+    if not @had_ended_by(second) {
+      label(@taps, second)
+        == (if names(span, second) {
+          some((span.side, span.reason))
+        } else {
+          label(old @taps, second)
+        })
+    }
+  }
 
   until = @end_of(span, now)
   earlier = count_made_by(@taps, span.from - 1)
   later = count_made_by(@taps, until)
   given = Tap { at: span.from, side: span.side, reason: span.reason }
   next = if span.until is none or @had_ended_by(until) { given } else { @taps[later - 1] }
-  @taps = joined(@taps[..earlier] + [given, Tap { ..next, at: until, replaced: [] }] + @taps[later..], now)
+  @taps = joined(
+    @taps[..earlier] + [given, Tap { ..next, at: until, replaced: [] }] + @taps[later..],
+    now,
+  )
   @settle()
 }
 
 // Makes one line of neighbours that are alike. A tap that's ahead of the phone's clock is kept,
 // since the stay may be waiting at it.
 fn joined(taps: [Tap], now: Second) -> List<Tap> {
+  require taps.size >= 1 and are_in_order(taps)
+  claim result.size >= 1 and are_in_order(result) and result[0].at == taps[0].at
+  claim max(now, result[result.size - 1].at) == max(now, taps[taps.size - 1].at)
+  claim result[result.size - 1].at <= taps[taps.size - 1].at
+  claim every second: Second { label(result, second) == label(taps, second) }
+
   var kept = List<Tap>()
-  for tap in taps {
+  for index, tap in taps {
+    invariant are_in_order(kept) and kept.is_empty() == (index == 0)
+    invariant if index > 0 {
+      kept[0].at == taps[0].at
+        and kept[kept.size - 1].at <= taps[index - 1].at
+        and max(now, kept[kept.size - 1].at) == max(now, taps[index - 1].at)
+    }
+
+    invariant every second: Second { label(kept, second) == label(taps[..index], second) }
+
     if kept.last()?.at == some(tap.at) { kept.truncate(kept.size - 1) }
     is_alike = kept.last() is some(last) and last.side == tap.side and last.reason == tap.reason
     if not is_alike or tap.at > now { kept.push(tap) }
@@ -221,6 +287,10 @@ fn joined(taps: [Tap], now: Second) -> List<Tap> {
 }
 
 fn count_made_by(taps: [Tap], second: Int) -> Int { taps.partition_point(tap => tap.at <= second) }
+
+pub spec fn is_settled(stay: Stay) -> Bool {
+  stay.last_tap().is_settled and stay.last_tap().replaced.is_empty()
+}
 
 // Puts every press so far beyond the reach of Undo.
 fn Stay.settle(edit self) {

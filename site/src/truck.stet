@@ -43,6 +43,20 @@ pub fn Truck.correct(edit self, details: Details, now: Second) {
   // No tap is lost, and a real truck never becomes one that Clear samples would delete.
   claim @id == old @id and @stay == old @stay and @is_sample == old @is_sample
 
+  // A change of terms is listed, as one entry, and no earlier entry is touched.
+  spec entry = Correction {
+    made_at: now,
+    change: :terms(old @terms, details.terms),
+    fee_before: old @fee(now),
+    fee_after: free_time.fee(old @stay, details.terms, now),
+  }
+
+  claim if @terms == old @terms {
+    @corrections == old @corrections
+  } else {
+    @corrections == old @corrections + [entry]
+  }
+
   if details.terms != @terms {
     @corrections.push(Correction {
       made_at: now,
@@ -109,7 +123,9 @@ pub fn Truck.account(self, now: Second) -> Account { free_time.account(@stay, @t
 pub fn Truck.fee(self, now: Second) -> Usd { free_time.fee(@stay, @terms, now) }
 
 // How often its times or sides have been corrected.
-pub fn Truck.stay_corrections(self) -> Int { @corrections.count(it => it.change is not :terms(_, _)) }
+pub fn Truck.stay_corrections(self) -> Int {
+  @corrections.count(it => it.change is not :terms(_, _))
+}
 
 pub fn real_ones(trucks: [Truck]) -> List<Truck> { trucks.filter(truck => not truck.is_sample) }
 

@@ -49,6 +49,7 @@ fn seconds_of(stay: Stay, side: Side, from: Second, now: Second) -> Int {
 
   var seconds = 0, until = stay.end(now)
   for index, tap in reverse stay.taps {
+    // What's been counted, and what the earlier taps will add, make up the whole answer.
     invariant seconds + charged(stay.taps[..index], side, from, until)
       == charged(stay.taps, side, from, stay.end(now))
 

@@ -12,6 +12,10 @@ REFUSE_READS = """IDBDatabase.prototype.transaction = () => {
 HOLD_CLOCK = "window.phoneTime = new Date(2027, 2, 1, 9).getTime(); Date.now = () => phoneTime"
 AN_HOUR_ASLEEP = "phoneTime += 3600_000"
 
+TYPE_HALF_PAST_NINE = """const field = document.querySelector("dialog input")
+field.value = "2027-03-01T09:30"
+field.dispatchEvent(new Event("input", { bubbles: true }))"""
+
 NOTE_ASKING = "StorageManager.prototype.persist = async () => (window.wasAsked = true)"
 
 
@@ -55,6 +59,15 @@ class DeviceFaults(unittest.TestCase):
         tab.click("Put back at door 2", just_after=AN_HOUR_ASLEEP)
         tab.wait_for_text("It's too late to put this truck back.")
         self.assertIn("9:00 AM Released", tab.text())
+
+    def test_a_correction_saves_what_was_just_typed_and_is_judged_by_the_new_time(self):
+        tab = Tab(self)
+        tab.visit(HOLD_CLOCK)
+        for button in ["Release door 2", "Move release"]:
+            tab.click(button)
+        tab.click("Save", just_after=f"{TYPE_HALF_PAST_NINE}; {AN_HOUR_ASLEEP}")
+        tab.wait_for_text("Released")
+        self.assertIn("10:00 AM Release moved from 9:00 AM to 9:30 AM.", tab.text())
 
     def test_the_browser_is_asked_not_to_evict_a_real_truck(self):
         tab = Tab(self)

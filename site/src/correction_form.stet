@@ -42,7 +42,7 @@ pub view MoveArrival(truck: Truck, on.done) {
 
   live request = @time.typed_or(truck.stay.arrival()).map(to => Request.arrival(to))
 
-  <Form truck={truck} request={@request} on.done={on.done()}>
+  <Form truck={truck} request={@request} on.save={if save(truck, @request, value) { on.done() }}>
     <TimeField label="Arrival" time={edit @time}/>
   </Form>
 }
@@ -52,7 +52,7 @@ pub view MoveRelease(truck: Truck, on.done) {
 
   live request = @time.typed_or(truck.stay.end(clock.now)).map(to => Request.release(to))
 
-  <Form truck={truck} request={@request} on.done={on.done()}>
+  <Form truck={truck} request={@request} on.save={if save(truck, @request, value) { on.done() }}>
     <TimeField label="Release" time={edit @time}/>
   </Form>
 }
@@ -96,7 +96,11 @@ fn last_stretch(stay: Stay, now: Second) -> Stretch {
 pub view GiveSpan(truck: Truck, on.done) {
   var span = SpanEntry(truck.stay, last_stretch(truck.stay, clock.now))
 
-  <Form truck={truck} request={@span.request()} on.done={on.done()}>
+  <Form
+    truck={truck}
+    request={@span.request()}
+    on.save={if save(truck, @span.request(), value) { on.done() }}
+  >
     <Stretches
       stay={truck.stay}
       picked={@span.from.filled}
@@ -148,16 +152,17 @@ view Stretches(stay: Stay, picked: Second, on.pick: Stretch) {
   </div>
 }
 
-// The request is none while a time is blank or half typed.
-view Form(truck: Truck, request: Request?, on.done, children: view()) {
+// Save is never disabled, since it's judged afresh. If it's refused, the outcome says why.
+fn save(truck: Truck, request: Request?, note: Str) -> Bool {
+  dock.correct_stay(truck.id, request else return false, note.trim())
+}
+
+// The request is none while a time is blank or half typed. It's only as new as the last drawing,
+// so the view that has the entries does the saving, and is sent the note.
+view Form(truck: Truck, request: Request?, on.save: Text, children: view()) {
   var note = ""
 
-  // Save is never disabled, since it's judged afresh. If it's refused, the outcome says why.
-  fn save() {
-    if dock.correct_stay(truck.id, request else return, @note.trim()) { on.done() }
-  }
-
-  <form autocomplete="off" on.submit={save()}>
+  <form autocomplete="off" on.submit={on.save(@note)}>
     <p class="hint">
       if truck.is_sample { <SampleMark/> " " }
       "{truck.carrier}, door {truck.door}"

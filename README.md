@@ -9,6 +9,10 @@ It's written in Stet, and has no server. Stet's pages are experimental, and this
     stet prove          # proves the claims
     stet release        # writes the site to site/dist
 
+## A question for the owner
+
+Should a press of a reason be able to relabel a span that was corrected? For now it can, if the span is still running, since a reason covers the whole of the running tap, as it always has. So tapping the lit reason takes it off that span too, with no entry. That changes no side, tally or fee.
+
 ## Using it
 
 The first visit has sample trucks to play with. Each is marked "Sample" on its strip, in the log, on its timeline and in the copied text, even after an edit. **Clear samples** removes just those, as their Edit form says.
@@ -29,10 +33,11 @@ The bottom bar warns for as long as a saved truck can't be read, or a change can
 
 - Moving the arrival or the release outward lengthens the first or last stretch. Moving it inward cuts off whatever falls outside.
 - A span of the stay can be given to a side, with one of its reasons or none. Picking a stretch fills in the form. At a door, Until may be "now", and then that side and reason keep the clock. Neighbours that are left with the same side and reason become one line.
-- A time is typed to the minute. One that's left at the minute that it was filled in with keeps its seconds. The form shows the whole stay and the fee that would result.
-- A correction is refused if a time is in the future, if the arrival wouldn't be before the release, if a span is empty, runs backward or reaches outside the stay, or if the stay would gain a second that another real truck spent at that door. That's judged at the save, by the records as they are then. So it's also refused if it needs a release that has been taken back, or runs until "now" for a truck that has gone.
+- A time is typed to the minute. One that isn't retyped keeps its seconds. The form shows the whole stay and the fee that would result, or why it would be refused. A refusal gives a stay's times to the second, and so does an entry whose two times are in one minute.
+- A correction is refused if a time is in the future, if the arrival wouldn't be before the release, if a span is empty, runs backward or reaches outside the stay, or if the stay would gain a second that another real truck spent at that door. That's judged at the save, by the records as they are then. So it's also refused if it needs a release that has been taken back, or runs until "now" for a truck that has gone. A sample is in nobody's way, but can't be moved over a real truck's time.
 - Every figure, and Put back, goes by the corrected stay. Undo stops at the latest of these three corrections, and Redo is refused after one.
-- Each one is listed, oldest first, with when it was made, what changed, the fee just before and after, and any note. So is an Edit that changes the appointment, the free minutes or the hourly fee. A save that changes nothing isn't listed, and doesn't stop Undo.
+- Each one is listed, oldest first, with when it was made, what changed, the fee just before and after, and any note. So is an Edit that changes the appointment, the free minutes or the hourly fee. A save that changes nothing isn't listed, and doesn't stop Undo. An Edit doesn't stop it either.
+- An entry's times have their date if they're on another day than the arrival, as that now stands.
 - The list is in the copied text and the CSV too. The CSV's last column counts its entries, and the log marks the truck "Corrected".
 
 These must always hold:
@@ -60,16 +65,21 @@ The claims are in site/src, and promises.stet is the place to start. A proof cov
 - The trucks that are picked for the CSV include every real one that's released, and no sample. Once there's a real truck, taking the samples away changes neither these nor the trucks that count.
 - The score is the sum of the counted trucks' tallies since the shift began, and each side's reasons add up to it.
 - An Edit changes only the details that were typed. It loses no tap, and never makes a real truck a sample.
+- An Edit adds one entry just when it changes the terms, with the old and new terms and fees, and leaves the earlier entries as they were.
+- A move or a span is refused just in the cases that are given under Corrections, and a truck that's named did have one of the seconds. So a move never puts two real trucks at a door in a second that they didn't already share. Which of the other refusals is given is only tested.
+- A move sets just the end that it names. Each second that's left keeps its side and reason, and each that's gained takes those of the first or last stretch. A span's seconds get its side and reason, every other second keeps its own, and the stay keeps its length.
+- A move or a span never changes a stay without adding one entry, with its time, its note and the fees just before and after. It leaves the earlier entries and the truck's details as they were. Undo then has nothing to take back, even after Put back.
 - A door is judged taken just when another truck is at it, except that a released truck may be edited to any door. A release can be taken back just when it's at most 15 minutes old and no truck has been at the door since, so it charges no second that another truck spent there. A check-in, Edit or putting back that's allowed gives the truck no door that another has.
 
 ### Proved of the page's handlers
 
 These claims are mostly in dock.stet and app.stet, and rest on Stet's experimental model of a page. They stop at the calls into saved_trucks.stet. That those read and write the record that they're asked for is only tested.
 
-- Undo and Redo write only the stay of the truck that they're called for. So they leave other doors alone, and keep a correction. That each button passes its own truck is only tested.
+- Undo and Redo write only the stay of the truck that they're called for. So they leave other doors alone, and keep an Edit and every entry of the Corrections list. That each button passes its own truck is only tested.
 - A tap, a reason and a release change no other truck's stay.
 - Saving an Edit form writes each detail that differs from what it opened with, and keeps the latest value of every other, so it doesn't take back another tab's edit. That the form remembers what it opened with is only tested.
-- A check-in, a tap, a reason, a release and a new shift are dated by reading the phone's clock afresh, so never by the time from before it slept.
+- No handler saves a move or a span unless it has just been allowed, by all the saved trucks and a fresh reading of the clock. Saving one writes no other truck.
+- A check-in, a tap, a reason, a release, a correction and a new shift are dated by reading the phone's clock afresh, so never by the time from before it slept.
 - Putting a truck back first checks its rule again, against all the saved trucks and a fresh reading of the clock. If it's refused, a notice is shown and the timeline stays open.
 - No handler adds a truck unless it has found its door free, or has asked whether the dock is surely empty and been told yes. That the answer is no after a failed read is only tested.
 - No handler deletes a real truck, or starts a new shift, without a yes in a dialog.
@@ -89,6 +99,10 @@ These claims are mostly in dock.stet and app.stet, and rest on Stet's experiment
 - Notices keep clear of the bottom bar, on two sizes of phone and a desktop.
 - The usual terms, and the terms that a carrier's suggestion brings back.
 - Redo is offered for ten seconds, brings the press back, and is refused if the stay has changed since.
+- Redo is refused after a move or a span.
+- What an entry for a move or a span says was changed, and that a save which changes nothing isn't listed. Neighbours that are alike become one line. correcting.tests plays these against a model that writes down each second.
+- The correction forms: what they fill in, the seconds that they keep, the figures that they show beforehand, and that a refusal keeps the entries.
+- Trucks that were saved before there were corrections open unchanged.
 - Clear samples removes all the samples.
 - The sum that a driver is shown leads to his fee.
 - The exact second at which free time ran out, which milestones a timeline has, and which reason gets which minutes.
@@ -102,7 +116,7 @@ These claims are mostly in dock.stet and app.stet, and rest on Stet's experiment
 - Waiting on the driver pauses the fee too, once free time has gone.
 - Waiting before the appointment uses no free time, but still counts in the tallies and the score.
 - A stay runs from check-in to release. A truck's details can be edited at any time, which reworks its fee.
-- A reason covers the whole of the running tap. Tapping the reason again removes it. Another reason within a minute corrects it, and a later one starts a new line of the timeline.
+- A reason covers the whole of the running tap. Tapping the reason again removes it. Another reason within a minute corrects it, and a later one starts a new line of the timeline. After a reason that was given with a span, another always starts a new line.
 - Taking a reason off and tapping another relabels the whole running tap, however old it is. So a wrong reason can be mended late.
 - Undo takes back the last press that changed anything at that door, one at a time, as far as the check-in or the latest correction of its times or sides. So a side and then a reason take two Undos. After a reason is undone, the notice names the one that now stands, or says that there's none.
 - A tap that a sample came with, or that was saved before reasons could be undone, is undone together with its reason.
@@ -114,20 +128,21 @@ These claims are mostly in dock.stet and app.stet, and rest on Stet's experiment
 ## Limits
 
 - The page trusts the phone's clock. If that's set back, a stay waits at its last tap until the clock catches up, and a release meanwhile loses up to the whole of the running tap. Undoing that tap, or a reason that started a new line, lets the stay fall back toward the clock's time. When daylight saving ends, the lengths are right, but 1:10 AM can follow 1:50 AM with no zone named.
-- One person uses one window at a time. If two windows save within about 10 ms, the later change to a truck wins, and two trucks can share a door.
-- A truck that's checked in while the one at its door can't be read shares that door.
+- One person uses one window at a time. If two windows save within about 10 ms, the later change to a truck wins, which can lose a correction together with its entry, and two trucks can share a door.
+- A truck that's checked in while the one at its door can't be read shares that door. Nor can a move be refused for a truck that can't be read.
+- A version of this page from before corrections drops a truck's entries if it saves that truck. So don't roll back, and reload any window that's still open from before.
 - A record that's been altered by hand to a date over 18,000 years away isn't refused, and breaks the log or its download. The page can't write such a date.
 
 ## The code
 
 | In site/src | Files |
 |-|-|
-| The rules, with no vars or views | sides, stay, tally, free_time, timeline, truck, shift |
+| The rules, with no vars or views | sides, stay, tally, free_time, timeline, truck, corrections, correcting, shift |
 | For proofs alone | meaning, promises |
 | The state | dock, saved_trucks, clock, samples |
 | The wording | words, report, spreadsheet |
-| The views | app, scoreboard, doors, strip, sheets, slip, truck_form, shift_review, logbook, sample_mark, warnings |
+| The views | app, scoreboard, doors, strip, sheets, slip, truck_form, correction_form, shift_review, logbook, sample_mark, warnings |
 
 test/device_faults.py opens the built site in Chromium, to refuse its reads and put it to sleep, which a page test can't do. `stet test --scripts` runs it, and it needs Python 3.
 
-The page uses Stet's look, icons, dialogs, toasts, tabs, combobox and data table. It leaves out extra/undo, which keeps whole copies of a document in memory. A stay is its own history, since each tap keeps the reasons that it has had, so Undo still works after a reload.
+The page uses Stet's look, icons, dialogs, toasts, tabs, combobox and data table. It leaves out extra/undo, which keeps whole copies of a document in memory. A stay is its own history, since each tap keeps the reasons that it has had, so Undo still works after a reload. The stretches in the span form are buttons to pick from, and the corrections are sentences, so neither is a data table.

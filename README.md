@@ -116,7 +116,7 @@ These claims are mostly in dock.stet and app.stet, and rest on Stet's experiment
 - Waiting on the driver pauses the fee too, once free time has gone.
 - Waiting before the appointment uses no free time, but still counts in the tallies and the score.
 - A stay runs from check-in to release. A truck's details can be edited at any time, which reworks its fee.
-- A reason covers the whole of the running tap. Tapping the reason again removes it. Another reason within a minute corrects it, and a later one starts a new line of the timeline. After a reason that was given with a span, another always starts a new line.
+- A reason covers the whole of the running tap. Tapping the reason again removes it. Another reason within a minute corrects it, and a later one starts a new line of the timeline. Giving a span with a reason doesn't start that minute.
 - Taking a reason off and tapping another relabels the whole running tap, however old it is. So a wrong reason can be mended late.
 - Undo takes back the last press that changed anything at that door, one at a time, as far as the check-in or the latest correction of its times or sides. So a side and then a reason take two Undos. After a reason is undone, the notice names the one that now stands, or says that there's none.
 - A tap that a sample came with, or that was saved before reasons could be undone, is undone together with its reason.

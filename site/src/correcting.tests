@@ -203,3 +203,10 @@ test "corrections among the presses agree with a model that writes down each sec
     expect acme == after
   }
 }
+
+test "a reason that's tapped just after a span starts a new line, and leaves the span's alone" {
+  span = Span { from: 300, until: none, side: :us, reason: :no_crew }
+  var acme = corrected(visit("acme", 300, none), :span(span), "", 500)
+  acme.stay.toggle_reason(:paperwork, 510)
+  expect acme.stay.taps.filter_map(tap => tap.reason) == [Reason.no_crew, Reason.paperwork]
+}

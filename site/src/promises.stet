@@ -217,6 +217,23 @@ pub proof fn a_correction_changes_just_the_seconds_that_it_names(
   }
 }
 
+pub proof fn a_move_outward_lengthens_the_first_or_last_stretch(
+  truck: Truck,
+  request: Request,
+  now: Second,
+  second: Second,
+) {
+  require refusal([], truck, request, now) is none
+
+  spec first = truck.stay.arrival()
+  spec nearest = if second < first { first } else { max(first, truck.stay.end(now) - 1) }
+  claim if correcting.corrected(truck, request, "", now) returns after {
+    if covers(after.stay, second) and not covers(truck.stay, second) {
+      label(after.stay.taps, second) == label(truck.stay.taps, nearest)
+    }
+  }
+}
+
 // Later presses are undone without a trace, as is proved above, which leads back to this stay.
 pub proof fn undo_stops_at_a_correction(truck: Truck, request: Request, note: Str, now: Second) {
   require refusal([], truck, request, now) is none

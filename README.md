@@ -9,10 +9,6 @@ It's written in Stet, and has no server. Stet's pages are experimental, and this
     stet prove          # proves the claims
     stet release        # writes the site to site/dist
 
-## A question for the owner
-
-Should a press of a reason be able to relabel a span that was corrected? For now it can, if the span is still running, since a reason covers the whole of the running tap, as it always has. So tapping the lit reason takes it off that span too, with no entry. That changes no side, tally or fee.
-
 ## Using it
 
 The first visit has sample trucks to play with. Each is marked "Sample" on its strip, in the log, on its timeline and in the copied text, even after an edit. **Clear samples** removes just those, as their Edit form says.
@@ -29,12 +25,28 @@ The clocks run on while the page is closed, and after one visit it opens without
 
 The bottom bar warns for as long as a saved truck can't be read, or a change can't be saved. Saving is tried again every five seconds. No notice covers the bar or its warnings, or moves a strip.
 
+## The driver's totals
+
+A timeline's three big totals are in whole minutes, for the driver's paperwork. The line above them, such as "At the door: 1h 30m", is the stay to the nearest minute, and half a minute rounds up. The copied text and the CSV's timeline have the same four figures. Everything else that had seconds keeps them.
+
+- The three totals add up to "At the door", as the tallies always add up to the stay, and are as close to their true times as that allows. Each is rounded down, and the minutes that are still missing go one each to the sides with the most seconds left over.
+- So each is its own nearest minute whenever those add up. Otherwise one is rounded the other way: 10m 25s, 10m 20s and 10m 15s make 31m, and are shown as 11m, 10m and 10m.
+- In a tie, Working gets the minute first, then the warehouse, and the driver last.
+- At a door, a spare minute can pass from one side to another as the clock runs. So a side's total can change by a minute while it doesn't have the clock.
+
+These must always hold:
+
+- No total on a timeline is a minute or more from its true time.
+- Rounding changes no fee, no free time and nothing that's saved.
+- The screen, the copied text and the CSV's timeline give a truck the same totals.
+
 ## Corrections
 
 - Moving the arrival or the release outward lengthens the first or last stretch. Moving it inward cuts off whatever falls outside.
 - A span of the stay can be given to a side, with one of its reasons or none. Picking a stretch fills in the form. At a door, Until may be "now", and then that side and reason keep the clock. Neighbours that are left with the same side and reason become one line.
 - A time is typed to the minute. One that isn't retyped keeps its seconds. The form shows the whole stay and the fee that would result, or why it would be refused. A refusal gives a stay's times to the second, and so does an entry whose two times are in one minute.
 - A correction is refused if a time is in the future, if the arrival wouldn't be before the release, if a span is empty, runs backward or reaches outside the stay, or if the stay would gain a second that another real truck spent at that door. That's judged at the save, by the records as they are then. So it's also refused if it needs a release that has been taken back, or runs until "now" for a truck that has gone. A sample is in nobody's way, but can't be moved over a real truck's time.
+- A press of a reason covers the whole running tap, even where that's a corrected span. So it relabels a span that's still running, with no entry, since no side, tally or fee changes.
 - Every figure, and Put back, goes by the corrected stay. Undo stops at the latest of these three corrections, and Redo is refused after one.
 - Each one is listed, oldest first, with when it was made, what changed, the fee just before and after, and any note. So is an Edit that changes the appointment, the free minutes or the hourly fee. A save that changes nothing isn't listed, and doesn't stop Undo. An Edit doesn't stop it either.
 - An entry's times have their date if they're on another day than the arrival, as that now stands.

@@ -59,3 +59,37 @@ fn seconds_of(stay: Stay, side: Side, from: Second, now: Second) -> Int {
 
   seconds
 }
+
+// In seconds, as its argument is. Half a minute rounds up.
+pub fn to_nearest_minute(seconds: Int) -> Int {
+  claim result % 60 == 0 and result - 30 <= seconds < result + 30
+
+  (seconds + 30).floor_div(60) * 60
+}
+
+// Makes each tally a whole number of minutes, though it's still counted in seconds. Taking each to
+// its own nearest minute could gain or lose one. So each is rounded down, and the minutes that are
+// then missing go to the sides that lost the most.
+pub fn Tally.rounded(self) -> Tally {
+  claim every side: Side {
+    result.of(side) % 60 == 0 and -60 < result.of(side) - @of(side) < 60
+  }
+
+  claim result.total() == to_nearest_minute(@total())
+
+  Tally { working: @rounded_side(:working), us: @rounded_side(:us), driver: @rounded_side(:driver) }
+}
+
+fn Tally.rounded_side(self, side: Side) -> Int {
+  lost = @odd_seconds(side)
+  missing_minutes = to_nearest_minute(Side.all.sum(it => @odd_seconds(it))) / 60
+
+  // A tie goes by the order of the sides, so the driver is the last to be given a minute.
+  sides_ahead = Side.all.count(other => {
+    @odd_seconds(other) > lost or (@odd_seconds(other) == lost and Int(other) < Int(side))
+  })
+
+  @of(side) - lost + (if sides_ahead < missing_minutes { 60 } else { 0 })
+}
+
+fn Tally.odd_seconds(self, side: Side) -> Int { @of(side).floor_mod(60) }

@@ -1,7 +1,7 @@
 import test_tabs { BrowserTab, css, open_tab, wait }
 import ./helpers {
   acme_at, at_door, download_rows, faces, free_time, listed, lit_reason, nine_o_clock,
-  open_with_acme, score, store_truck, tap, tap_reason,
+  open_with_acme, reopen_after, score, store_truck, tap, tap_reason,
 }
 import ./stay { Stay }
 
@@ -25,13 +25,6 @@ fn move_release(tab: BrowserTab, time: Str) {
 fn stretches(tab: BrowserTab) -> List<Text> { tab.texts(css(".stretch")) }
 
 fn refusal_shown(tab: BrowserTab) -> Text { tab.texts(css("form [role=alert]")).join(" ") }
-
-// The page is closed for a long wait, which would otherwise be drawn a second at a time.
-fn reopen_after(tab: BrowserTab, pause: Duration) -> BrowserTab {
-  tab.close()
-  wait(pause)
-  open_tab("/")
-}
 
 fn open_from_log(tab: BrowserTab) {
   tab.click("Log")

@@ -1,7 +1,7 @@
 // Steps and questions that the page tests share. A test's clock starts at 09:00 on 2027-03-01.
 import csv
 import json
-import test_tabs { BrowserTab, css, open_tab }
+import test_tabs { BrowserTab, css, open_tab, wait }
 import ./free_time { Terms }
 import ./sides { Side }
 import ./stay { Second, Stay }
@@ -29,6 +29,13 @@ pub fn open_with_acme(first_side: Side = :working) -> BrowserTab {
   acme.terms.free_minutes = 30
   store_truck(tab, acme)
   tab
+}
+
+// The page is closed for a long wait, which would otherwise be drawn a second at a time.
+pub fn reopen_after(tab: BrowserTab, pause: Duration) -> BrowserTab {
+  tab.close()
+  wait(pause)
+  open_tab("/")
 }
 
 // The Corrections list of the timeline that's open.

@@ -3,6 +3,7 @@ import ./corrections { Change }
 import ./free_time { Terms }
 import ./sides { Side }
 import ./stay { Second }
+import ./tally
 import ./timeline { Event, Stretch }
 import ./truck { Truck }
 import ./words
@@ -16,6 +17,15 @@ pub fn verdict(truck: Truck, now: Second) -> Text {
   fee = truck.fee(now)
   so_far = if truck.stay.is_at_door() { " so far" } else { "" }
   if fee == 0 { "No waiting fee{so_far}" } else { "{words.money(fee)} waiting fee{so_far}" }
+}
+
+pub fn time_at_door(truck: Truck, now: Second) -> Text {
+  "At the door: {words.length(tally.to_nearest_minute(truck.stay.length(now)))}"
+}
+
+// In whole minutes, since a driver's paperwork has no room for seconds.
+pub fn total(truck: Truck, side: Side, now: Second) -> Text {
+  words.length(truck.tally(now).rounded().of(side))
 }
 
 pub data Figure { key label: Text, value: Text }
@@ -100,7 +110,8 @@ fn two_times(first: Second, second: Second, arrival: Second) -> Text {
 pub fn as_text(truck: Truck, now: Second) -> Text {
   lines = timeline.lines(truck.stay, truck.terms, now)
     .map(line => "{words.time_near(line.at, truck.stay.arrival())}  {describe(line.event)}")
-  totals = Side.all.map(side => "{side.label}: {words.length(truck.tally(now).of(side))}")
+  totals =
+    [time_at_door(truck, now)] + Side.all.map(side => "{side.label}: {total(truck, side, now)}")
   figures = working_out(truck, now).map(it => "{it.label}: {it.value}")
   mark = if truck.is_sample { " (Sample)" } else { "" }
   heading = "{truck.carrier}{mark}\n{subtitle(truck)}\n{verdict(truck, now)}"

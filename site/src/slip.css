@@ -20,6 +20,7 @@ p, dl, dd, ol { margin: 0; padding: 0 }
 
 .pin.below { top: 0; bottom: auto; padding-block: 26px 0; background-position: top; color: var(--fee) }
 
+.at-door { margin-bottom: 6px; font-weight: 700 }
 .totals { display: flex; justify-content: space-between; gap: 8px }
 .totals div { display: flex; flex-direction: column-reverse; justify-content: start }
 .totals dt { color: var(--side); font-size: 0.75rem }

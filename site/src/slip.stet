@@ -22,11 +22,12 @@ pub view Slip(truck: Truck) {
     </p>
     <p class="verdict" class.owed={truck.fee(clock.now) > 0}>{report.verdict(truck, clock.now)}</p>
     <Ribbon truck={truck}/>
+    <p class="at-door">{report.time_at_door(truck, clock.now)}</p>
     <dl class="totals">
       for side in Side.all {
         <div class="side-{side.name}">
           <dt>{side.label}</dt>
-          <dd>{words.length(truck.tally(clock.now).of(side))}</dd>
+          <dd>{report.total(truck, side, clock.now)}</dd>
         </div>
       }
     </dl>

@@ -1,6 +1,7 @@
-import test_tabs { css, open_tab, wait }
+import test_tabs { BrowserTab, css, open_tab, wait }
 import ./helpers {
-  acme_at, at_door, correct, download_rows, faces, nine_o_clock, score, store_truck, tap,
+  acme_at, at_door, correct, download_rows, faces, nine_o_clock, open_with_acme, reopen_after,
+  score, store_truck, tap,
 }
 
 with test_tabs
@@ -12,9 +13,10 @@ test "releasing a truck frees its door, and shows a timeline that has stopped" {
   tab.click("Release door 2")
   wait(1m)
   expect tab.texts(css(".door")) == ["1", "4", "7"]
-  expect tab.texts(css(".slip p")) == ["Sample Door 2 · KC-208 · Mar 1, 2027", "$20.00 waiting fee"]
+  expect tab.texts(css(".slip p"))
+    == ["Sample Door 2 · KC-208 · Mar 1, 2027", "$20.00 waiting fee", "At the door: 1h 25m"]
   expect tab.texts(css(".totals div"))
-    == ["Working 50m 15s", "Waiting on warehouse 26m", "Waiting on driver 9m"]
+    == ["Working 50m", "Waiting on warehouse 26m", "Waiting on driver 9m"]
   expect tab.texts(css(".lines li")) == [
     "7:35 AM Appointment",
     "7:36 AM Arrived at the door",
@@ -116,6 +118,7 @@ test "the timeline can be copied, and names the day of a line that's past midnig
     8:41 AM  Waiting on driver (Not in cab), 16h 19m
     Mar 2, 1:00 AM  Released
 
+    At the door: 17h 3m
     Working: 38m
     Waiting on warehouse: 6m
     Waiting on driver: 16h 19m
@@ -193,4 +196,108 @@ test "the fee's line comes with the first second over, and is in the download to
   expect tab.texts(css(".working-out div")).last() == ending.replace(":", "")
   for button in ["Close", "Log"] { tab.click(button) }
   expect download_rows(tab)[0][9].ends_with(ending)
+}
+
+// The time at the door, and then the totals for working, the warehouse and the driver.
+fn totals(tab: BrowserTab) -> Text { tab.texts(css(".at-door, .totals dd")).join(", ") }
+
+// Acme has the clock on each side in turn, for these times, and is then released.
+fn release_after(working: Duration, us: Duration, driver: Duration) -> BrowserTab {
+  first = reopen_after(open_with_acme(), working)
+  tap(first, 9, :us)
+  second = reopen_after(first, us)
+  tap(second, 9, :driver)
+  tab = reopen_after(second, driver)
+  tab.click("Release door 9")
+  tab
+}
+
+test "the totals are in whole minutes, and the stretches, the sum and the columns keep seconds" {
+  set_time_limit(120s)
+  tab = release_after(1h + 10s, 19m + 50s, 10m + 5s)
+  expect totals(tab) == "At the door: 1h 30m, 1h, 20m, 10m"
+  expect tab.texts(css(".stretch b")) == ["1h 10s", "19m 50s", "10m 5s"]
+  expect tab.texts(css(".working-out div")).first() == "Whole stay 1h 30m 5s"
+  expect tab.is_visible("$50.00 waiting fee")
+
+  tab.click("Copy")
+  copied = tab.copied() else panic("the timeline is copied")
+  expect copied.contains("""
+    10:30 AM  Released
+
+    At the door: 1h 30m
+    Working: 1h
+    Waiting on warehouse: 20m
+    Waiting on driver: 10m
+
+    Whole stay: 1h 30m 5s
+    """)
+  for button in ["Close", "Log"] { tab.click(button) }
+  [row] = download_rows(tab) else panic("one truck has gone")
+  expect row[4..7].join("|") == "1:00:10|0:19:50|0:10:05" and row[9] == copied
+}
+
+test "half a minute rounds up, and the fee and the stretch aren't rounded with it" {
+  (stay, shown, stretch, verdict, ending) = each(
+    (45m + 29s, "45m", "45m 29s", "$15.00 waiting fee", "Fee for 15 whole minutes $15.00"),
+    (45m + 30s, "46m", "45m 30s", "$15.00 waiting fee", "Fee for 15 whole minutes $15.00"),
+    (59m + 40s, "1h", "59m 40s", "$29.00 waiting fee", "Fee for 29 whole minutes $29.00"),
+    (20s, "0m", "20s", "No waiting fee", "Free time left 29m 40s"),
+  )
+  tab = reopen_after(open_with_acme(), stay)
+  tab.click("Release door 9")
+  expect totals(tab) == "At the door: {shown}, {shown}, 0m, 0m"
+  expect tab.texts(css(".stretch b")) == [stretch] and tab.is_visible(verdict)
+  expect tab.texts(css(".working-out div")).last() == ending
+}
+
+test "an open timeline's totals follow the clock, and the strip and the record keep their seconds" {
+  first = reopen_after(open_with_acme(), 10m)
+  tap(first, 9, :us)
+  tab = reopen_after(first, 5m)
+  saved = tab.stored_file("trucks/acme-9") else panic("Acme is saved")
+  tab.click(at_door(9, ".name"))
+  wait(20s)
+  expect totals(tab) == "At the door: 15m, 10m, 5m, 0m"
+  wait(20s)
+  expect totals(tab) == "At the door: 16m, 10m, 6m, 0m"
+  expect faces(tab, 9) == ["0:10:00", "0:05:40", "0:00:00"]
+  tab.click("Copy")
+  expect tab.copied() is some(text)
+    and text.contains("door: 16m\nWorking: 10m\nWaiting on warehouse: 6m\nWaiting on driver: 0m\n")
+  expect tab.stored_file("trucks/acme-9") == some(saved)
+}
+
+test "the totals go by the corrected stay" {
+  set_time_limit(120s)
+  first = reopen_after(open_with_acme(), 20m + 40s)
+  tap(first, 9, :driver)
+  tab = reopen_after(first, 29m + 20s)
+  tab.click("Release door 9")
+  expect totals(tab) == "At the door: 50m, 21m, 0m, 29m"
+  tab.click("Move release")
+  tab.type("Release", "2027-03-01T09:40")
+  tab.click("Save")
+  expect totals(tab) == "At the door: 40m, 21m, 0m, 19m"
+  expect tab.texts(css(".working-out div")).last() == "Free time left 9m 20s"
+}
+
+test "where the nearest minutes wouldn't add up, the screen, the copy and the CSV still do" {
+  set_time_limit(120s)
+  (times, door, working, us, driver) = each(
+    ((10m + 15s, 20m + 25s, 5m + 20s), "36m", "10m", "21m", "5m"),
+    ((10m + 45s, 20m + 35s, 5m + 40s), "37m", "11m", "20m", "6m"),
+  )
+  tab = release_after(times.0, times.1, times.2)
+  expect totals(tab) == "At the door: {door}, {working}, {us}, {driver}"
+  tab.click("Copy")
+  copied = tab.copied() else panic("the timeline is copied")
+  expect copied.contains("""
+    At the door: {door}
+    Working: {working}
+    Waiting on warehouse: {us}
+    Waiting on driver: {driver}
+    """)
+  for button in ["Close", "Log"] { tab.click(button) }
+  expect download_rows(tab)[0][9] == copied
 }

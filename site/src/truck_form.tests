@@ -171,7 +171,7 @@ test "a form that was left open doesn't take back another tab's correction" {
   tab.type("Trailer or load", "KC-209")
   tab.click("Save")
   expect tab.texts(css(".slip p"))
-    == ["Sample Door 2 · KC-209 · Mar 1, 2027", "No waiting fee so far"]
+    == ["Sample Door 2 · KC-209 · Mar 1, 2027", "No waiting fee so far", "At the door: 1h 24m"]
 }
 
 test "a form that was left open follows its truck to another door" {

@@ -8,7 +8,7 @@ pub fn digits(seconds: Int) -> Text {
   "{seconds / 3600}:{(seconds / 60 % 60).zero_pad(2)}:{(seconds % 60).zero_pad(2)}"
 }
 
-// Such as 1h 2m 5s. Nothing is rounded, so the figures that a driver sees add up exactly.
+// Such as 1h 2m 5s. It rounds nothing, so figures that add up still do once they're written.
 pub fn length(seconds: Int) -> Text {
   if seconds == 0 { return "0m" }
   parts = [(seconds / 3600, "h"), (seconds / 60 % 60, "m"), (seconds % 60, "s")]

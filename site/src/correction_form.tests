@@ -271,6 +271,26 @@ test "a late tap is started earlier, and Undo takes back only what comes after" 
   ]
 }
 
+test "a press of a reason relabels a corrected span that's still running, with no entry" {
+  set_time_limit(120s)
+  tab = reopen_after(open_with_acme(), 50m)
+  open_span_form(tab)
+  type_time(tab, "From", "09:10")
+  choose(tab, "On us")
+  tab.type("Reason", "No forklift")
+  tab.click("Save")
+  entries = listed(tab)
+  expect entries.size == 1 and lit_reason(tab, 9) == "No forklift"
+
+  for (pressed, line) in [("No forklift", "40m"), ("No crew", "No crew 40m")] {
+    tab.click("Close")
+    tap_reason(tab, 9, pressed)
+    tab.click(at_door(9, ".name"))
+    expect stretches(tab) == ["9:00 AM Working 10m", "9:10 AM Waiting on warehouse {line}"]
+    expect listed(tab) == entries and tab.is_visible("$20.00 waiting fee so far")
+  }
+}
+
 test "a picked stretch keeps its seconds, even the first, and the running one keeps the clock" {
   set_time_limit(120s)
   tab = reopen_after(open_with_acme(), 12m + 30s)

@@ -34,3 +34,46 @@ test "a driver who does the sum that he's shown gets the fee that he's charged" 
 fn cents(money: Str) -> Int {
   money.replace("$", "").replace(".", "").to_int() else panic("that isn't money")
 }
+
+test "a driver's totals add up to his time at the door, and no others that do are closer" (
+  working: Seconds,
+  us: Seconds,
+  driver: Seconds,
+) {
+  var acme = acme_at(9)
+  acme.stay.tap(:us, nine_o_clock + working)
+  acme.stay.tap(:driver, nine_o_clock + working + us)
+  stay = working + us + driver
+  with Intl = messages.English {} {
+    text = as_text(acme, nine_o_clock + stay)
+    at_door = minutes_shown(text, "At the door")
+    expect at_door == stay / 60 + (if stay % 60 >= 30 { 1 } else { 0 })
+
+    shown = Side.all.map(side => minutes_shown(text, side.label))
+    expect shown.sum() == at_door
+    errors = distances(shown, [working, us, driver])
+    expect errors.all(error => error < 60)
+
+    for first in 0..=61 {
+      for second in 0..=61 {
+        other = [first, second, at_door - first - second]
+        expect errors.sum() <= distances(other, [working, us, driver]).sum()
+      }
+    }
+  }
+}
+
+fn distances(minutes: [Int], seconds: [Int]) -> List<Int> {
+  List.filled_by(3, index => (minutes[index] * 60 - seconds[index]).abs())
+}
+
+// Reads a line such as "Working: 1h 5m".
+fn minutes_shown(text: Str, label: Str) -> Int {
+  [figure] = text.lines().filter_map(line => line.strip_prefix("{label}: "))
+    else panic("there's one line for each total")
+  figure.words().list().sum(part => {
+    count = part[..part.size - 1].to_int() else panic("that isn't a length")
+    expect part.ends_with("h") or part.ends_with("m")
+    if part.ends_with("h") { count * 60 } else { count }
+  })
+}

@@ -75,7 +75,8 @@ pub fn Tally.rounded(self) -> Tally {
     result.of(side) % 60 == 0 and -60 < result.of(side) - @of(side) < 60
   }
 
-  claim result.total() == to_nearest_minute(@total())
+  // Together they make the whole, to the nearest minute.
+  claim -30 < (result.working + result.us + result.driver) - (@working + @us + @driver) <= 30
 
   Tally { working: @rounded_side(:working), us: @rounded_side(:us), driver: @rounded_side(:driver) }
 }

@@ -57,8 +57,12 @@ pub proof fn no_other_totals_that_add_up_are_closer(exact: Tally, other: Tally) 
     (shown.working - exact.working, shown.us - exact.us, shown.driver - exact.driver)
   prove -60 <= working - us <= 60 and -60 <= working - driver <= 60 and -60 <= us - driver <= 60
   prove other.working + other.us + other.driver == shown.working + shown.us + shown.driver
+
+  // Each of the other totals is the same as ours, or at least a minute from it.
   prove other.working == shown.working or (other.working - shown.working).abs() >= 60
   prove other.us == shown.us or (other.us - shown.us).abs() >= 60
+
+  // The prover can do without the third, but the argument needs all three.
   prove other.driver == shown.driver or (other.driver - shown.driver).abs() >= 60
 }
 

@@ -65,6 +65,8 @@ These must always hold:
 The claims are in site/src, and promises.stet is the place to start. A proof covers the calls that return, and doesn't show that the page never panics. These proofs stop at the figures. Passing in the right truck, shift and time, and showing the answer, are only tested.
 
 - The three tallies add up to the truck's whole stay, and so do the stretches that its timeline is made from.
+- Rounded, the three tallies are whole minutes that add up to the stay's nearest minute, with half a minute rounding up. None is a minute or more from its true time, and one that's already whole is left as it is.
+- No other whole minutes that add up are closer, by their errors together or by the worst one. Each is its own nearest minute whenever those add up, and a tie goes as is set out above.
 - Each second is charged to the side that was tapped last, and to no other. A tap moves no time that has passed, and a reason changes no tally.
 - A reason is added, removed or corrected, or starts a new line, as is set out below.
 - Free time is used by just those seconds, from the appointment on, that were worked or spent waiting on us. So no fee builds up before the appointment, or while the driver has the clock.
@@ -116,6 +118,8 @@ These claims are mostly in dock.stet and app.stet, and rest on Stet's experiment
 - The correction forms: what they fill in, the seconds that they keep, the figures that they show beforehand, and that a refusal keeps the entries.
 - Trucks that were saved before there were corrections open unchanged.
 - Clear samples removes all the samples.
+- The screen, the copied text and the CSV's timeline show the same rounded totals and time at the door, while the fee, the free time, the saved truck and the other figures keep to the true seconds.
+- A reason relabels a corrected span that's still running, with no entry.
 - The sum that a driver is shown leads to his fee.
 - The exact second at which free time ran out, which milestones a timeline has, and which reason gets which minutes.
 - Everything that the page draws, copies and downloads, which button calls which rule, saving, and using two tabs. dock.tests plays two tabs against a model that counts each second.
@@ -123,7 +127,7 @@ These claims are mostly in dock.stet and app.stet, and rest on Stet's experiment
 
 ## Where the brief is silent
 
-- Time is kept to the second. The score shows whole minutes, and a fee is for whole minutes over, rounded down to the cent. Whenever a truck is over, its sum ends with a line such as "Fee for 16 whole minutes: $20.00".
+- Time is kept to the second. The score and a timeline's totals show whole minutes, and a fee is for whole minutes over, rounded down to the cent. Whenever a truck is over, its sum ends with a line such as "Fee for 16 whole minutes: $20.00".
 - A truck gets 120 free minutes and then $75 an hour, unless it's given other terms. A late truck keeps its whole allowance.
 - Waiting on the driver pauses the fee too, once free time has gone.
 - Waiting before the appointment uses no free time, but still counts in the tallies and the score.

@@ -62,41 +62,74 @@ These must always hold:
 
 ### Proved for every stay and truck
 
-The claims are in site/src, and promises.stet is the place to start. A proof covers the calls that return, and doesn't show that the page never panics. These proofs stop at the figures. Passing in the right truck, shift and time, and showing the answer, are only tested.
+A *stay* is a truck's time at its door, and a *stretch* is a part of it with one side and reason. The *tallies* are the three sides' exact times. A truck's *terms* are its appointment, its free minutes and its hourly fee.
 
-- The three tallies add up to the truck's whole stay, and so do the stretches that its timeline is made from.
-- Rounded, the three tallies are whole minutes that add up to the stay's nearest minute, with half a minute rounding up. None is a minute or more from its true time, and one that's already whole is left as it is.
-- No other whole minutes that add up are closer, by their errors together or by the worst one. Each is its own nearest minute whenever those add up, and a tie goes as is set out above.
-- Each second is charged to the side that was tapped last, and to no other. A tap moves no time that has passed, and a reason changes no tally.
-- A reason is added, removed or corrected, or starts a new line, as is set out below.
-- Free time is used by just those seconds, from the appointment on, that were worked or spent waiting on us. So no fee builds up before the appointment, or while the driver has the clock.
-- A press of a side or a reason that's undone leaves no trace in the stay. That this outlasts a reload is only tested.
-- Undoing a side hands all of its time to the side before it, and changes no other tally of that truck's. Undoing a reason changes no tally, free time or fee. Both hold unless the phone's clock has been set back to before that press.
+The proofs cover how each answer is worked out, and the claims start in site/src/promises.stet. These steps on either side are only tested:
+
+- Reading what's typed, including which moment a typed time means.
+- Passing the right truck, shift and time to a rule, and passing its answer on, such as the fee, to the screen, the copied text, the CSV and the Corrections list.
+- Saving. So the proofs don't show that a change outlasts a reload, a failed save or a second window.
+
+Nor do they show that the page never panics.
+
+**Tallies and totals**
+
+- The three tallies add up to the truck's whole stay, and so do its stretches.
+- Each second is charged to the side that was tapped last, unless a correction gives it to another. A tap moves no time that has passed, and a reason changes no tally.
+- The driver's totals are whole minutes that add up to the stay's nearest minute, with half a minute rounding up. None is a minute or more from its true time, and one that's already whole is left as it is.
+- No other totals that add up are closer to the true times, whether by the sum of their errors or by the worst one. Each is its own nearest minute whenever those add up. In a tie, Working gets the spare minute first, and the driver last.
+- A timeline has a line for every stretch, and its lines are in order of time.
+
+**Free time and fees**
+
+- Only working and waiting on us use free time, second for second, from the appointment on. So no fee builds up before the appointment, or while the driver has the clock.
 - A fee is for the whole minutes over, rounded down to the cent. So it's never for more than the time over, and falls short of it by less than a minute and a cent.
+- A truck has a time at which its free time ran out if it's over, and otherwise has none.
 - Passing time changes none of a released truck's tallies, nor its fee.
-- A timeline has a line for every stretch, and its lines are in order of time. A time at which free time ran out is found just when the truck is over.
-- While any real truck is saved, at a door or released, the trucks that count toward the score are just the real ones. With none, they're the samples.
-- The trucks that are picked for the CSV include every real one that's released, and no sample. Once there's a real truck, taking the samples away changes neither these nor the trucks that count.
-- The score is the sum of the counted trucks' tallies since the shift began, and each side's reasons add up to it.
+
+**Reasons and Undo**
+
+- A press of a reason adds it, removes it, corrects it or starts a new line, as "Where the brief is silent" says.
+- A press of a side or a reason that's undone leaves no trace in the stay.
+- Undoing a side hands all of its time to the side before it, and changes no other tally. Undoing a reason changes no tally, free time or fee. Both hold unless the phone's clock has been set back to before that press.
+
+**Edits and corrections**
+
 - An Edit changes only the details that were typed. It loses no tap, and never makes a real truck a sample.
-- An Edit adds one entry just when it changes the terms, with the old and new terms and fees, and leaves the earlier entries as they were.
-- A move or a span is refused just in the cases that are given under Corrections, and a truck that's named did have one of the seconds. So a move never puts two real trucks at a door in a second that they didn't already share. Which of the other refusals is given is only tested.
-- A move sets just the end that it names. Each second that's left keeps its side and reason, and each that's gained takes those of the first or last stretch. A span's seconds get its side and reason, every other second keeps its own, and the stay keeps its length.
-- A move or a span never changes a stay without adding one entry, with its time, its note and the fees just before and after. It leaves the earlier entries and the truck's details as they were. Undo then has nothing to take back, even after Put back.
-- A door is judged taken just when another truck is at it, except that a released truck may be edited to any door. A release can be taken back just when it's at most 15 minutes old and no truck has been at the door since, so it charges no second that another truck spent there. A check-in, Edit or putting back that's allowed gives the truck no door that another has.
+- An Edit that changes the terms adds one entry to the Corrections list, with the old and new terms and fees. Any other Edit adds none.
+- A move or a span is refused in the cases that are given under Corrections, and in no others. If a refusal names another truck, that truck was in the way. Which of the other refusals is given is only tested.
+- A move never puts two real trucks at one door in a second that they didn't already share.
+- A move sets just the end that it names. The seconds that are left keep their sides and reasons, and any that are gained join the first or last stretch.
+- A span's seconds get its side and reason. Every other second keeps its own, and the stay keeps its length.
+- A move or a span that changes a stay adds one entry, with its time, its note and the fees just before and after. It leaves the truck's details alone. Undo then has nothing to take back, even after Put back.
+- No Edit, move or span alters an earlier entry.
 
-### Proved of the page's handlers
+**Doors**
 
-These claims are mostly in dock.stet and app.stet, and rest on Stet's experimental model of a page. They stop at the calls into saved_trucks.stet. That those read and write the record that they're asked for is only tested.
+- A check-in or an Edit is refused a door if another truck is at it now, and not otherwise. But a released truck may be edited to any door. An Edit doesn't look at who had the door earlier, so it can make two stays overlap.
+- A release can be taken back if it's at most 15 minutes old and no truck has been at the door since, and not otherwise. So Put back charges no second that another truck spent there.
+- No check-in, Edit or Put back that's allowed leaves the truck sharing a door with one that's still there.
 
-- Undo and Redo write only the stay of the truck that they're called for. So they leave other doors alone, and keep an Edit and every entry of the Corrections list. That each button passes its own truck is only tested.
+**The score and the CSV**
+
+- While any real truck is saved, at a door or released, only the real ones count toward the score. With none, the samples do.
+- The score is the sum of those trucks' tallies since the shift began, and each side's reasons add up to its score.
+- The trucks that are picked for the CSV include every real one that's released, and no sample.
+- Once there's a real truck, taking the samples away changes neither the trucks that count nor those that are picked.
+
+### Proved of the page's buttons
+
+These say what a press may ask to have saved. That the save then does what was asked, and that each button passes its own truck, are only tested. The claims are mostly in dock.stet and app.stet, and rest on Stet's experimental model of a page.
+
+- Undo and Redo change only their own truck's stay. So they leave other doors alone, and keep an Edit and every entry of the Corrections list. That the Undo button makes just the change that's proved above is only tested.
 - A tap, a reason and a release change no other truck's stay.
-- Saving an Edit form writes each detail that differs from what it opened with, and keeps the latest value of every other, so it doesn't take back another tab's edit. That the form remembers what it opened with is only tested.
-- No handler saves a move or a span unless it has just been allowed, by all the saved trucks and a fresh reading of the clock. Saving one writes no other truck.
-- A check-in, a tap, a reason, a release, a correction and a new shift are dated by reading the phone's clock afresh, so never by the time from before it slept.
-- Putting a truck back first checks its rule again, against all the saved trucks and a fresh reading of the clock. If it's refused, a notice is shown and the timeline stays open.
-- No handler adds a truck unless it has found its door free, or has asked whether the dock is surely empty and been told yes. That the answer is no after a failed read is only tested.
-- No handler deletes a real truck, or starts a new shift, without a yes in a dialog.
+- An Edit form saves each detail that was changed in it, and keeps the latest value of every other, so it doesn't take back another tab's edit. That the form remembers what it opened with is only tested.
+- A move or a span is saved only if it has just been allowed, by all the saved trucks and a fresh reading of the clock. Saving one changes no other truck.
+- A check-in, a tap, a reason, a release and a correction are dated by reading the phone's clock afresh, so never by the time from before it slept.
+- Put back first checks its rule again, against all the saved trucks and a fresh reading of the clock. If it's refused, a notice is shown and the timeline stays open.
+- A truck is added only if its door was found free, or the dock was found empty. That a failed read isn't taken for an empty dock is only tested.
+- No real truck is deleted without a yes in a dialog.
+- Starting a new shift takes a yes in a dialog, and a reading of the phone's clock. It isn't proved that the reading comes after the yes, or that nothing else moves the shift's start.
 
 ### Checked at run time
 

@@ -51,3 +51,45 @@ README.md allows each of these, so none counts as a bug.
 - A frozen window with nothing unsaved kept another window's correction. A damaged record was reported, and the page opened with its server stopped.
 - Odd fees, years and names, a name that looks like a formula, three other locales, the hour that's skipped in spring, and searches by day gave no wrong figure or truck. A day has to be typed as the log writes it, so "March 2" and "3/2" find nothing.
 - With 15,000 released trucks, the page opened in under a second, and the CSV took about four.
+
+## 2027-01-08, of d7907e6
+
+A second look at the same code, where the review above didn't go. I drove the built page in Chromium, mostly at a phone's size, and used touch events wherever the place of a press mattered. I found one small bug. The two above are still open, and I didn't try them again.
+
+The cases start as those above do, with Acme at door 9.
+
+### Bug 3: A press at another door ends Redo before its ten seconds
+
+**Input.** Bolt is checked in too, at door 3.
+
+1. At 09:10, tap On driver for Acme, and On us for Bolt.
+2. At 10:20, press Acme's Undo by mistake. The notice says "Door 9: 1h 10m back to “Working”", and offers Redo.
+3. A second later, release Bolt and close its timeline. Or press Bolt's Undo instead.
+
+**Right answer.** Acme's Redo is still offered, and brings back the driver's 1h 10m, with no fee. README.md says that "Redo is offered for ten seconds", and refuses it only if that stay has changed or been corrected. Nothing has happened at door 9.
+
+**What it did.** Less than three seconds after the Undo, Acme's Redo was gone, and Acme stood at $50.00 with no time on the driver. After Bolt's Undo, the one Redo on the screen was Bolt's. Without step 3, Redo worked. The minutes can still be given back by a span, if she remembers when they began.
+
+### For the owner to decide
+
+README.md allows each of these, or doesn't speak of it, so none counts as a bug.
+
+- **A mistyped move erases stretches for good.** Tap On driver at 09:20 and Working at 10:50, and release at 11:00, with no fee. Move the release to 09:10 by mistake, and then back to 11:00. The stay is now 2h of Working, and the fee is $90.00. Both moves are listed, but neither the form nor an entry says what was cut off, so nothing shows that the driver ever had 1h 30m.
+- **A timeline that the driver has seen can be rewritten with no entry.** Tap On driver at 09:20 and release at 11:00, with no fee. Press Put back, Undo and Release. The fee is $90.00, with no Corrections list and no "Corrected" in the log.
+- **A span's entry doesn't keep the old reason.** Changing "No crew" to "Paperwork" is listed as "given to Waiting on warehouse (Paperwork). Was Waiting on warehouse 10m."
+- **Put back can appear where Save was.** On a 390 × 844 screen, release at 10:00 and move the release to 09:50. Tap the lower part of Save twice, 0.6 seconds apart. Acme is back at its door at $30.00, while its entry says "Fee $30.00 to $20.00". A quicker second tap is ignored, unless the thumb has moved by some 30 pixels.
+- **Undo's notice can cover that same Undo button.** On a 375 × 667 screen, that happens at the third strip. So the second of the two Undos that a side and a reason take lands on the notice, and either dismisses it or presses Redo.
+- **A search for a day can miss a truck, or find another month's.** A truck that stayed from 11:30 PM on Mar 1 to 6:00 AM on Mar 2 isn't found by "Mar 2". And "Mar 2, 2027" finds a Walmart truck of Apr 2, since its name has "mar" in it.
+- **The CSV puts an apostrophe before some trailers,** such as `'00123` and `'3-4`, though not `53119`. That stops a spreadsheet from misreading them, but they no longer match a carrier's own list.
+
+### What held
+
+- About 700 random steps at three doors, with reasons, Put back, Edits, moves, spans and new shifts, matched a model of my own that counts each second. I compared the score and each reason's time on the Shift screen at every step, as well as the refusals, whether Put back was offered, and the fee and "Free time ran out" after each correction.
+- Killing the browser 1.5 seconds after a tap lost neither the tap nor a new shift. A page that was brought back by the Back button showed another window's release.
+- A tap was saved after the page's database connection had been closed. In one window, a release, a move and a check-in that had all failed to save were saved once they could be.
+- The page opened at once from a server that hung or answered 503. After one visit, the log and the CSV worked offline.
+- Typing a time key by key, a half-typed time, a phone keyboard's unfinished word and Escape inside a sheet all did the right thing. So did swiping through a long timeline, printing it over two pages, and a ten-day stay on a screen 320 pixels wide.
+- The log sorts by fee, door and time as numbers. A search from its third page starts again at the first, and a day was found in ten locales.
+- With 15,000 trucks of 3,000 carriers, and the processor slowed four times, a tap took 0.1 seconds. The slowest step was the first letter of a carrier's name, at 1.6 seconds.
+
+I tried no other browser, and no real phone.

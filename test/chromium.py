@@ -15,8 +15,8 @@ class QuietHandler(http.server.SimpleHTTPRequestHandler):
         pass
 
 
-class Tab:
-    """The one tab of a fresh browser, which `test` closes when it ends."""
+class Browser:
+    """A fresh browser, which `test` closes when it ends."""
 
     def __init__(self, test):
         handler = functools.partial(QuietHandler, directory=os.environ["SITE"])
@@ -36,21 +36,17 @@ class Tab:
         # Chromium reads commands from descriptor 3, answers on 4, and ends when they're closed.
         shell = ["sh", "-c", 'exec "$@" 3<&0 4>&1 >/dev/null 2>&1', "sh"]
         pipes = dict(stdin=subprocess.PIPE, stdout=subprocess.PIPE, bufsize=0)
-        self.browser = subprocess.Popen(shell + command, **pipes)
-        test.addCleanup(self.browser.communicate)
+        self.process = subprocess.Popen(shell + command, **pipes)
+        test.addCleanup(self.process.communicate)
+        self.calls, self.unread = 0, b""
 
-        self.calls, self.unread, self.session = 0, b"", {}
-        target = self.call("Target.createTarget", url="about:blank")
-        self.session = self.call("Target.attachToTarget", flatten=True, **target)
-        self.call("Page.enable")
-
-    def call(self, method, **params):
+    def call(self, session, method, **params):
         self.calls += 1
-        request = dict(id=self.calls, method=method, params=params, **self.session)
-        self.browser.stdin.write(json.dumps(request).encode() + b"\0")
+        request = dict(id=self.calls, method=method, params=params, **session)
+        self.process.stdin.write(json.dumps(request).encode() + b"\0")
         while True:
             while b"\0" not in self.unread:
-                more = self.browser.stdout.read(65536)
+                more = self.process.stdout.read(65536)
                 assert more, "Chromium ended, or couldn't start"
                 self.unread += more
             message, self.unread = self.unread.split(b"\0", 1)
@@ -58,6 +54,19 @@ class Tab:
             if reply.get("id") == self.calls:
                 assert "result" in reply, reply
                 return reply["result"]
+
+
+class Tab:
+    """A window of its own in `browser`, which shares its storage with the others there."""
+
+    def __init__(self, browser):
+        self.browser = browser
+        target = browser.call({}, "Target.createTarget", url="about:blank", newWindow=True)
+        self.session = browser.call({}, "Target.attachToTarget", flatten=True, **target)
+        self.call("Page.enable")
+
+    def call(self, method, **params):
+        return self.browser.call(self.session, method, **params)
 
     def run(self, script):
         reply = self.call("Runtime.evaluate", expression=script, returnByValue=True)
@@ -74,7 +83,7 @@ class Tab:
         """Loads the page, after running the script `fault` in it."""
         added = self.call("Page.addScriptToEvaluateOnNewDocument", source=fault + ";")
         self.run("window.isOld = true")
-        self.call("Page.navigate", url=self.address)
+        self.call("Page.navigate", url=self.browser.address)
         self.wait_until("!window.isOld && document.querySelector('footer')")
         self.call("Page.removeScriptToEvaluateOnNewDocument", **added)
 
@@ -93,6 +102,22 @@ class Tab:
             .find(it => (it.ariaLabel ?? it.textContent).startsWith({json.dumps(label)}))"""
         self.wait_until(button)
         self.run(f"{just_after}; {button}.click()")
+
+    def type(self, label, text):
+        """Fills in the field whose label begins with `label`."""
+        field = f"""[...document.querySelectorAll("label")]
+            .find(it => it.textContent.startsWith({json.dumps(label)}))?.querySelector("input")"""
+        self.wait_until(field)
+        self.run(f"({field}).value = {json.dumps(text)}")
+        self.run(f"{field}.dispatchEvent(new Event('input', {{ bubbles: true }}))")
+
+    def freeze(self):
+        """Stops the page's timers and events, as a phone does with one in the background."""
+        self.call("Page.setWebLifecycleState", state="frozen")
+
+    def wake(self):
+        self.call("Page.setWebLifecycleState", state="active")
+        self.call("Emulation.setFocusEmulationEnabled", enabled=True)
 
     def wait_until_saved(self):
         """The page objects to being left until its changes are on disk."""

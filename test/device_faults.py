@@ -2,7 +2,7 @@
 """What the page does when the browser or the phone lets it down."""
 import unittest
 
-from chromium import Tab
+from chromium import Browser, Tab
 
 REFUSE_READS = """IDBDatabase.prototype.transaction = () => {
     throw new DOMException("The connection was lost.", "UnknownError")
@@ -21,7 +21,7 @@ NOTE_ASKING = "StorageManager.prototype.persist = async () => (window.wasAsked =
 
 class DeviceFaults(unittest.TestCase):
     def test_a_refused_read_is_not_taken_for_an_empty_dock(self):
-        tab = Tab(self)
+        tab = Tab(Browser(self))
         tab.visit()
         tab.wait_for_text("Kestrel")
         tab.wait_until_saved()
@@ -33,7 +33,7 @@ class DeviceFaults(unittest.TestCase):
         self.assertNotIn("couldn't be read", tab.text())
 
     def test_every_screen_owns_up_to_a_refused_read_and_no_sample_is_added(self):
-        tab = Tab(self)
+        tab = Tab(Browser(self))
         tab.visit(REFUSE_READS)
         for screen, words in [("Shift", "This shift"), ("Log", "Released"), ("Doors", "backs up")]:
             tab.click(screen)
@@ -42,7 +42,7 @@ class DeviceFaults(unittest.TestCase):
             self.assertNotIn("sample", tab.text())
 
     def test_a_press_just_after_waking_is_dated_by_the_new_time(self):
-        tab = Tab(self)
+        tab = Tab(Browser(self))
         tab.visit(HOLD_CLOCK)
         for button in ["Counting", "On driver", "On us", "Undo at door 1"]:
             tab.click(button, just_after=AN_HOUR_ASLEEP)
@@ -53,7 +53,7 @@ class DeviceFaults(unittest.TestCase):
         self.assertIn("11:00 AM Waiting on driver 3h 2:00 PM Released", tab.text())
 
     def test_putting_back_too_late_says_so(self):
-        tab = Tab(self)
+        tab = Tab(Browser(self))
         tab.visit(HOLD_CLOCK)
         tab.click("Release door 2")
         tab.click("Put back at door 2", just_after=AN_HOUR_ASLEEP)
@@ -61,7 +61,7 @@ class DeviceFaults(unittest.TestCase):
         self.assertIn("9:00 AM Released", tab.text())
 
     def test_a_correction_saves_what_was_just_typed_and_is_judged_by_the_new_time(self):
-        tab = Tab(self)
+        tab = Tab(Browser(self))
         tab.visit(HOLD_CLOCK)
         for button in ["Release door 2", "Move release"]:
             tab.click(button)
@@ -70,7 +70,7 @@ class DeviceFaults(unittest.TestCase):
         self.assertIn("10:00 AM Release moved from 9:00 AM to 9:30 AM.", tab.text())
 
     def test_the_browser_is_asked_not_to_evict_a_real_truck(self):
-        tab = Tab(self)
+        tab = Tab(Browser(self))
         tab.visit(NOTE_ASKING)
         tab.wait_for_text("Kestrel")
         self.assertIsNone(tab.run("window.wasAsked"))

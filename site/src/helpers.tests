@@ -21,15 +21,30 @@ pub fn acme_at(door: Door) -> Truck {
   }
 }
 
-// Acme is at door 9 from 09:00, with 30 free minutes and then $60 an hour, and there's no sample.
+// It has 30 free minutes, and then pays $60 an hour.
+pub fn acme(first_side: Side = :working) -> Truck {
+  var truck = Truck { ..acme_at(9), stay: Stay(first_side, nine_o_clock) }
+  truck.terms.free_minutes = 30
+  truck
+}
+
+pub fn bolt() -> Truck { Truck { ..acme(), id: "bolt", door: 3, carrier: "Bolt" } }
+
+// Acme is at door 9 from 09:00, and there's no sample.
 pub fn open_with_acme(first_side: Side = :working) -> BrowserTab {
   tab = open_tab("/")
   tab.click("Clear samples")
-  var acme = Truck { ..acme_at(9), stay: Stay(first_side, nine_o_clock) }
-  acme.terms.free_minutes = 30
-  store_truck(tab, acme)
+  store_truck(tab, acme(first_side: first_side))
   tab
 }
+
+pub fn open_with_acme_and_bolt() -> BrowserTab {
+  tab = open_with_acme()
+  store_truck(tab, bolt())
+  tab
+}
+
+pub fn toasts(tab: BrowserTab) -> List<Text> { tab.texts(css(".toast")) }
 
 // The page is closed for a long wait, which would otherwise be drawn a second at a time.
 pub fn reopen_after(tab: BrowserTab, pause: Duration) -> BrowserTab {

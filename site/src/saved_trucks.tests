@@ -1,5 +1,5 @@
 import test_tabs { BrowserTab, css, open_tab, wait }
-import ./helpers { at_door, faces, tap }
+import ./helpers { at_door, faces, open_with_acme_and_bolt, tap, toasts }
 
 with test_tabs
 
@@ -91,4 +91,27 @@ test "every screen owns up to a damaged record, and none takes the dock for empt
   tab.click(each("Doors", "Shift", "Log"))
   expect tab.is_visible("1 saved truck couldn't be read.")
   expect not tab.is_visible("Every door is free") and not tab.has_text(css("body"), "sample")
+}
+
+// A page test can't put a tab to sleep, so the other tab acts before the next try at saving.
+// test/sleeping_window.py has one that really sleeps.
+test "a late save leaves another tab's release alone, says so, and saves the other truck" {
+  (tab, other) = (open_with_acme_and_bolt(), open_tab("/"))
+  tab.set_storage_full(true)
+  tap(tab, 9, :us)
+  tap(tab, 3, :driver)
+  wait(1s)
+  expect tab.has_text(css("footer"), "aren't saved yet")
+  tab.set_storage_full(false)
+  other.click("Release door 9")
+  wait(59s)
+  for it in [tab, other] {
+    expect it.texts(css(".door")) == ["3"] and faces(it, 3) == ["0:00:00", "0:00:00", "0:01:00"]
+  }
+
+  expect not tab.has_text(css("footer"), "aren't saved yet") and toasts(other).is_empty()
+  expect toasts(tab)
+    == ["Your changes to Acme (door 9) weren't saved, since they clash with another window's."]
+  tab.click("Dismiss")
+  expect toasts(tab).is_empty()
 }

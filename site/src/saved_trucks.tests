@@ -1,5 +1,8 @@
 import test_tabs { BrowserTab, css, open_tab, wait }
-import ./helpers { at_door, faces, open_with_acme_and_bolt, tap, toasts }
+import ./helpers {
+  acme, at_door, bolt, faces, nine_o_clock, open_with_acme_and_bolt, store_truck, tap, toasts,
+}
+import ./sides { Side }
 
 with test_tabs
 
@@ -114,4 +117,68 @@ test "a late save leaves another tab's release alone, says so, and saves the oth
     == ["Your changes to Acme (door 9) weren't saved, since they clash with another window's."]
   tab.click("Dismiss")
   expect toasts(tab).is_empty()
+}
+
+// Each kind of write, made to Acme or to the shift. `is_later` makes it differ from the earlier.
+type Write = nothing | tap | taps | undo | release | rename | delete | new_shift
+
+fn write_in(tab: BrowserTab, write: Write, is_later: Bool) {
+  match write {
+    :nothing => {}
+    :tap => tap(tab, 9, if is_later { :working } else { :driver })
+    :taps => for side in [Side.driver, :us, :working] { tap(tab, 9, side) }
+    :undo => tab.click("Undo at door 9")
+    :release => for button in ["Release door 9", "Close"] { tab.click(button) }
+    :rename => helpers.correct(tab, 9, "Trailer or load", if is_later { "B" } else { "A" })
+    :delete => for button in [at_door(9, ".name"), "Delete", "Delete it"] { tab.click(button) }
+    :new_shift => for button in ["Shift", "Start a new shift", "Start it", "Doors"] {
+      tab.click(button)
+    }
+  }
+}
+
+fn on_disk(tab: BrowserTab) -> List<Text?> {
+  trucks: List<Text?> = [acme(), bolt()].map(it => tab.stored_file("trucks/{it.id}")?.text())
+  trucks + [tab.stored(:unsent, "desk")]
+}
+
+// What's right is what a phone with room saves, if it's given just the writes that should stand.
+test "whatever fails to save, and whatever another tab saves next, the later write stands" {
+  set_time_limit(180s)
+  failed = Write.all[each(1..Write.all.size)]
+  (tab, other, roomy) = (open_tab("/"), open_tab("/"), open_tab("/", browser: "roomy"))
+  for it in [tab, roomy] { it.click("Clear samples") }
+  var waiting = acme()
+  waiting.stay.tap(:us, nine_o_clock)
+
+  for later in Write.all {
+    for is_tapped_on_waking in [false, true] {
+      for it in [tab, roomy] {
+        for truck in [waiting, bolt()] { store_truck(it, truck) }
+      }
+
+      is_about_acme = failed != :new_shift and later is not (:nothing | :new_shift)
+      tab.set_storage_full(true)
+      for it in [tab, roomy] { tap(it, 3, :driver) }
+      write_in(tab, failed, false)
+      if not is_about_acme { write_in(roomy, failed, false) }
+      wait(2s)
+      tab.set_storage_full(false)
+      for it in [other, roomy] { write_in(it, later, true) }
+      if is_tapped_on_waking {
+        for it in [tab, roomy] { tap(it, 3, :us) }
+      }
+
+      wait(11s)
+      expect on_disk(tab) == on_disk(roomy)
+      for it in [tab, other] {
+        expect it.texts(css(".score, .strip, footer")) == roomy.texts(css(".score, .strip, footer"))
+      }
+
+      // The same Undo or deletion in both tabs loses nothing.
+      is_lost = is_about_acme and not (later == failed and failed is :undo | :delete)
+      expect toasts(tab).map(it => it.contains("Acme")) == (if is_lost { [true] } else { [] })
+      if is_lost { tab.click("Dismiss") }
+    }
+  }
 }

@@ -23,7 +23,18 @@ The first visit has sample trucks to play with. Each is marked "Sample" on its s
 
 The clocks run on while the page is closed, and after one visit it opens without a network. Everything is kept in that browser alone. Each check-in asks it not to erase the log when it's short of space, but it may say no, so download the log now and then.
 
-The bottom bar warns for as long as a saved truck can't be read, or a change can't be saved. Saving is tried again every five seconds. No notice covers the bar or its warnings, or moves a strip.
+## When a save fails
+
+The bottom bar warns for as long as a saved truck can't be read, or a change can't be saved. Saving is tried again every five seconds, and at each change. No notice covers the bar or its warnings, or moves a strip.
+
+- If another window has saved or deleted a truck since, that stands, and all of this window's unsaved changes to that truck are dropped, with any entries that they made. A notice names the truck, and stays until it's dismissed. Unsaved changes to other trucks are still saved.
+- That's judged by what the record holds. So a tap that the other window has undone doesn't count, and there's no notice if both windows made the very same change.
+- If another window has started a shift since, that stands too, with no notice.
+- While a record that would be overwritten can't be read, no truck is saved, and the warning stays.
+
+This must always hold:
+
+- A change that failed to save never erases what was saved after it.
 
 ## The driver's totals
 
@@ -143,6 +154,7 @@ These say what a press may ask to have saved. That the save then does what was a
 - Samples are marked, and real trucks aren't.
 - A search for a day finds no other day's trucks, unless their carrier or trailer has what was typed.
 - The warnings about reading and saving, saving again, and asking the browser to keep the log.
+- A late save leaves another window's work alone, and names the truck whose changes it drops. saved_trucks.tests tries each kind of failed write against each kind of later one.
 - Notices keep clear of the bottom bar, on two sizes of phone and a desktop.
 - The usual terms, and the terms that a carrier's suggestion brings back.
 - Redo is offered for ten seconds, brings the press back, and is refused if the stay has changed since.
@@ -177,7 +189,8 @@ These say what a press may ask to have saved. That the save then does what was a
 ## Limits
 
 - The page trusts the phone's clock. If that's set back, a stay waits at its last tap until the clock catches up, and a release meanwhile loses up to the whole of the running tap. Undoing that tap, or a reason that started a new line, lets the stay fall back toward the clock's time. When daylight saving ends, the lengths are right, but 1:10 AM can follow 1:50 AM with no zone named.
-- One person uses one window at a time. If two windows save within about 10 ms, the later change to a truck wins, which can lose a correction together with its entry, and two trucks can share a door.
+- One person uses one window at a time. If two windows save within about 10 ms, the later change to a truck wins, which can lose a correction together with its entry, and two trucks can share a door. The same goes for a window that falls asleep in the instant between checking a late save and writing it.
+- One window can't see another's unsaved trucks. So a late check-in, Edit or Put back can leave two trucks at one door, and so can dropping the release that made room for one.
 - A truck that's checked in while the one at its door can't be read shares that door. Nor can a move be refused for a truck that can't be read.
 - A version of this page from before corrections drops a truck's entries if it saves that truck. So don't roll back, and reload any window that's still open from before.
 - A record that's been altered by hand to a date over 18,000 years away isn't refused, and breaks the log or its download. The page can't write such a date.
@@ -192,6 +205,6 @@ These say what a press may ask to have saved. That the save then does what was a
 | The wording | words, report, spreadsheet |
 | The views | app, scoreboard, doors, strip, sheets, slip, truck_form, correction_form, shift_review, logbook, sample_mark, warnings |
 
-test/device_faults.py opens the built site in Chromium, to refuse its reads and put it to sleep, which a page test can't do. `stet test --scripts` runs it, and it needs Python 3.
+test/device_faults.py opens the built site in Chromium, to refuse its reads and put it to sleep, which a page test can't do. test/sleeping_window.py freezes one window while another is used. `stet test --scripts` runs them, and they need Python 3.
 
 The page uses Stet's look, icons, dialogs, toasts, tabs, combobox and data table. It leaves out extra/undo, which keeps whole copies of a document in memory. A stay is its own history, since each tap keeps the reasons that it has had, so Undo still works after a reload. The stretches in the span form are buttons to pick from, and the corrections are sentences, so neither is a data table.

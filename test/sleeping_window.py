@@ -1,5 +1,6 @@
 #!/usr/bin/env -S python3 -B
 """A window that couldn't save sleeps while another is used, and then wakes."""
+import time
 import unittest
 
 from chromium import Browser, Tab
@@ -9,6 +10,18 @@ FILL_STORAGE = """const put = IDBObjectStore.prototype.put
 IDBObjectStore.prototype.put = function (...values) {
     if (window.isFull) throw new DOMException("There's no room.", "QuotaExceededError")
     return put.apply(this, values)
+}"""
+
+# The page's reading of a file stalls until `goOn()`, as it would if the phone slept just then.
+STALL_READING = """const stalled = new Promise(resolve => window.goOn = resolve)
+for (const name of ["text", "arrayBuffer"]) {
+    const read = Blob.prototype[name]
+    Blob.prototype[name] = async function () {
+        const contents = await read.call(this)
+        window.isStalled = true
+        await stalled
+        return contents
+    }
 }"""
 
 WARNING = "aren't saved yet"
@@ -28,7 +41,7 @@ def texts(tab, selector):
 
 
 class SleepingWindow(unittest.TestCase):
-    def leave_two_taps_unsaved(self):
+    def leave_two_taps_unsaved(self, sleeps_while_reading=False):
         """Returns the sleeping window, and a second that's open at Acme's timeline at 10:05."""
         browser = Browser(self)
         first = Tab(browser)
@@ -46,6 +59,13 @@ class SleepingWindow(unittest.TestCase):
         first.run(f"{button(9, '.face.side-us')}.click()")
         first.run(f"{button(3, '.face.side-driver')}.click()")
         first.wait_for_text(WARNING)
+
+        # A window that's frozen with a transaction open would hold up the other's saves.
+        time.sleep(1)
+        if sleeps_while_reading:
+            first.run(STALL_READING)
+            first.wait_until("window.isStalled")
+            time.sleep(1)
         first.freeze()
         first.run(f"{clock_at(12)}; window.isFull = false")
 
@@ -58,6 +78,7 @@ class SleepingWindow(unittest.TestCase):
         second.wait_until_saved()
         second.run(clock_at(12))
         first.wake()
+        first.run("window.goOn?.()")
         if taps_bolt:
             first.run(f"{button(3, '.face.side-us')}.click()")
         first.wait_until(f'!document.body.innerText.includes("{WARNING}")')
@@ -100,8 +121,8 @@ class SleepingWindow(unittest.TestCase):
         self.assertEqual(len(texts(tab, ".corrections li")), 1)
 
     def test_a_later_deletion_stands(self):
-        for taps_bolt in [False, True]:
-            first, second = self.leave_two_taps_unsaved()
+        for taps_bolt, sleeps_while_reading in [(False, False), (True, False), (False, True)]:
+            first, second = self.leave_two_taps_unsaved(sleeps_while_reading)
             for label in ["Delete", "Delete it"]:
                 second.click(label)
             second.wait_until(f"!{button(9, '.name')}")

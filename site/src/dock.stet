@@ -29,15 +29,25 @@ pub live score = shift.score(@shift_trucks, @shift_start else 0, clock.now)
 
 pub live has_failed_to_save = saved_trucks.has_failed or @desk.has_failed
 
-// Storage would only try again at the next change, which may never come.
-task save_again {
-  run while @has_failed_to_save
+// Storage would only try again at the next change, which may never come. If another window has
+// started a shift meanwhile, that one stands.
+task save_desk_again {
+  run while @desk.has_failed
 
+  var found = stored_shift_start()
   loop {
     await sleep(5s)
-    if saved_trucks.has_failed { saved_trucks.save_again() }
-    if @desk.has_failed { @desk.set(@desk.value) }
+    latest = stored_shift_start()
+    @desk.set(
+      if latest == found { @desk.value } else { Desk { ..@desk.value, shift_start: latest } }
+    )
+    found = latest
   }
+}
+
+// While a save has failed, the slot doesn't take in what another window stores.
+fn stored_shift_start() -> Second? {
+  json.try_decode<Desk>(try Storage.get(:unsent, "desk"))?.shift_start
 }
 
 task welcome {

@@ -44,7 +44,9 @@ pub fn open_with_acme_and_bolt() -> BrowserTab {
   tab
 }
 
-pub fn toasts(tab: BrowserTab) -> List<Text> { tab.texts(css(".toast")) }
+pub fn toasts(tab: BrowserTab) -> List<Text> {
+  tab.texts(css(".toast")).map(text => text.replace(" ×", ""))
+}
 
 // The page is closed for a long wait, which would otherwise be drawn a second at a time.
 pub fn reopen_after(tab: BrowserTab, pause: Duration) -> BrowserTab {

@@ -1,48 +1,147 @@
 // The trucks that this browser keeps, each in a record of its own. The records are private, so
 // every write is a call of a function here, which the claims in dock.stet and app.stet can name.
 import browser
+import json
 import storage
+import widgets/toasts
 import ./correcting { Request }
 import ./stay { Second, Stay }
 import ./truck { Details, Truck }
 
-live records = storage.records<Truck>("trucks")
+const folder = "trucks"
+
+live records = storage.records<Truck>(folder)
+
+// For each truck that may have an unsaved change, what was last found on disk, and then each
+// version that's been sent there since. Anything else is another window's work. Here and below, a
+// none stands for there being no such truck.
+var own_versions = Map<Text, List<Truck?>>()
+
+// Any write to the records also saves the changes that failed before it, over whatever is on disk
+// by then. So after a failure, new changes wait here until `save_again` has looked.
+var held = Map<Text, Truck?>()
 
 pub live is_loading = @records.is_loading
 pub live is_unavailable = @records.is_unavailable
-pub live has_failed = @records.has_failed
+pub live has_failed = @records.has_failed or not @held.is_empty()
 pub live unreadable_count = @records.unreadable.size
 
-pub fn all() -> List<Truck> { @records.all.values() }
+pub fn all() -> List<Truck> {
+  if @held.is_empty() { return @records.all.values() }
+  added = @held.keys().filter(id => not @records.all.has(id))
+  (@records.all.keys() + added).filter_map(id => find(id))
+}
 
 // Unless this is true, a truck that isn't listed may still be saved.
 pub fn are_all_read() -> Bool {
   not @is_loading and not @is_unavailable and @unreadable_count == 0
 }
 
-pub fn is_surely_empty() -> Bool { are_all_read() and @records.all.is_empty() }
+pub fn is_surely_empty() -> Bool { are_all_read() and all().is_empty() }
 
-pub fn find(id: Str) -> Truck? { @records.all.get(id) }
+pub fn find(id: Str) -> Truck? {
+  if @held.get(id) is some(version) { version } else { @records.all.get(id) }
+}
 
-pub fn add(truck: Truck) { @records.set(truck.id, truck) }
+pub fn add(truck: Truck) { put(truck.id, truck) }
 
 pub fn correct(id: Str, details: Details, now: Second) {
-  @records.change(id, it => it.correct(details, now))
+  change(id, it => it.correct(details, now))
 }
 
 pub fn correct_stay(id: Str, request: Request, note: Str, now: Second) {
-  @records.change(id, it => correcting.apply(edit it, request, note, now))
+  change(id, it => correcting.apply(edit it, request, note, now))
 }
 
 // The change is given one truck's stay, so it can't touch that truck's details, or another door.
 pub fn change_stay(id: Str, make_change: pure fn(edit Stay)) {
-  @records.change(id, it => make_change(edit it.stay))
+  change(id, it => make_change(edit it.stay))
 }
 
-pub fn remove(truck: Truck) { @records.remove(truck.id) }
+pub fn remove(truck: Truck) { put(truck.id, none) }
 
-// Any write also saves the changes that failed before it. No truck has this key.
-pub fn save_again() { @records.remove("") }
+fn change(id: Str, make_change: fn(edit Truck)) {
+  var truck = find(id) else return
+  make_change(edit truck)
+  put(id, truck)
+}
+
+fn put(id: Str, version: read Truck?) {
+  has_to_wait = @has_failed or save_again.running
+  if @records.is_saved and not has_to_wait { @own_versions.clear() }
+  if not @own_versions.has(id) { @own_versions[id] = [find(id)] }
+  if has_to_wait {
+    @held[id] = version
+    save_again()
+  } else {
+    send(id, version)
+  }
+}
+
+fn send(id: Str, version: read Truck?) {
+  @own_versions.get_or_insert(id, []).push(version)
+  match version {
+    some(truck) => @records.set(id, truck)
+    none => @records.remove(id)
+  }
+}
+
+// Storage would only try again at the next change, which may never come.
+task keep_trying {
+  run while @has_failed
+
+  loop {
+    await sleep(5s)
+    if not save_again.running { save_again() }
+  }
+}
+
+// If it can't tell what's on disk, it saves nothing.
+action save_again() {
+  restart if running
+
+  // A slow answer may be from before the phone slept.
+  began = Clock.now()
+  var on_disk = await read_disk(@own_versions.keys()) else return
+  if Clock.now() - began > 1s { on_disk = await read_disk(@own_versions.keys()) else return }
+
+  for id, saved in on_disk {
+    (own, wanted) = (@own_versions[id], find(id))
+    is_overtaken = not own.has(saved)
+    if is_overtaken and wanted != own[0] and wanted != saved {
+      report_lost(wanted else own[0] else panic("they differ, so one is a truck"))
+    }
+
+    // The records can't be told to forget a change, so the other window's is sent in its place.
+    @own_versions[id] = [saved]
+    send(id, if is_overtaken { saved } else { wanted })
+  }
+
+  @held.clear()
+}
+
+// The records won't do, since a window that has slept may not have heard of a save yet.
+fn read_disk(ids: [Text]) -> Map<Text, Truck?>? {
+  var found = Map<Text, Truck?>()
+  for id in ids {
+    found[id] = match await Storage.get_file("{folder}/{id}") {
+      :found(file) => some(try json.try_decode<Truck>(try await Files.read_text(file)))
+      :missing => none
+      :failed(_) => return none
+    }
+  }
+
+  found
+}
+
+fn report_lost(truck: Truck) {
+  name = "{truck.carrier} (door {truck.door})"
+  toasts.show(
+    "Your changes to {name} weren't saved, since they clash with another window's.",
+    kind: :warning,
+    duration: 0s,
+  )
+}
 
 // A browser that's short of space may erase the log unless it has agreed to keep it. Some put that
 // question to the person, so it's asked only once there's a real truck to lose.

@@ -162,7 +162,7 @@ test "whatever fails to save, and whatever another tab saves next, the later wri
       for it in [tab, roomy] { tap(it, 3, :driver) }
       write_in(tab, failed, false)
       if not is_about_acme { write_in(roomy, failed, false) }
-      wait(2s)
+      wait(1s)
       tab.set_storage_full(false)
       for it in [other, roomy] { write_in(it, later, true) }
       if is_tapped_on_waking {
@@ -181,4 +181,33 @@ test "whatever fails to save, and whatever another tab saves next, the later wri
       if is_lost { tab.click("Dismiss") }
     }
   }
+}
+
+test "nothing is saved over a record that another tab has left unreadable, and the warning stays" {
+  tab = open_with_acme_and_bolt()
+  tab.set_storage_full(true)
+  tap(tab, 9, :us)
+  tab.set_storage_full(false)
+  tab.store_file("trucks/acme-9", "a newer version's".bytes)
+  tap(tab, 3, :us)
+  wait(11s)
+  expect tab.stored_file("trucks/acme-9")?.text() == "a newer version's"
+  expect tab.has_text(css("footer"), "aren't saved yet") and faces(tab, 3)[1] == "0:00:11"
+}
+
+test "a truck that's overtaken twice while storage is full is named once, and the latest stands" {
+  (tab, other) = (open_with_acme_and_bolt(), open_tab("/"))
+  tab.set_storage_full(true)
+  tap(tab, 9, :us)
+  for side in [Side.driver, :working] {
+    tab.set_storage_full(false)
+    tap(other, 9, side)
+    tab.set_storage_full(true)
+    wait(6s)
+  }
+
+  tab.set_storage_full(false)
+  wait(6s)
+  for it in [tab, other] { expect faces(it, 9) == ["0:00:12", "0:00:00", "0:00:06"] }
+  expect toasts(tab).size == 1 and not tab.has_text(css("footer"), "aren't saved yet")
 }

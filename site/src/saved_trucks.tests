@@ -1,8 +1,10 @@
 import test_tabs { BrowserTab, css, open_tab, wait }
 import ./helpers {
-  acme, at_door, bolt, faces, nine_o_clock, open_with_acme_and_bolt, store_truck, tap, toasts,
+  acme, at_door, bolt, faces, listed, nine_o_clock, open_with_acme_and_bolt, reopen_after,
+  store_truck, tap, toasts,
 }
 import ./sides { Side }
+import ./stay { Stay }
 
 with test_tabs
 
@@ -210,4 +212,37 @@ test "a truck that's overtaken twice while storage is full is named once, and th
   wait(6s)
   for it in [tab, other] { expect faces(it, 9) == ["0:00:12", "0:00:00", "0:00:06"] }
   expect toasts(tab).size == 1 and not tab.has_text(css("footer"), "aren't saved yet")
+}
+
+// Acme was at door 9 from 09:00 to 09:01. It's now 09:05.
+test "a move that's saved late takes no second that another tab has given to another truck" {
+  set_time_limit(120s)
+  first = open_with_acme_and_bolt()
+  wait(1m)
+  first.click("Release door 9")
+  tab = reopen_after(first, 4m)
+  (end, typed, birch_came, is_kept) = each(
+    ("Release", "09:03", 179, false),
+    ("Release", "09:03", 180, true),
+    ("Arrival", "08:58", -179, false),
+    ("Arrival", "08:58", -180, true),
+  )
+  before = tab.stored_file("trucks/acme-9")
+  tab.set_storage_full(true)
+  tap(tab, 3, :driver)
+  for button in ["Log", css(".row-link"), "Move {end.lower_ascii()}"] { tab.click(button) }
+  tab.type(end, "2027-03-01T{typed}")
+  tab.click("Save")
+  expect listed(tab).size == 1
+
+  var birch = Truck { ..acme(), id: "birch", stay: Stay(:working, nine_o_clock + birch_came) }
+  birch.stay.release(birch.stay.arrival() + 60)
+  tab.set_storage_full(false)
+  store_truck(tab, birch)
+  wait(6s)
+  expect (tab.stored_file("trucks/acme-9") != before) == is_kept
+  expect listed(tab).size == (if is_kept { 1 } else { 0 })
+  expect toasts(tab).count(it => it.contains("Acme")) == (if is_kept { 0 } else { 1 })
+  tab.reload()
+  expect faces(tab, 3)[2] == "0:00:06"
 }

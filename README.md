@@ -29,6 +29,7 @@ The bottom bar warns for as long as a saved truck can't be read, or a change can
 
 - If another window has saved or deleted a truck since, that stands, and all of this window's unsaved changes to that truck are dropped, with any entries that they made. A notice names the truck, and stays until it's dismissed. Unsaved changes to other trucks are still saved.
 - That's judged by what the record holds. So a tap that the other window has undone doesn't count, and there's no notice if both windows made the very same change.
+- An unsaved move is judged again as it's saved. If it would now take a second of another real truck's, that truck's time stands, and the moved truck's unsaved changes are dropped in the same way.
 - If another window has started a shift since, that stands too, with no notice.
 - While a record that would be overwritten can't be read, no truck is saved, and the warning stays.
 
@@ -155,6 +156,7 @@ These say what a press may ask to have saved. That the save then does what was a
 - A search for a day finds no other day's trucks, unless their carrier or trailer has what was typed.
 - The warnings about reading and saving, saving again, and asking the browser to keep the log.
 - A late save leaves another window's work alone, and names the truck whose changes it drops. saved_trucks.tests tries each kind of failed write against each kind of later one.
+- A move that's saved late takes no second of another real truck's.
 - Notices keep clear of the bottom bar, on two sizes of phone and a desktop.
 - The usual terms, and the terms that a carrier's suggestion brings back.
 - Redo is offered for ten seconds, brings the press back, and is refused if the stay has changed since.
@@ -199,7 +201,7 @@ These say what a press may ask to have saved. That the save then does what was a
 
 | In site/src | Files |
 |-|-|
-| The rules, with no vars or views | sides, stay, tally, free_time, timeline, truck, corrections, correcting, shift |
+| The rules, with no vars or views | sides, stay, tally, free_time, timeline, truck, corrections, correcting, late_moves, shift |
 | For proofs alone | meaning, promises |
 | The state | dock, saved_trucks, clock, samples |
 | The wording | words, report, spreadsheet |

@@ -83,7 +83,7 @@ pub spec fn covers(stay: Stay, second: Second) -> Bool {
 }
 
 // Another real truck that was at this one's door for any second from `from` up to `until`.
-fn other_at_door(trucks: [Truck], truck: Truck, from: Second, until: Second) -> Truck? {
+pub fn other_at_door(trucks: [Truck], truck: Truck, from: Second, until: Second) -> Truck? {
   trucks.first_where(
     other => other.door == truck.door
       and other.id != truck.id

@@ -5,6 +5,7 @@ import json
 import storage
 import widgets/toasts
 import ./correcting { Request }
+import ./late_moves
 import ./stay { Second, Stay }
 import ./truck { Details, Truck }
 
@@ -102,30 +103,46 @@ action save_again() {
 
   // A slow answer may be from before the phone slept.
   began = Clock.now()
-  var on_disk = await read_disk(@own_versions.keys()) else return
-  if Clock.now() - began > 1s { on_disk = await read_disk(@own_versions.keys()) else return }
+  var on_disk = await read_disk() else return
+  if Clock.now() - began > 1s { on_disk = await read_disk() else return }
 
-  for id, saved in on_disk {
-    (own, wanted) = (@own_versions[id], find(id))
-    is_overtaken = not own.has(saved)
-    if is_overtaken and wanted != own[0] and wanted != saved {
+  var to_save = copy on_disk
+  for id, own in @own_versions {
+    if own.has(on_disk[id]) { to_save[id] = find(id) }
+  }
+
+  late_moves.drop_crowding(edit to_save, on_disk)
+  for id, own in copy @own_versions {
+    wanted = find(id)
+    if wanted != own[0] and wanted != to_save[id] {
       report_lost(wanted else own[0] else panic("they differ, so one is a truck"))
     }
 
-    // The records can't be told to forget a change, so the other window's is sent in its place.
-    @own_versions[id] = [saved]
-    send(id, if is_overtaken { saved } else { wanted })
+    // The records can't be told to forget a change, so what's on disk is sent in its place.
+    @own_versions[id] = [on_disk[id]]
+    send(id, to_save[id])
   }
 
   @held.clear()
 }
 
-// The records won't do, since a window that has slept may not have heard of a save yet.
-fn read_disk(ids: [Text]) -> Map<Text, Truck?>? {
+// The records won't do, since a window that has slept may not have heard of a save yet. The other
+// trucks are only read if there's a move to judge against them.
+fn read_disk() -> Map<Text, Truck?>? {
+  has_unsaved_move = @own_versions.any(
+    (id, own) => find(id) is some(truck) and not late_moves.gains(truck, own[0]).is_empty()
+  )
+
   var found = Map<Text, Truck?>()
-  for id in ids {
+  if has_unsaved_move {
+    for (_, file) in try await Storage.files("{folder}/") {
+      if await read_truck(file) is some(truck) { found[truck.id] = truck }
+    }
+  }
+
+  for id in @own_versions.keys() {
     found[id] = match await Storage.get_file("{folder}/{id}") {
-      :found(file) => some(try json.try_decode<Truck>(try await Files.read_text(file)))
+      :found(file) => some(try await read_truck(file))
       :missing => none
       :failed(_) => return none
     }
@@ -133,6 +150,8 @@ fn read_disk(ids: [Text]) -> Map<Text, Truck?>? {
 
   found
 }
+
+fn read_truck(file: File) -> Truck? { json.try_decode<Truck>(try await Files.read_text(file)) }
 
 fn report_lost(truck: Truck) {
   name = "{truck.carrier} (door {truck.door})"

@@ -1,0 +1,37 @@
+import ./correcting { corrected }
+import ./helpers { acme_at }
+import ./stay { Stay }
+
+fn visit(id: Str, arrival: Second, release: Second) -> Truck {
+  var stay = Stay(:working, arrival)
+  stay.release(release)
+  Truck { ..acme_at(9), id, stay }
+}
+
+fn by_id(trucks: [Truck]) -> Map<Text, Truck?> { Map.of(trucks, it => (it.id, some(it))) }
+
+fn kept(to_save: [Truck], on_disk: [Truck]) -> Map<Text, Truck?> {
+  var result = by_id(to_save)
+  drop_crowding(edit result, by_id(on_disk))
+  result
+}
+
+test "a move is dropped with the one that made room for it" {
+  (first, second, other) = (visit("a", 100, 200), visit("b", 200, 300), visit("c", 300, 400))
+  longer = corrected(first, :release(250), "", 500)
+  later = corrected(second, :arrival(250), "", 500)
+  expect kept([longer, later, other], [first, second, other]) == by_id([longer, later, other])
+
+  crowding = corrected(later, :release(301), "", 500)
+  expect kept([longer, crowding, other], [first, second, other]) == by_id([first, second, other])
+}
+
+test "a move that's been moved back, or that's already saved, drops nothing" {
+  (acme, other) = (visit("acme", 100, 200), visit("other", 200, 300))
+  longer = corrected(acme, :release(250), "", 500)
+  back = corrected(longer, :release(200), "", 500)
+  expect kept([back, other], [acme, other]) == by_id([back, other])
+
+  renamed = Truck { ..longer, trailer: "A-1" }
+  expect kept([renamed, other], [longer, other]) == by_id([renamed, other])
+}

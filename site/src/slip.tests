@@ -1,7 +1,7 @@
 import test_tabs { BrowserTab, css, open_tab, wait }
 import ./helpers {
-  acme_at, at_door, correct, download_rows, faces, nine_o_clock, open_with_acme, reopen_after,
-  score, store_truck, tap,
+  acme_at, at_door, correct, download_rows, faces, listed, nine_o_clock, open_with_acme,
+  reopen_after, score, store_truck, tap,
 }
 
 with test_tabs
@@ -300,4 +300,43 @@ test "where the nearest minutes wouldn't add up, the screen, the copy and the CS
     """)
   for button in ["Close", "Log"] { tab.click(button) }
   expect download_rows(tab)[0][9] == copied
+}
+
+test "Put back is listed, and Undo can't reach behind it, even after a reload" {
+  set_time_limit(120s)
+  first = reopen_after(open_with_acme(), 20m)
+  tap(first, 9, :driver)
+  second = reopen_after(first, 100m)
+  second.click("Release door 9")
+  wait(2m)
+  second.click("Put back at door 9")
+  expect second.is_disabled("Undo at door 9")
+  tab = reopen_after(second, 1m)
+  expect tab.is_disabled("Undo at door 9")
+
+  tap(tab, 9, :working)
+  wait(1m)
+  tab.click("Undo at door 9")
+  expect tab.is_disabled("Undo at door 9")
+  wait(1m)
+  tab.click("Release door 9")
+  expect listed(tab) == ["11:02 AM Release at 11:00 AM taken back. Fee $0.00 to $0.00."]
+  expect totals(tab) == "At the door: 2h 5m, 20m, 0m, 1h 45m" and tab.is_visible("No waiting fee")
+  for button in ["Close", "Log"] { tab.click(button) }
+  expect tab.is_visible("Corrected") and download_rows(tab)[0][10] == "1"
+}
+
+test "Redo is refused after another tab has released the truck and put it back" {
+  (tab, other) = (open_with_acme(), open_tab("/"))
+
+  // The second time, the stay comes back just as Undo left it.
+  for _ in 0..2 {
+    tap(tab, 9, :driver)
+    wait(5s)
+    tab.click("Undo at door 9")
+    for button in ["Release door 9", "Put back at door 9"] { other.click(button) }
+    tab.click("Redo")
+    expect tab.is_visible("Door 9 has changed since, so that wasn't redone.")
+    expect faces(tab, 9)[2] == "0:00:00"
+  }
 }

@@ -58,8 +58,9 @@ These must always hold:
 - A span of the stay can be given to a side, with one of its reasons or none. Picking a stretch fills in the form. At a door, Until may be "now", and then that side and reason keep the clock. Neighbours that are left with the same side and reason become one line.
 - A time is typed to the minute. One that isn't retyped keeps its seconds. The form shows the whole stay and the fee that would result, or why it would be refused. A refusal gives a stay's times to the second, and so does an entry whose two times are in one minute.
 - A correction is refused if a time is in the future, if the arrival wouldn't be before the release, if a span is empty, runs backward or reaches outside the stay, or if the stay would gain a second that another real truck spent at that door. That's judged at the save, by the records as they are then. So it's also refused if it needs a release that has been taken back, or runs until "now" for a truck that has gone. A sample is in nobody's way, but can't be moved over a real truck's time.
-- A press of a reason covers the whole running tap, even where that's a corrected span. So it relabels a span that's still running, with no entry, since no side, tally or fee changes.
-- Every figure, and Put back, goes by the corrected stay. Undo stops at the latest of these three corrections, and Redo is refused after one.
+- A press of a reason covers the whole running tap, even where that's a corrected span. So it relabels a span that's still running, or the tap that Put back set running again, with no entry, since no side, tally or fee changes.
+- Put back is a correction too, listed as in "Release at 11:00 AM taken back."
+- Every figure, and Put back, goes by the corrected stay. Undo stops at the latest move, span or Put back, and Redo is refused after one.
 - Each one is listed, oldest first, with when it was made, what changed, the fee just before and after, and any note. So is an Edit that changes the appointment, the free minutes or the hourly fee. A save that changes nothing isn't listed, and doesn't stop Undo. An Edit doesn't stop it either.
 - An entry's times have their date if they're on another day than the arrival, as that now stands.
 - The list is in the copied text and the CSV too. The CSV's last column counts its entries, and the log marks the truck "Corrected".
@@ -67,6 +68,7 @@ These must always hold:
 These must always hold:
 
 - Every correction is listed, and nothing short of deleting the truck removes or alters its entry.
+- Once a truck has been released, no second of that stay changes side or is cut off without an entry.
 - A correction changes only the seconds that it names, of that truck alone, and the three tallies still add up to the whole stay.
 - Moving an arrival or a release never puts two real trucks at one door in a second that they didn't already share.
 
@@ -76,7 +78,7 @@ These must always hold:
 
 A *stay* is a truck's time at its door, and a *stretch* is a part of it with one side and reason. The *tallies* are the three sides' exact times. A truck's *terms* are its appointment, its free minutes and its hourly fee.
 
-The proofs cover how each answer is worked out, and the claims start in site/src/promises.stet. These steps on either side are only tested:
+The proofs cover how each answer is worked out, and the claims start in site/src/promises.stet and once_released.stet. These steps on either side are only tested:
 
 - Reading what's typed, including which moment a typed time means.
 - Passing the right truck, shift and time to a rule, and passing its answer on, such as the fee, to the screen, the copied text, the CSV and the Corrections list.
@@ -114,7 +116,9 @@ Nor do they show that the page never panics.
 - A move sets just the end that it names. The seconds that are left keep their sides and reasons, and any that are gained join the first or last stretch.
 - A span's seconds get its side and reason. Every other second keeps its own, and the stay keeps its length.
 - A move or a span that changes a stay adds one entry, with its time, its note and the fees just before and after. It leaves the truck's details alone. Undo then has nothing to take back, even after Put back.
-- No Edit, move or span alters an earlier entry.
+- Put back adds one entry, with its time, the release and the fees just before and after. Undo then has nothing to take back.
+- No Edit, move, span or Put back alters an earlier entry.
+- Once a truck has been released, no run of taps, reasons, Undos, releases and Put backs cuts off a second of that stay or changes its side, whatever the phone's clock says. That's still so after a move or a span. That Redo can't either is only tested.
 
 **Doors**
 
@@ -138,7 +142,7 @@ These say what a press may ask to have saved. That the save then does what was a
 - An Edit form saves each detail that was changed in it, and keeps the latest value of every other, so it doesn't take back another tab's edit. That the form remembers what it opened with is only tested.
 - A move or a span is saved only if it has just been allowed, by all the saved trucks and a fresh reading of the clock. Saving one changes no other truck.
 - A check-in, a tap, a reason, a release and a correction are dated by reading the phone's clock afresh, so never by the time from before it slept.
-- Put back first checks its rule again, against all the saved trucks and a fresh reading of the clock. If it's refused, a notice is shown and the timeline stays open.
+- Put back first checks its rule again, against all the saved trucks and a fresh reading of the clock. If it's refused, a notice is shown and the timeline stays open. It changes no other truck.
 - A truck is added only if its door was found free, or the dock was found empty. That a failed read isn't taken for an empty dock is only tested.
 - No real truck is deleted without a yes in a dialog.
 - Starting a new shift takes a yes in a dialog, and a reading of the phone's clock. It isn't proved that the reading comes after the yes, or that nothing else moves the shift's start.
@@ -160,7 +164,7 @@ These say what a press may ask to have saved. That the save then does what was a
 - Notices keep clear of the bottom bar, on two sizes of phone and a desktop.
 - The usual terms, and the terms that a carrier's suggestion brings back.
 - Redo is offered for ten seconds, brings the press back, and is refused if the stay has changed since.
-- Redo is refused after a move or a span.
+- Redo is refused after a move, a span or Put back.
 - What an entry for a move or a span says was changed, and that a save which changes nothing isn't listed. Neighbours that are alike become one line. correcting.tests plays these against a model that writes down each second.
 - The correction forms: what they fill in, the seconds that they keep, the figures that they show beforehand, and that a refusal keeps the entries.
 - Trucks that were saved before there were corrections open unchanged.
@@ -181,7 +185,7 @@ These say what a press may ask to have saved. That the save then does what was a
 - A stay runs from check-in to release. A truck's details can be edited at any time, which reworks its fee.
 - A reason covers the whole of the running tap. Tapping the reason again removes it. Another reason within a minute corrects it, and a later one starts a new line of the timeline. Giving a span with a reason doesn't start that minute.
 - Taking a reason off and tapping another relabels the whole running tap, however old it is. So a wrong reason can be mended late.
-- Undo takes back the last press that changed anything at that door, one at a time, as far as the check-in or the latest correction of its times or sides. So a side and then a reason take two Undos. After a reason is undone, the notice names the one that now stands, or says that there's none.
+- Undo takes back the last press that changed anything at that door, one at a time, as far as the check-in or the latest move, span or Put back. So a side and then a reason take two Undos. After a reason is undone, the notice names the one that now stands, or says that there's none.
 - A tap that a sample came with, or that was saved before reasons could be undone, is undone together with its reason.
 - A truck starts on Working unless she picks another side, and only giving a span can change that first side.
 - A form that's closed, by Escape, a swipe or a tap outside it, drops its entries.
@@ -190,11 +194,12 @@ These say what a press may ask to have saved. That the save then does what was a
 
 ## Limits
 
-- The page trusts the phone's clock. If that's set back, a stay waits at its last tap until the clock catches up, and a release meanwhile loses up to the whole of the running tap. Undoing that tap, or a reason that started a new line, lets the stay fall back toward the clock's time. When daylight saving ends, the lengths are right, but 1:10 AM can follow 1:50 AM with no zone named.
+- The page trusts the phone's clock. If that's set back, a stay waits at its last tap, or at a release that was taken back, until the clock catches up, and a release meanwhile loses up to the whole of the running tap. Undoing that tap, or a reason that started a new line, lets the stay fall back toward the clock's time. When daylight saving ends, the lengths are right, but 1:10 AM can follow 1:50 AM with no zone named.
 - One person uses one window at a time. If two windows save within about 10 ms, the later change to a truck wins, which can lose a correction together with its entry, and two trucks can share a door. The same goes for a window that falls asleep in the instant between checking a late save and writing it.
 - One window can't see another's unsaved trucks. So a late check-in, Edit or Put back can leave two trucks at one door, and so can dropping the release that made room for one.
 - A truck that's checked in while the one at its door can't be read shares that door. Nor can a move be refused for a truck that can't be read.
-- A version of this page from before corrections drops a truck's entries if it saves that truck. So don't roll back, and reload any window that's still open from before.
+- A Put back from before those were listed has no entry, and doesn't stop Undo.
+- An older version of this page can't read a truck that's been put back, and may drop a truck's entries if it saves that truck. So don't roll back, and reload any window that's still open from before.
 - A record that's been altered by hand to a date over 18,000 years away isn't refused, and breaks the log or its download. The page can't write such a date.
 
 ## The code
@@ -202,7 +207,7 @@ These say what a press may ask to have saved. That the save then does what was a
 | In site/src | Files |
 |-|-|
 | The rules, with no vars or views | sides, stay, tally, free_time, timeline, truck, corrections, correcting, late_moves, shift |
-| For proofs alone | meaning, promises |
+| For proofs alone | meaning, promises, once_released |
 | The state | dock, saved_trucks, clock, samples |
 | The wording | words, report, spreadsheet |
 | The views | app, scoreboard, doors, strip, sheets, slip, truck_form, correction_form, shift_review, logbook, sample_mark, warnings |

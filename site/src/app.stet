@@ -12,6 +12,8 @@ import ./saved_trucks
 import ./scoreboard { Scoreboard }
 import ./sheets
 import ./shift_review { ShiftReview }
+import ./stay { Stay }
+import ./truck { Truck }
 import ./warnings { Warnings }
 
 // A dock's signal is poor, so the page opens without one.
@@ -45,6 +47,9 @@ claim before saved_trucks.correct_stay(id, request, _, now) {
       and clock.has_just_read(now)
   }
 }
+
+// A release is only ever taken back with an entry.
+claim never uses Stay.resume except [Truck.put_back]
 
 table Screen | label: Str {
   doors      | "Doors"

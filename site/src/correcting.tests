@@ -179,7 +179,7 @@ test "corrections among the presses agree with a model that writes down each sec
       3 => acme.stay.toggle_reason(Reason.all[4 * Int(acme.stay.last_tap().side)], now)
       4 => acme.stay.undo()
       5 if acme.stay.length(now) > 0 => acme.stay.release(now)
-      else => acme.stay.resume()
+      else => acme.put_back(now)
     }
 
     request = random_request(edit rng, acme.stay.arrival(), now)

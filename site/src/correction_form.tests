@@ -128,14 +128,13 @@ test "a time that isn't retyped keeps its seconds, so that save isn't listed and
   store_truck(tab, Truck { ..acme_at(9), stay: Stay(:working, nine_o_clock + 20) })
   tap(tab, 9, :us)
   wait(5s)
-  for button in ["Release door 9", "Move arrival", "Save", "Move release", "Save"] {
-    tab.click(button)
-  }
-
-  expect stretches(tab) == ["9:00 AM Working 20s", "9:00 AM Waiting on warehouse 5s"]
-  expect listed(tab).is_empty()
-  tab.click("Put back at door 9")
+  for button in [at_door(9, ".name"), "Move arrival", "Save", "Close"] { tab.click(button) }
   expect tab.is_enabled("Undo at door 9")
+  tab.click("Release door 9")
+  saved = tab.stored_file("trucks/acme-9")
+  for button in ["Move arrival", "Save", "Move release", "Save"] { tab.click(button) }
+  expect stretches(tab) == ["9:00 AM Working 20s", "9:00 AM Waiting on warehouse 5s"]
+  expect listed(tab).is_empty() and tab.stored_file("trucks/acme-9") == saved
 }
 
 test "a release that's moved later can be put back, and Undo still stops at the move" {
@@ -151,7 +150,10 @@ test "a release that's moved later can be put back, and Undo still stops at the 
   for button in ["Put back at door 9", "Doors"] { tab.click(button) }
   expect faces(tab, 9) == ["0:01:00", "0:29:00", "0:00:00"] and tab.is_disabled("Undo at door 9")
   tab.click(at_door(9, ".name"))
-  expect listed(tab) == ["9:30 AM Release moved from 9:02 AM to 9:15 AM. Fee $0.00 to $0.00."]
+  expect listed(tab) == [
+    "9:30 AM Release moved from 9:02 AM to 9:15 AM. Fee $0.00 to $0.00.",
+    "9:30 AM Release at 9:15 AM taken back. Fee $0.00 to $0.00.",
+  ]
 }
 
 test "a move is judged by what another tab has done since its form opened" {

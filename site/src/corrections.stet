@@ -10,6 +10,7 @@ pub type Change =
   | arrival(was: Second, became: Second)
   | release(was: Second, became: Second)
   | span(was: Tally, became: Stretch)
+  | put_back(release: Second)
   | terms(was: Terms, became: Terms)
 
 pub data Correction {

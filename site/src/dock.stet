@@ -188,17 +188,21 @@ pub fn release(id: Str) {
 // Returns false, and does nothing, if it's too late.
 pub fn put_back(id: Str) -> Bool {
   // The button may have been drawn before the phone slept, so the rule is asked again.
-  claim before change_stay(changed, _) {
+  claim before saved_trucks.put_back(changed, now) {
     any truck.can_put_back(others, asked, at) returned true {
       saved_trucks.all returned others
         and find(changed) returned some(asked)
+        and at == now
         and clock.has_just_read(at)
     }
   }
 
+  claim never uses Storage.set_file except [saved_trucks.put_back]
+
   gone = find(id) else return false
-  if not truck.can_put_back(saved_trucks.all(), gone, clock.read()) { return false }
-  change_stay(id, it => it.resume())
+  now = clock.read()
+  if not truck.can_put_back(saved_trucks.all(), gone, now) { return false }
+  saved_trucks.put_back(id, now)
   true
 }
 

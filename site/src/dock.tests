@@ -102,6 +102,7 @@ fn Bay.press(edit self, tab: BrowserTab, press: Press) {
     :release_and_put_back => {
       tab.click("Release door {@door}")
       tab.click("Put back at door {@door}")
+      @history = [@history[@history.size - 1]]
     }
     :new_shift | :reload => panic("that isn't pressed at a door")
   }

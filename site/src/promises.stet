@@ -112,8 +112,8 @@ pub proof fn undo_hands_the_time_back(stay: Stay, side: Side, now: Second) {
 
   spec mistake = stay.last_tap()
   spec previous = stay.taps[stay.taps.size - 2]
-  spec gained = if side == previous.side { now - mistake.at } else { 0 }
-  spec lost = if side == mistake.side { now - mistake.at } else { 0 }
+  spec gained = if side == previous.side { stay.end(now) - mistake.at } else { 0 }
+  spec lost = if side == mistake.side { stay.end(now) - mistake.at } else { 0 }
   claim tally.whole(undone(stay), now).of(side) == tally.whole(stay, now).of(side) + gained - lost
 }
 
@@ -185,8 +185,8 @@ fn corrected(take truck: Truck, details: Details, now: Second) -> Truck {
   truck
 }
 
-fn put_back(take truck: Truck) -> Truck {
-  truck.stay.resume()
+fn put_back(take truck: Truck, now: Second) -> Truck {
+  truck.put_back(now)
   truck
 }
 
@@ -212,7 +212,7 @@ pub proof fn a_correction_shares_no_door(
 
 pub proof fn putting_back_shares_no_door(trucks: [Truck], gone: Truck, now: Second) {
   require can_put_back(trucks, gone, now)
-  claim not shares_a_door(put_back(gone), trucks)
+  claim not shares_a_door(put_back(gone, now), trucks)
 }
 
 // The time since the release is added to the stay, so none of it may be another truck's.
@@ -223,7 +223,7 @@ pub proof fn putting_back_charges_no_second_twice(
   second: Second,
 ) {
   require can_put_back(trucks, gone, now)
-  require not was_there(gone, second, now) and was_there(put_back(gone), second, now)
+  require not was_there(gone, second, now) and was_there(put_back(gone, now), second, now)
   claim not trucks.any(other => other.door == gone.door and was_there(other, second, now))
 }
 
@@ -306,6 +306,6 @@ pub proof fn undo_stops_at_a_correction(truck: Truck, request: Request, note: St
   require refusal([], truck, request, now) is none
 
   claim if correcting.corrected(truck, request, note, now) returns after {
-    after == truck or (not after.stay.can_undo() and not put_back(after).stay.can_undo())
+    after == truck or (not after.stay.can_undo() and not put_back(after, now).stay.can_undo())
   }
 }

@@ -76,6 +76,7 @@ fn describe_change(change: Change, arrival: Second) -> Text {
       held = holders.map(side => "{side.label} {words.length(was.of(side))}").join(", ")
       "{two_times(given.from, given.until, arrival)} given to {holder(given)}. Was {held}."
     }
+    :put_back(release) => "Release at {words.time_near(release, arrival)} taken back."
     :terms(was, became) => "Terms changed: {changed_terms(was, became, arrival).join(", ")}."
   }
 }

@@ -54,6 +54,8 @@ pub fn correct_stay(id: Str, request: Request, note: Str, now: Second) {
   change(id, it => correcting.apply(edit it, request, note, now))
 }
 
+pub fn put_back(id: Str, now: Second) { change(id, it => it.put_back(now)) }
+
 // The change is given one truck's stay, so it can't touch that truck's details, or another door.
 pub fn change_stay(id: Str, make_change: pure fn(edit Stay)) {
   change(id, it => make_change(edit it.stay))

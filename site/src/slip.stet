@@ -81,8 +81,8 @@ view Buttons(truck: Truck) {
 
   fn put_back() {
     // Either the truck is put back, or she's told that it wasn't.
-    claim saved_trucks.change_stay called or toasts.show called
-    claim before sheets.close() { saved_trucks.change_stay called }
+    claim saved_trucks.put_back called or toasts.show called
+    claim before sheets.close() { saved_trucks.put_back called }
 
     if dock.put_back(truck.id) {
       sheets.close()

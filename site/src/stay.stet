@@ -31,7 +31,13 @@ fn Tap.replace_reason(edit self, reason: Reason?, now: Second) {
 }
 
 // The first tap is the truck's arrival.
-pub type Stay { pub readonly taps: List<Tap>, pub readonly released: Second? = none }
+pub type Stay {
+  pub readonly taps: List<Tap>,
+  pub readonly released: Second? = none,
+
+  // The latest release that was taken back. The driver has seen the stay as far as that.
+  pub readonly resumed_from: Second? = none,
+}
   claim @taps.size >= 1 and are_in_order(@taps)
   claim if @released is some(at) { @taps[@taps.size - 1].at <= at }
 
@@ -57,13 +63,15 @@ pub fn Stay.is_at_door(self) -> Bool { @released is none }
 
 pub fn Stay.had_ended_by(self, time: Second) -> Bool { @released is some(at) and at <= time }
 
-// How far the stay has got. If the phone's clock is set back, it waits at the last tap.
+// How far the stay has got. If the phone's clock is set back, it waits at the last tap, or at the
+// release that was taken back.
 pub fn Stay.end(self, now: Second) -> Second {
+  spec reached = max(now, @resumed_from else now)
   claim if @released is some(at) { result == at }
-  claim if @released is none and @taps.all(tap => tap.at <= now) { result == now }
-  claim if @released is none and now < @last_tap().at { result == @taps[@taps.size - 1].at }
+  claim if @released is none and @taps.all(tap => tap.at <= reached) { result == reached }
+  claim if @released is none and reached < @last_tap().at { result == @taps[@taps.size - 1].at }
 
-  @released else max(now, @last_tap().at)
+  @released else max(max(now, @resumed_from else now), @last_tap().at)
 }
 
 pub fn Stay.length(self, now: Second) -> Int { @end(now) - @arrival() }
@@ -166,9 +174,20 @@ pub fn Stay.release(edit self, now: Second) {
 
 // Takes back a release. The time since then goes to the side that had the clock.
 pub fn Stay.resume(edit self) {
-  claim @is_at_door() and @taps == old @taps
+  claim @is_at_door()
+  claim if old @is_at_door() {
+    identical(self, old self)
+  } else {
+    @taps
+        == (old @taps)[..old @taps.size - 1]
+          + [Tap { ..old @last_tap(), replaced: [], is_settled: true }]
+      and @resumed_from == old @released
+  }
 
+  if @is_at_door() { return }
+  @resumed_from = @released
   @released = none
+  @settle()
 }
 
 // Lengthens the first stretch, or cuts off whatever came before `to`.

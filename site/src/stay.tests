@@ -62,11 +62,12 @@ type Pause = Int where -30 <= it <= 90
 type Position = Int where 0 <= it <= 3
 type Step = tap(Side) | reason(Position) | undo | release_and_resume | reload
 
-test "undo walks back through every press that changed anything, as far as the check-in" (
+test "undo walks back through every press that changed anything, as far as check-in or Put back" (
   first_side: Side,
   steps: List<(Pause, Step)>,
 ) {
   var stay = Stay(first_side, 0), now = 0, history = List<Stay>()
+  var earliest = copy stay
   for (pause, step) in steps {
     now += pause
     before = copy stay
@@ -83,6 +84,8 @@ test "undo walks back through every press that changed anything, as far as the c
       :release_and_resume => {
         stay.release(now)
         stay.resume()
+        history.clear()
+        earliest = stay
       }
       :reload => stay = json.decode<Stay>(json.encode(stay))
     }
@@ -96,7 +99,17 @@ test "undo walks back through every press that changed anything, as far as the c
     expect stay == earlier
   }
 
-  expect stay == Stay(first_side, 0)
+  expect stay == earliest
+}
+
+test "a stay that's put back waits at its release for a clock that's been set back" {
+  var stay = Stay(:driver, 100)
+  stay.release(200)
+  stay.resume()
+  expect stay.end(150) == 200 and stay.end(201) == 201
+  stay.tap(:us, 150)
+  stay.release(160)
+  expect sides_from(stay) == "100 driver, 200 us" and stay.released == 200
 }
 
 fn sides_from(stay: Stay) -> Text { stay.taps.map(tap => "{tap.at} {tap.side.name}").join(", ") }

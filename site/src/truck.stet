@@ -1,7 +1,7 @@
 // One visit by a truck to a door.
 import json { Json }
 import text_search
-import ./corrections { Correction }
+import ./corrections { Change, Correction }
 import ./free_time { Account, Terms, Usd }
 import ./stay { Second, Stay }
 import ./tally { Tally }
@@ -69,6 +69,31 @@ pub fn Truck.correct(edit self, details: Details, now: Second) {
   self = Truck { ..Truck(@id, details, @stay), is_sample: @is_sample, corrections: @corrections }
 }
 
+pub fn Truck.put_back(edit self, now: Second) {
+  claim self == Truck { ..old self, stay: @stay, corrections: @corrections }
+  claim @stay.is_at_door()
+
+  // It's listed, as one entry, and Undo stops there.
+  claim if old @stay.released is some(at) {
+    entry = Correction {
+      made_at: now,
+      change: :put_back(at),
+      fee_before: old @fee(now),
+      fee_after: @fee(now),
+    }
+
+    @corrections == old @corrections + [entry] and not @stay.can_undo()
+  } else {
+    self == old self
+  }
+
+  change = Change.put_back(@stay.released else return)
+  fee_before = @fee(now)
+  @stay.resume()
+  fee_after = @fee(now)
+  @corrections.push(Correction { made_at: now, change, fee_before, fee_after })
+}
+
 spec fn details_of(truck: Truck) -> Details {
   Details { door: truck.door, carrier: truck.carrier, trailer: truck.trailer, terms: truck.terms }
 }
@@ -122,7 +147,7 @@ pub fn Truck.account(self, now: Second) -> Account { free_time.account(@stay, @t
 
 pub fn Truck.fee(self, now: Second) -> Usd { free_time.fee(@stay, @terms, now) }
 
-// How often its times or sides have been corrected.
+// How often its times or sides have been corrected, which includes putting it back.
 pub fn Truck.stay_corrections(self) -> Int {
   @corrections.count(it => it.change is not :terms(_, _))
 }

@@ -438,3 +438,85 @@ test "Redo can't reverse a correction, even if the stay has come back to how Und
   expect tab.is_visible("Door 9 has changed since, so that wasn't redone.")
   expect faces(tab, 9) == ["0:10:30", "0:00:00", "0:00:00"]
 }
+
+fn cut_off_shown(tab: BrowserTab) -> List<Text> { tab.texts(css("form .cut-off")) }
+
+test "a mistyped move says what it cuts off, so the driver's time can be given back" {
+  set_time_limit(120s)
+  first = reopen_after(open_with_acme(), 20m)
+  tap(first, 9, :driver)
+  second = reopen_after(first, 90m)
+  tap(second, 9, :working)
+  tab = reopen_after(second, 10m)
+  for button in ["Release door 9", "Move release"] { tab.click(button) }
+  expect cut_off_shown(tab).is_empty()
+  type_time(tab, "Release", "09:10")
+  lost = "Cut off: 9:10 AM to 9:20 AM Working, 9:20 AM to 10:50 AM Waiting on driver, "
+    + "10:50 AM to 11:00 AM Working"
+  expect cut_off_shown(tab) == [lost]
+  tab.click("Save")
+  entry = "11:00 AM Release moved from 11:00 AM to 9:10 AM. {lost}. Fee $0.00 to $0.00."
+  expect listed(tab) == [entry]
+
+  tab.click("Move release")
+  type_time(tab, "Release", "11:00")
+  expect cut_off_shown(tab).is_empty()
+  tab.click("Save")
+  expect listed(tab)[1] == "11:00 AM Release moved from 9:10 AM to 11:00 AM. Fee $0.00 to $90.00."
+  tab.click("Give a span")
+  type_time(tab, "From", "09:20")
+  type_time(tab, "Until", "10:50")
+  choose(tab, "On driver")
+  tab.click("Save")
+  expect tab.is_visible("No waiting fee") and listed(tab)[0] == entry
+}
+
+test "an arrival that's moved later names each part that's cut off, with its reason" {
+  set_time_limit(120s)
+  first = reopen_after(open_with_acme(), 10m)
+  tap(first, 9, :us)
+  tap_reason(first, 9, "No forklift")
+  tab = reopen_after(first, 50m)
+  tab.click(at_door(9, ".name"))
+  move_arrival(tab, "09:15")
+  expect listed(tab) == [
+    "10:00 AM Arrival moved from 9:00 AM to 9:15 AM. Cut off: 9:00 AM to 9:10 AM Working, "
+      + "9:10 AM to 9:15 AM Waiting on warehouse (No forklift). Fee $30.00 to $15.00.",
+  ]
+}
+
+test "a move and then Put back are both on the screen, in the copied text and in the CSV" {
+  set_time_limit(120s)
+  first = reopen_after(open_with_acme(), 50m)
+  tap(first, 9, :driver)
+  tab = reopen_after(first, 10m)
+  tab.click("Release door 9")
+  move_release(tab, "09:49")
+  for button in ["Put back at door 9", at_door(9, ".name"), "Copy"] { tab.click(button) }
+  entries: List<Text> = [
+    "Release moved from 10:00 AM to 9:49 AM. Cut off: 9:49 AM to 9:50 AM Working, "
+      + "9:50 AM to 10:00 AM Waiting on driver. Fee $20.00 to $19.00.",
+    "Release at 9:49 AM taken back. Fee $19.00 to $30.00.",
+  ]
+  ending = "\n\nCorrections\n10:00 AM  {entries[0]}\n10:00 AM  {entries[1]}"
+  expect listed(tab) == entries.map(entry => "10:00 AM {entry}")
+  expect tab.copied() is some(text) and text.ends_with(ending)
+  for button in ["Close", "Release door 9", "Close", "Log"] { tab.click(button) }
+  expect download_rows(tab)[0][9].ends_with(ending)
+}
+
+test "what's cut off has its seconds and its date as a span's entry would, in the form too" {
+  set_time_limit(120s)
+  tab = open_with_acme()
+  var stay = Stay(:working, nine_o_clock - 10 * 3600)
+  stay.tap(:us, nine_o_clock - 3600)
+  stay.tap(:driver, nine_o_clock - 3600 + 20)
+  store_truck(tab, Truck { ..acme_at(9), stay })
+  for button in [at_door(9, ".name"), "Move arrival"] { tab.click(button) }
+  type_time(tab, "Arrival", "08:30")
+  lost = "Cut off: Feb 28, 11:00 PM to 8:00 AM Working, 8:00 AM to 8:00:20 AM Waiting on "
+    + "warehouse, 8:00 AM to 8:30 AM Waiting on driver"
+  expect cut_off_shown(tab) == [lost]
+  tab.click("Save")
+  expect listed(tab)[0].contains(" {lost}. ")
+}

@@ -59,3 +59,15 @@ test "a truck that was saved before there were corrections opens unchanged, with
   tab.click(at_door(9, ".name"))
   expect tab.is_visible("$30.00 waiting fee so far") and not tab.is_visible("Corrections")
 }
+
+test "a move that was listed before they said what they cut off keeps its words" {
+  tab = open_tab("/")
+  saved = `{"id":"old","door":9,"carrier":"Acme","trailer":"","is_sample":false,`
+    + `"terms":{"appointment":1803888000,"free_minutes":30,"hourly_fee":60.00},"stay":{"taps":[`
+    + `{"at":1803888600,"side":"working","reason_given_at":0,"replaced":[],"is_settled":true}]},`
+    + `"corrections":[{"made_at":1803891000,"change":{"arrival":[1803888000,1803888600]},`
+    + `"fee_before":20.00,"fee_after":10.00,"note":""}]}`
+  tab.store_file("trucks/old", saved.bytes)
+  tab.click(at_door(9, ".name"))
+  expect listed(tab) == ["8:50 AM Arrival moved from 8:00 AM to 8:10 AM. Fee $20.00 to $10.00."]
+}

@@ -19,6 +19,9 @@ pub data Correction {
   fee_before: Usd,
   fee_after: Usd,
   note: Text = "",
+
+  // What a move took out of the stay, oldest first.
+  cut_off: List<Stretch> = [],
 }
 
 pub Change is Json

@@ -301,6 +301,28 @@ pub proof fn a_move_outward_lengthens_the_first_or_last_stretch(
   }
 }
 
+// No second is lost without a trace. The entry has each one, with its side and reason, and no
+// other.
+pub proof fn a_correction_lists_just_what_it_cuts_off(
+  truck: Truck,
+  request: Request,
+  note: Str,
+  now: Second,
+  second: Second,
+) {
+  require refusal([], truck, request, now) is none
+
+  claim if correcting.corrected(truck, request, note, now) returns after and after != truck {
+    cut_off = after.corrections[truck.corrections.size].cut_off
+    is_lost = was_there(truck, second, now) and not was_there(after, second, now)
+    cut_off.any(part => part.from <= second < part.until) == is_lost and every part in cut_off {
+      if part.from <= second < part.until {
+        label(truck.stay.taps, second) == some((part.side, part.reason))
+      }
+    }
+  }
+}
+
 // Later presses are undone without a trace, as is proved above, which leads back to this stay.
 pub proof fn undo_stops_at_a_correction(truck: Truck, request: Request, note: Str, now: Second) {
   require refusal([], truck, request, now) is none

@@ -54,7 +54,7 @@ These must always hold:
 
 ## Corrections
 
-- Moving the arrival or the release outward lengthens the first or last stretch. Moving it inward cuts off whatever falls outside.
+- Moving the arrival or the release outward lengthens the first or last stretch. Moving it inward cuts off whatever falls outside. The form before Save, and then the entry, say "Cut off:" and give each lost stretch or part of one, oldest first, with its times, side and any reason. Moving back doesn't restore them, but a span can. Older entries keep their words.
 - A span of the stay can be given to a side, with one of its reasons or none. Picking a stretch fills in the form. At a door, Until may be "now", and then that side and reason keep the clock. Neighbours that are left with the same side and reason become one line.
 - A time is typed to the minute. One that isn't retyped keeps its seconds. The form shows the whole stay and the fee that would result, or why it would be refused. A refusal gives a stay's times to the second, and so does an entry whose two times are in one minute.
 - A correction is refused if a time is in the future, if the arrival wouldn't be before the release, if a span is empty, runs backward or reaches outside the stay, or if the stay would gain a second that another real truck spent at that door. That's judged at the save, by the records as they are then. So it's also refused if it needs a release that has been taken back, or runs until "now" for a truck that has gone. A sample is in nobody's way, but can't be moved over a real truck's time.
@@ -114,6 +114,7 @@ Nor do they show that the page never panics.
 - A move or a span is refused in the cases that are given under Corrections, and in no others. If a refusal names another truck, that truck was in the way. Which of the other refusals is given is only tested.
 - A move never puts two real trucks at one door in a second that they didn't already share.
 - A move sets just the end that it names. The seconds that are left keep their sides and reasons, and any that are gained join the first or last stretch.
+- A move's entry holds every second that it cuts off, with its side and reason, and no other. Their order and wording are only tested.
 - A span's seconds get its side and reason. Every other second keeps its own, and the stay keeps its length.
 - A move or a span that changes a stay adds one entry, with its time, its note and the fees just before and after. It leaves the truck's details alone. Undo then has nothing to take back, even after Put back.
 - Put back adds one entry, with its time, the release and the fees just before and after. Undo then has nothing to take back.
@@ -167,7 +168,7 @@ These say what a press may ask to have saved. That the save then does what was a
 - Redo is refused after a move, a span or Put back.
 - What an entry for a move or a span says was changed, and that a save which changes nothing isn't listed. Neighbours that are alike become one line. correcting.tests plays these against a model that writes down each second.
 - The correction forms: what they fill in, the seconds that they keep, the figures that they show beforehand, and that a refusal keeps the entries.
-- Trucks that were saved before there were corrections open unchanged.
+- Trucks and entries that earlier versions saved open unchanged.
 - Clear samples removes all the samples.
 - The screen, the copied text and the CSV's timeline show the same rounded totals and time at the door, while the fee, the free time, the saved truck and the other figures keep to the true seconds.
 - A reason relabels a corrected span that's still running, with no entry.
@@ -199,7 +200,7 @@ These say what a press may ask to have saved. That the save then does what was a
 - One window can't see another's unsaved trucks. So a late check-in, Edit or Put back can leave two trucks at one door, and so can dropping the release that made room for one.
 - A truck that's checked in while the one at its door can't be read shares that door. Nor can a move be refused for a truck that can't be read.
 - A Put back from before those were listed has no entry, and doesn't stop Undo.
-- An older version of this page can't read a truck that's been put back, and may drop a truck's entries if it saves that truck. So don't roll back, and reload any window that's still open from before.
+- An older version of this page can't read a truck that's been put back, and may drop a truck's entries, or what they say was cut off, if it saves that truck. So don't roll back, and reload any window that's still open from before.
 - A record that's been altered by hand to a date over 18,000 years away isn't refused, and breaks the log or its download. The page can't write such a date.
 
 ## The code

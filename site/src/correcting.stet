@@ -108,6 +108,7 @@ pub fn apply(edit truck: Truck, request: Request, note: Str, now: Second) {
 
   change = change_made(truck.stay, request, now) else return
   fee_before = truck.fee(now)
+  cut_off = cut_off_by(truck.stay, request, now)
   match request {
     :arrival(to) => truck.stay.move_arrival(to)
     :release(to) => truck.stay.move_release(to)
@@ -115,12 +116,20 @@ pub fn apply(edit truck: Truck, request: Request, note: Str, now: Second) {
   }
 
   fee_after = truck.fee(now)
-  truck.corrections.push(Correction { made_at: now, change, fee_before, fee_after, note })
+  truck.corrections.push(Correction { made_at: now, change, fee_before, fee_after, note, cut_off })
 }
 
 pub fn corrected(take truck: Truck, request: Request, note: Str, now: Second) -> Truck {
   apply(edit truck, request, note, now)
   truck
+}
+
+pub fn cut_off_by(stay: Stay, request: Request, now: Second) -> List<Stretch> {
+  match request {
+    :arrival(to) => timeline.stretches_within(stay, stay.arrival(), to, now)
+    :release(to) => timeline.stretches_within(stay, to, stay.end(now), now)
+    :span(_) => []
+  }
 }
 
 // This is none if the stay is already as the request would have it.

@@ -106,6 +106,10 @@ data Model { arrival: Int, seconds: List<Holder>, running: Holder?, entries: Int
 
 fn Model.end(self) -> Int { @arrival + @seconds.size }
 
+fn Model.numbered(self) -> List<(Int, Holder)> {
+  List.filled_by(@seconds.size, index => (@arrival + index, @seconds[index]))
+}
+
 fn Model.is_allowed(self, request: Request, now: Int) -> Bool {
   match request {
     :arrival(to) => to <= now and (@running is not none or to < @end())
@@ -192,6 +196,18 @@ test "corrections among the presses agree with a model that writes down each sec
     after = corrected(acme, request, "", now)
     expect model_of(after, now) == model and after.corrections[..was.entries] == acme.corrections
     expect if model == was { after == acme } else { not after.stay.can_undo() }
+
+    // Read in order, what's cut off is just the seconds that the model has lost.
+    var listed = List<(Int, Holder)>()
+    for part in after.corrections[was.entries..].flat_map(it => it.cut_off) {
+      expect part.from < part.until
+      for second in part.from..part.until {
+        listed.push((second, Holder { side: part.side, reason: part.reason }))
+      }
+    }
+
+    expect listed
+      == was.numbered().filter(((second, _)) => not (model.arrival <= second < model.end()))
     if after.corrections.get(was.entries)?.change is some(:span(held, given)) {
       named = was.seconds[given.from - was.arrival..given.until - was.arrival]
       expect Side.all.all(side => held.of(side) == named.count(it => it.side == side))

@@ -21,6 +21,8 @@ select { width: 100%; height: 2.75rem; font-size: 1rem }
 .sides button { height: 2.75rem; color: var(--side); font-weight: 700 }
 .sides [aria-pressed="true"] { background: var(--side); color: var(--night) }
 
+.cut-off { color: var(--fee); font-size: 0.85rem; font-weight: 700 }
+
 /* The figures and a refusal take the same room, so Save stays where it is. */
 .outcome { display: flex; align-items: center; justify-content: space-between; gap: 8px; min-height: 3.75rem; padding: 6px 12px; border-radius: 10px; background: var(--raised); overflow-wrap: anywhere }
 .outcome dt { color: var(--dim); font-size: 0.75rem }

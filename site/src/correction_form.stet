@@ -179,6 +179,10 @@ view Outcome(truck: Truck, request: Request) {
     <p class="outcome danger" role="alert">{explain(refusal, truck)}</p>
   } else {
     after = correcting.corrected(truck, request, "", clock.now)
+    cut_off = correcting.cut_off_by(truck.stay, request, clock.now)
+    if report.describe_cut_off(cut_off, after.stay.arrival()) is some(text) {
+      <p class="cut-off">{text}</p>
+    }
     <dl class="outcome">
       <div><dt>"Whole stay"</dt><dd>{words.length(after.stay.length(clock.now))}</dd></div>
       <div><dt>"Fee"</dt><dd>{words.money(after.fee(clock.now))}</dd></div>

@@ -47,7 +47,8 @@ test "a late release is moved back, and the timeline, the log and the CSV all fo
   tab.type("Note", " Gate log ")
   expect tab.texts(css(".outcome div")) == ["Whole stay 1h", "Fee $30.00"]
   tab.click("Save")
-  entry = "Release moved from 10:40 AM to 10:00 AM. Fee $70.00 to $30.00. Note: Gate log"
+  entry = "Release moved from 10:40 AM to 10:00 AM. Cut off: 10:00 AM to 10:40 AM Working. "
+    + "Fee $70.00 to $30.00. Note: Gate log"
   expect stretches(tab) == ["9:00 AM Working 1h"] and tab.is_visible("$30.00 waiting fee")
   expect listed(tab) == ["10:45 AM {entry}"] and not tab.is_visible("Put back at door 9")
 
@@ -79,8 +80,10 @@ test "what a move cuts off is gone, so moving back lengthens the stretch that's 
   expect stretches(tab) == ["9:15 AM Waiting on warehouse 45m"]
   expect tab.is_visible("$15.00 waiting fee")
   expect listed(tab) == [
-    "10:30 AM Arrival moved from 9:00 AM to 9:15 AM. Fee $10.00 to $0.00.",
-    "10:30 AM Release moved from 10:00 AM to 9:35 AM. Fee $0.00 to $0.00.",
+    "10:30 AM Arrival moved from 9:00 AM to 9:15 AM. Cut off: 9:00 AM to 9:10 AM Working, "
+      + "9:10 AM to 9:15 AM Waiting on warehouse. Fee $10.00 to $0.00.",
+    "10:30 AM Release moved from 10:00 AM to 9:35 AM. Cut off: 9:35 AM to 9:40 AM Waiting on "
+      + "warehouse, 9:40 AM to 10:00 AM Waiting on driver. Fee $0.00 to $0.00.",
     "10:30 AM Release moved from 9:35 AM to 10:00 AM. Fee $0.00 to $15.00.",
   ]
 }

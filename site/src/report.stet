@@ -58,11 +58,12 @@ pub data Entry { time: Text, text: Text }
 pub fn entries(truck: Truck) -> List<Entry> {
   arrival = truck.stay.arrival()
   truck.corrections.map(it => {
+    lost = describe_cut_off(it.cut_off, arrival).map(text => " {text}.") else ""
     fee = "Fee {words.money(it.fee_before)} to {words.money(it.fee_after)}."
     note = if it.note.is_empty() { "" } else { " Note: {it.note}" }
     Entry {
       time: words.time_near(it.made_at, arrival),
-      text: "{describe_change(it.change, arrival)} {fee}{note}",
+      text: "{describe_change(it.change, arrival)}{lost} {fee}{note}",
     }
   })
 }
@@ -79,6 +80,11 @@ fn describe_change(change: Change, arrival: Second) -> Text {
     :put_back(release) => "Release at {words.time_near(release, arrival)} taken back."
     :terms(was, became) => "Terms changed: {changed_terms(was, became, arrival).join(", ")}."
   }
+}
+
+pub fn describe_cut_off(parts: [Stretch], arrival: Second) -> Text? {
+  if parts.is_empty() { return none }
+  "Cut off: {parts.map(it => "{two_times(it.from, it.until, arrival)} {holder(it)}").join(", ")}"
 }
 
 fn changed_terms(was: Terms, became: Terms, arrival: Second) -> List<Text> {

@@ -1,7 +1,7 @@
 // A stay told in order, as the driver is shown it.
 import json { Json }
 import ./free_time { Terms }
-import ./meaning { charged }
+import ./meaning { charged, label }
 import ./sides { Reason, Side }
 import ./stay { Second, Stay }
 import ./tally
@@ -21,9 +21,21 @@ pub spec fn seconds_from(stretches: [Stretch], side: Side, start: Second) -> Int
   stretches.sum(stretch => if stretch.side == side { stretch.seconds_since(start) } else { 0 })
 }
 
+// The stretches cover just the seconds from `from` up to `until`, each with its side and reason.
+pub spec fn tell(stretches: [Stretch], stay: Stay, from: Int, until: Int) -> Bool {
+  every second: Second {
+    stretches.any(it => it.from <= second < it.until) == (from <= second < until)
+      and every it in stretches {
+        if it.from <= second < it.until { label(stay.taps, second) == some((it.side, it.reason)) }
+      }
+  }
+}
+
 // A tap that was replaced within its own second is left out.
 pub fn stretches(stay: Stay, now: Second) -> List<Stretch> {
   claim every side: Side { seconds_in(result, side) == tally.whole(stay, now).of(side) }
+
+  claim tell(result, stay, stay.arrival(), stay.end(now))
 
   // They agree with the tallies from any second on, so each is in its place as well.
   claim every side: Side {
@@ -34,6 +46,7 @@ pub fn stretches(stay: Stay, now: Second) -> List<Stretch> {
 
   var found = List<Stretch>()
   for index, tap in stay.taps {
+    invariant tell(found, stay, stay.arrival(), start_of(stay, index, now))
     invariant every side: Side {
       seconds_in(found, side)
         == charged(stay.taps[..index], side, stay.arrival(), start_of(stay, index, now))
@@ -53,6 +66,15 @@ pub fn stretches(stay: Stay, now: Second) -> List<Stretch> {
   }
 
   found
+}
+
+// The stretches, or the parts of them, that lie from `from` up to `until`.
+pub fn stretches_within(stay: Stay, from: Second, until: Second, now: Second) -> List<Stretch> {
+  claim tell(result, stay, max(from, stay.arrival()), min(until, stay.end(now)))
+
+  stretches(stay, now)
+    .map(it => Stretch { ..it, from: max(it.from, from), until: min(it.until, until) })
+    .filter(it => it.from < it.until)
 }
 
 fn start_of(stay: Stay, index: Int, now: Second) -> Second {

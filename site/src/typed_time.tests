@@ -1,0 +1,104 @@
+import test_tabs { BrowserTab, css, open_blank_tab, wait }
+import ./helpers { acme, at_door, faces, free_time, listed, nine_o_clock, store_truck, tap }
+import ./stay { Second, Stay }
+import ./truck { Truck }
+
+with test_tabs
+
+// In New York on Nov 7, 2027, when 1:00 to 2:00 AM comes first as EDT and then as EST.
+const midnight: Second = 1_825_560_000
+
+fn edt(hours: Int, minutes: Int) -> Second { midnight + hours * 3600 + minutes * 60 }
+
+fn est(hours: Int, minutes: Int) -> Second { edt(hours + 1, minutes) }
+
+fn open_in(zone: Str) -> BrowserTab {
+  tab = open_blank_tab()
+  tab.set_time_zone(zone)
+  tab.visit("/")
+  tab
+}
+
+fn open_at(now: Second, zone: Str = "America/New_York") -> BrowserTab {
+  open_in(zone).close()
+  wait(1s * (now - nine_o_clock))
+  tab = open_in(zone)
+  tab.click("Clear samples")
+  tab
+}
+
+fn acme_from(arrival: Second, release: Second? = none) -> Truck {
+  var truck = Truck { ..acme(), stay: Stay(:working, arrival) }
+  truck.terms.appointment = arrival
+  if release is some(at) { truck.stay.release(at) }
+  truck
+}
+
+fn move_release(tab: BrowserTab, time: Str) {
+  tab.click("Move release")
+  tab.type("Release", "2027-11-07T{time}")
+  tab.click("Save")
+}
+
+fn stay_and_fee(tab: BrowserTab) -> Text {
+  tab.texts(css(".at-door, .verdict")).reversed().join(", ")
+}
+
+test "a release in the second 1 AM is moved by five minutes, and can be moved back" {
+  set_time_limit(120s)
+  tab = open_at(est(1, 40))
+  store_truck(tab, acme_from(midnight))
+  tab.click("Release door 9")
+  expect stay_and_fee(tab) == "At the door: 2h 40m, $130.00 waiting fee"
+  move_release(tab, "01:35")
+  expect stay_and_fee(tab) == "At the door: 2h 35m, $125.00 waiting fee"
+  move_release(tab, "01:40")
+  expect stay_and_fee(tab) == "At the door: 2h 40m, $130.00 waiting fee"
+}
+
+test "a tap in the second 1 AM is started five minutes sooner" {
+  set_time_limit(120s)
+  tab = open_at(est(1, 40))
+  var truck = acme_from(midnight)
+  truck.stay.tap(:driver, est(1, 30))
+  store_truck(tab, truck)
+  for button in [at_door(9, ".name"), "Give a span"] { tab.click(button) }
+  tab.type("From", "2027-11-07T01:25")
+  tab.click("Save")
+  expect faces(tab, 9)[2] == "0:15:00" and listed(tab)[0].ends_with("Fee $120.00 to $115.00.")
+}
+
+test "a move takes the first 1 AM if the second is still to come, or is no nearer" {
+  set_time_limit(120s)
+  (released, now, typed, shown) = each(
+    (edt(1, 40), edt(1, 45), "01:05", "1h 5m, $35.00"),
+    (edt(1, 40), est(3, 0), "01:10", "1h 10m, $40.00"),
+    (edt(1, 40) + 30, est(3, 0), "01:10", "1h 10m, $40.00"),
+    (edt(1, 40), est(3, 0), "01:09", "2h 9m, $99.00"),
+  )
+  tab = open_at(now)
+  store_truck(tab, acme_from(midnight, release: released))
+  for button in ["Log", css(".row-link")] { tab.click(button) }
+  move_release(tab, typed)
+  expect stay_and_fee(tab) == "At the door: {shown} waiting fee"
+}
+
+test "an appointment that's typed in the second 1 AM may be still to come" {
+  set_time_limit(120s)
+  tab = open_at(est(1, 25))
+  tab.click("Check in")
+  for (field, text) in [
+    ("Carrier", "Acme"),
+    ("Appointment", "2027-11-07T01:45"),
+    ("Free minutes", "30"),
+    ("Then $ an hour", "60"),
+  ] {
+    tab.type(field, text)
+  }
+
+  expect tab.is_visible("20m early. Free time starts at the appointment.")
+  tab.click("Start the clock")
+  tab.close()
+  wait(65m)
+  expect free_time(open_in("America/New_York"), 1) == "$15.00 0:15:00 over"
+}

@@ -1,3 +1,4 @@
+import json
 import test_tabs { BrowserTab, css, open_blank_tab, wait }
 import ./helpers { acme, at_door, faces, free_time, listed, nine_o_clock, store_truck, tap }
 import ./stay { Second, Stay }
@@ -101,4 +102,67 @@ test "an appointment that's typed in the second 1 AM may be still to come" {
   tab.close()
   wait(65m)
   expect free_time(open_in("America/New_York"), 1) == "$15.00 0:15:00 over"
+}
+
+// Their clocks go back by an hour, by half an hour, and across midnight. Offsets are in minutes.
+table Zone  | id: Str               | goes_back_at: Second | summer: Int | winter: Int {
+  new_york  | "America/New_York"    | 1_825_567_200        | -240        | -300
+  lord_howe | "Australia/Lord_Howe" | 1_806_764_400        | 660         | 630
+  santiago  | "America/Santiago"    | 1_806_807_600        | -180        | -240
+}
+
+fn Zone.as_typed(self, at: Second) -> Text {
+  offset = if at < @goes_back_at { @summer } else { @winter }
+  "{Moment.from_seconds(at + offset * 60)}".first_bytes(16)
+}
+
+table Field   | label: Str    | form: Str {
+  arrival     | "Arrival"     | "Move arrival"
+  release     | "Release"     | "Move release"
+  from        | "From"        | "Give a span"
+  until       | "Until"       | "Give a span"
+  appointment | "Appointment" | "Edit"
+}
+
+// A truck whose form fills the field in with `at`.
+fn Field.filled_with(self, at: Second) -> Truck {
+  (before, after) = (at - 2 * 3600, at + 2 * 3600)
+  match self {
+    :arrival | :appointment => acme_from(at, release: after)
+    :release | :until => acme_from(before, release: at)
+    :from => {
+      var truck = acme_from(before)
+      truck.stay.tap(:us, at)
+      truck.stay.release(after)
+      truck
+    }
+  }
+}
+
+fn Field.as_saved(self, tab: BrowserTab) -> Second? {
+  truck = json.decode<Truck>((try tab.stored_file("trucks/acme-9")).text())
+  match (try truck.corrections.last()).change {
+    :arrival(_, became) | :release(_, became) => became
+    :span(_, given) => if self == :from { given.from } else { given.until }
+    :terms(_, became) => became.appointment
+    :put_back(_) => none
+  }
+}
+
+test "in any field, a time that's changed by ten minutes moves by just that, as the clocks go back" {
+  set_time_limit(180s)
+  zone = Zone.all[each(0..Zone.all.size)]
+  tab = open_at(zone.goes_back_at + 5 * 3600, zone: zone.id)
+  store_truck(tab, acme_from(zone.goes_back_at, release: zone.goes_back_at))
+  for button in ["Log", css(".row-link")] { tab.click(button) }
+  for field in Field.all {
+    for (was, meant) in [(-65, -55), (-15, -5), (-5, 5), (0, -10), (10, 0), (15, 25), (65, 55)] {
+      store_truck(tab, field.filled_with(zone.goes_back_at + was * 60))
+      tab.click(field.form)
+      tab.type(field.label, zone.as_typed(zone.goes_back_at + meant * 60))
+      if field is :from | :until { tab.click(css(".sides button", text: "On driver")) }
+      tab.click("Save")
+      expect field.as_saved(tab) == some(zone.goes_back_at + meant * 60)
+    }
+  }
 }

@@ -57,6 +57,7 @@ These must always hold:
 - Moving the arrival or the release outward lengthens the first or last stretch. Moving it inward cuts off whatever falls outside. The form before Save, and then the entry, say "Cut off:" and give each lost stretch or part of one, oldest first, with its times, side and any reason. Moving back doesn't restore them, but a span can. Older entries keep their words.
 - A span of the stay can be given to a side, with one of its reasons or none. Picking a stretch fills in the form. At a door, Until may be "now", and then that side and reason keep the clock. Neighbours that are left with the same side and reason become one line.
 - A time is typed to the minute. One that isn't retyped keeps its seconds. The form shows the whole stay and the fee that would result, or why it would be refused. A refusal gives a stay's times to the second, and so does an entry whose two times are in one minute.
+- When the clocks go back, a typed time can mean two moments. It's taken as the one nearer to the minute that its field was filled in with, and the earlier in a tie. A move or a span takes the earlier if the later is still in the future. An appointment is read in the same way, and may be in the future.
 - A correction is refused if a time is in the future, if the arrival wouldn't be before the release, if a span is empty, runs backward or reaches outside the stay, or if the stay would gain a second that another real truck spent at that door. That's judged at the save, by the records as they are then. So it's also refused if it needs a release that has been taken back, or runs until "now" for a truck that has gone. A sample is in nobody's way, but can't be moved over a real truck's time.
 - A press of a reason covers the whole running tap, even where that's a corrected span. So it relabels a span that's still running, or the tap that Put back set running again, with no entry, since no side, tally or fee changes.
 - Put back is a correction too, listed as in "Release at 11:00 AM taken back."
@@ -167,6 +168,7 @@ These say what a press may ask to have saved. That the save then does what was a
 - Redo is offered for ten seconds, brings the press back, and is refused if the stay has changed since.
 - Redo is refused after a move, a span or Put back.
 - What an entry for a move or a span says was changed, and that a save which changes nothing isn't listed. Neighbours that are alike become one line. correcting.tests plays these against a model that writes down each second.
+- Which moment a typed time means, in every field, as the clocks go back in three zones.
 - The correction forms: what they fill in, the seconds that they keep, the figures that they show beforehand, and that a refusal keeps the entries.
 - Trucks and entries that earlier versions saved open unchanged.
 - Clear samples removes all the samples.
@@ -195,7 +197,9 @@ These say what a press may ask to have saved. That the save then does what was a
 
 ## Limits
 
-- The page trusts the phone's clock. If that's set back, a stay waits at its last tap, or at a release that was taken back, until the clock catches up, and a release meanwhile loses up to the whole of the running tap. Undoing that tap, or a reason that started a new line, lets the stay fall back toward the clock's time. When daylight saving ends, the lengths are right, but 1:10 AM can follow 1:50 AM with no zone named.
+- The page trusts the phone's clock. If that's set back, a stay waits at its last tap, or at a release that was taken back, until the clock catches up, and a release meanwhile loses up to the whole of the running tap. Undoing that tap, or a reason that started a new line, lets the stay fall back toward the clock's time.
+- When daylight saving ends, the lengths are right, but 1:10 AM can follow 1:50 AM with no zone named.
+- A time that's typed in that repeated hour isn't always the one that was meant, since there's no way to ask for the farther of its two moments. With the first 1:40 AM in the field, 1:05 means the second 1:05 once that has passed, and 1:35 always means the first. So check the stay, fee or lateness that the form shows. A move or an Edit can reach the other in steps of under half an hour, and each is listed. For a span, pick a stretch that's near the time first.
 - One person uses one window at a time. If two windows save within about 10 ms, the later change to a truck wins, which can lose a correction together with its entry, and two trucks can share a door. The same goes for a window that falls asleep in the instant between checking a late save and writing it.
 - One window can't see another's unsaved trucks. So a late check-in, Edit or Put back can leave two trucks at one door, and so can dropping the release that made room for one.
 - A truck that's checked in while the one at its door can't be read shares that door. Nor can a move be refused for a truck that can't be read.
@@ -210,7 +214,7 @@ These say what a press may ask to have saved. That the save then does what was a
 | The rules, with no vars or views | sides, stay, tally, free_time, timeline, truck, corrections, correcting, late_moves, shift |
 | For proofs alone | meaning, promises, once_released |
 | The state | dock, saved_trucks, clock, samples |
-| The wording | words, report, spreadsheet |
+| The wording | typed_time, words, report, spreadsheet |
 | The views | app, scoreboard, doors, strip, sheets, slip, truck_form, correction_form, shift_review, logbook, sample_mark, warnings |
 
 test/device_faults.py opens the built site in Chromium, to refuse its reads and put it to sleep, which a page test can't do. test/sleeping_window.py freezes one window while another is used. `stet test --scripts` runs them, and they need Python 3.

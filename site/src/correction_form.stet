@@ -8,6 +8,7 @@ import ./sides { Reason, Side }
 import ./stay { Second, Span, Stay }
 import ./timeline { Stretch }
 import ./truck { Truck }
+import ./typed_time
 import ./words
 
 // A field has no seconds, so the time that it was filled in with stands until it's retyped.
@@ -17,11 +18,11 @@ fn TimeEntry.new(at: Second) -> TimeEntry {
   TimeEntry { filled: at, minute: Moment.from_seconds(at).round_down(1m) }
 }
 
-fn TimeEntry.typed_or(self, standing: Second) -> Second? {
-  if @is_retyped { (try @minute).seconds() } else { standing }
+fn TimeEntry.typed_or(self, standing: Second, now: Second) -> Second? {
+  if @is_retyped { typed_time.meant(try @minute, @filled, latest: now) } else { standing }
 }
 
-fn TimeEntry.second(self) -> Second? { @typed_or(@filled) }
+fn TimeEntry.second(self, now: Second) -> Second? { @typed_or(@filled, now) }
 
 view TimeField(label: Str, edit time: TimeEntry, is_disabled: Bool = false) {
   <label>
@@ -40,7 +41,7 @@ view TimeField(label: Str, edit time: TimeEntry, is_disabled: Bool = false) {
 pub view MoveArrival(truck: Truck, on.done) {
   var time = TimeEntry(truck.stay.arrival())
 
-  live request = @time.typed_or(truck.stay.arrival()).map(to => Request.arrival(to))
+  live request = @time.typed_or(truck.stay.arrival(), clock.now).map(to => Request.arrival(to))
 
   <Form truck={truck} request={@request} on.save={if save(truck, @request, value) { on.done() }}>
     <TimeField label="Arrival" time={edit @time}/>
@@ -50,7 +51,7 @@ pub view MoveArrival(truck: Truck, on.done) {
 pub view MoveRelease(truck: Truck, on.done) {
   var time = TimeEntry(truck.stay.end(clock.now))
 
-  live request = @time.typed_or(truck.stay.end(clock.now)).map(to => Request.release(to))
+  live request = @time.typed_or(truck.stay.end(clock.now), clock.now).map(to => Request.release(to))
 
   <Form truck={truck} request={@request} on.save={if save(truck, @request, value) { on.done() }}>
     <TimeField label="Release" time={edit @time}/>
@@ -75,9 +76,9 @@ fn SpanEntry.new(stay: Stay, stretch: Stretch) -> SpanEntry {
   }
 }
 
-fn SpanEntry.request(self) -> Request? {
-  until: Second? = if @is_until_now { none } else { try @until.second() }
-  :span(Span { from: try @from.second(), until, side: @side, reason: @reason })
+fn SpanEntry.request(self, now: Second) -> Request? {
+  until: Second? = if @is_until_now { none } else { try @until.second(now) }
+  :span(Span { from: try @from.second(now), until, side: @side, reason: @reason })
 }
 
 // A reason belongs to one side, so it can't follow the span to another.
@@ -98,8 +99,8 @@ pub view GiveSpan(truck: Truck, on.done) {
 
   <Form
     truck={truck}
-    request={@span.request()}
-    on.save={if save(truck, @span.request(), value) { on.done() }}
+    request={@span.request(clock.now)}
+    on.save={if save(truck, @span.request(clock.now), value) { on.done() }}
   >
     <Stretches
       stay={truck.stay}
@@ -162,7 +163,13 @@ fn save(truck: Truck, request: Request?, note: Str) -> Bool {
 view Form(truck: Truck, request: Request?, on.save: Text, children: view()) {
   var note = ""
 
-  <form autocomplete="off" on.submit={on.save(@note)}>
+  // What a typed time means can depend on the clock, and the phone may have slept.
+  fn submit() {
+    _ = clock.read()
+    on.save(@note)
+  }
+
+  <form autocomplete="off" on.submit={submit()}>
     <p class="hint">
       if truck.is_sample { <SampleMark/> " " }
       "{truck.carrier}, door {truck.door}"

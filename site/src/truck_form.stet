@@ -6,6 +6,7 @@ import ./free_time { FreeMinutes, HourlyFee, Terms }
 import ./sides { Side }
 import ./stay { Second }
 import ./truck { Details, Door, Truck }
+import ./typed_time
 import ./words
 
 const usual_free_minutes: FreeMinutes = 120
@@ -55,8 +56,8 @@ view Form(saved: read Truck? = none, on.save: Details, children: view()) {
   var door: Door? = saved?.door else truck.first_free_door(dock.at_doors)
   var carrier: Text = saved?.carrier else ""
   var trailer: Text = saved?.trailer else ""
-  var appointment: Moment? =
-    Moment.from_seconds(saved?.terms.appointment else clock.now).round_down(1m)
+  var appointment_shown: Second = saved?.terms.appointment else clock.now
+  var appointment: Moment? = Moment.from_seconds(@appointment_shown).round_down(1m)
   var free_minutes: FreeMinutes? = saved?.terms.free_minutes else usual_free_minutes
   var hourly_fee: HourlyFee? = saved?.terms.hourly_fee else usual_hourly_fee
 
@@ -64,12 +65,13 @@ view Form(saved: read Truck? = none, on.save: Details, children: view()) {
   var door_shown: Door? = saved?.door
   live door_to_save = truck.newest(saved?.door, @door_shown, @door)
   live in_the_way = truck.in_the_way(dock.at_doors, @door_to_save, saved)
+  live due = @appointment.map(typed => typed_time.meant(typed, @appointment_shown))
   live arrival = saved?.stay.arrival() else clock.now
 
   fn details() -> Details? {
     if @carrier.is_blank() or @in_the_way is not none { return none }
     terms = Terms {
-      appointment: (try @appointment).seconds(),
+      appointment: try @due,
       free_minutes: try @free_minutes,
       hourly_fee: try @hourly_fee,
     }
@@ -97,7 +99,7 @@ view Form(saved: read Truck? = none, on.save: Details, children: view()) {
     }
     <div>
       <label>"Appointment" <input type="datetime-local" required value={edit @appointment}/></label>
-      if @appointment is some(due) { <p class="hint">{punctuality(@arrival, due.seconds())}</p> }
+      if @due is some(due) { <p class="hint">{punctuality(@arrival, due)}</p> }
     </div>
     <div class="pair">
       <label>"Free minutes" <input inputmode="numeric" required value={edit @free_minutes}/></label>

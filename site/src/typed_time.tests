@@ -1,7 +1,7 @@
 import json
 import test_tabs { BrowserTab, css, open_blank_tab, wait }
 import ./helpers { acme, at_door, faces, free_time, listed, nine_o_clock, store_truck, tap }
-import ./stay { Second, Stay }
+import ./stay { Stay }
 import ./truck { Truck }
 
 with test_tabs
@@ -129,8 +129,8 @@ fn Field.filled_with(self, at: Second) -> Truck {
   (before, after) = (at - 2 * 3600, at + 2 * 3600)
   match self {
     :arrival | :appointment => acme_from(at, release: after)
-    :release | :until => acme_from(before, release: at)
-    :from => {
+    :release => acme_from(before, release: at)
+    :from | :until => {
       var truck = acme_from(before)
       truck.stay.tap(:us, at)
       truck.stay.release(after)
@@ -159,10 +159,35 @@ test "in any field, a time that's changed by ten minutes moves by just that, as 
     for (was, meant) in [(-65, -55), (-15, -5), (-5, 5), (0, -10), (10, 0), (15, 25), (65, 55)] {
       store_truck(tab, field.filled_with(zone.goes_back_at + was * 60))
       tab.click(field.form)
+      if field == :until { tab.click(css(".stretches button:nth-of-type(1)")) }
       tab.type(field.label, zone.as_typed(zone.goes_back_at + meant * 60))
       if field is :from | :until { tab.click(css(".sides button", text: "On driver")) }
       tab.click("Save")
       expect field.as_saved(tab) == some(zone.goes_back_at + meant * 60)
     }
   }
+}
+
+test "an Edit of something else leaves an appointment in the second 1 AM where it is" {
+  set_time_limit(120s)
+  tab = open_at(est(3, 0))
+  store_truck(tab, acme_from(est(1, 45)))
+  helpers.correct(tab, 9, "Trailer or load", "A-1")
+  expect free_time(tab, 9) == "$45.00 0:45:00 over"
+}
+
+test "a time that the clocks skip, or that they show just once that day, has one meaning" {
+  set_time_limit(120s)
+  (now, typed, stay) = each(
+    (1_805_007_600 + 2 * 3600, "2027-03-14T02:30", "1:30:00"),
+    (1_805_007_600 + 2 * 3600, "2027-03-14T01:30", "2:30:00"),
+    (est(4, 0), "2027-11-07T00:59", "4:01:00"),
+    (est(4, 0), "2027-11-07T02:00", "2:00:00"),
+  )
+  tab = open_at(now)
+  store_truck(tab, acme_from(now))
+  for button in [at_door(9, ".name"), "Move arrival"] { tab.click(button) }
+  tab.type("Arrival", typed)
+  tab.click("Save")
+  expect faces(tab, 9)[0] == stay
 }

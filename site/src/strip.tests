@@ -1,6 +1,7 @@
-import test_tabs { css, open_tab, wait }
+import test_tabs { BrowserTab, css, open_tab, wait }
 import ./helpers {
-  acme_at, at_door, correct, faces, free_time, lit_reason, score, store_truck, tap, tap_reason,
+  acme_at, at_door, correct, faces, free_time, lit_reason, open_with_acme_and_bolt, reopen_after,
+  score, store_truck, tap, tap_reason, toasts,
 }
 
 with test_tabs
@@ -236,4 +237,41 @@ test "a truck that was saved with no replaced reasons opens, and its old taps ar
   tab.click("Undo at door 9")
   expect lit_reason(tab, 9) == "Loading" and faces(tab, 9) == ["0:30:00", "0:00:00", "0:00:00"]
   expect tab.is_disabled("Undo at door 9")
+}
+
+// It's 10:20:01, and a second ago Undo took 1h 10m from Acme's driver.
+fn open_with_a_mistaken_undo() -> BrowserTab {
+  first = reopen_after(open_with_acme_and_bolt(), 10m)
+  tap(first, 9, :driver)
+  tap(first, 3, :us)
+  tab = reopen_after(first, 70m)
+  tab.click("Undo at door 9")
+  wait(1s)
+  tab
+}
+
+test "releasing another truck leaves a door's Redo on offer" {
+  set_time_limit(120s)
+  tab = open_with_a_mistaken_undo()
+  for button in ["Release door 3", "Close"] { tab.click(button) }
+  wait(7s)
+  tab.click("Redo")
+  expect faces(tab, 9) == ["0:10:00", "0:00:00", "1:10:08"]
+  expect free_time(tab, 9) == "0:20:00 free, paused"
+}
+
+test "two doors offer Redo at once, and each brings back its own tap, in either order" {
+  set_time_limit(120s)
+  tab = open_with_a_mistaken_undo()
+  tab.click("Undo at door 3")
+  wait(7s)
+  expect toasts(tab)
+    == ["Door 9: 1h 10m back to “Working” Redo", "Door 3: 1h 10m 1s back to “Working” Redo"]
+  position = each(1, 2)
+  tab.click(css(".toast:nth-of-type({position}) button", text: "Redo"))
+  expect (faces(tab, 9)[2] == "1:10:08") == (position == 1)
+  expect (faces(tab, 3)[1] == "1:10:08") == (position == 2)
+  tab.click("Redo")
+  expect faces(tab, 9) == ["0:10:00", "0:00:00", "1:10:08"]
+  expect faces(tab, 3) == ["0:10:00", "1:10:08", "0:00:00"]
 }

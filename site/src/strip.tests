@@ -1,3 +1,4 @@
+import random
 import test_tabs { BrowserTab, css, open_tab, wait }
 import ./helpers {
   acme_at, at_door, correct, faces, free_time, lit_reason, open_with_acme_and_bolt, reopen_after,
@@ -274,4 +275,45 @@ test "two doors offer Redo at once, and each brings back its own tap, in either 
   tab.click("Redo")
   expect faces(tab, 9) == ["0:10:00", "0:00:00", "1:10:08"]
   expect faces(tab, 3) == ["0:10:00", "1:10:08", "0:00:00"]
+}
+
+// Five doors are more than the three ordinary notices that can show at once.
+test "whatever is pressed, just the doors with an Undo in the last ten seconds offer Redo" {
+  set_time_limit(120s)
+  doors = [1, 2, 3, 4, 5]
+  tab = open_tab("/")
+  tab.click("Clear samples")
+  for door in doors { store_truck(tab, acme_at(door)) }
+
+  // Presses are three seconds apart, so an offer outlasts the next three rounds.
+  var rng = random.new(each(1, 2, 3)), rounds_left = Map<Int, Int>()
+  for _ in 0..15 {
+    for _ in 0..4 {
+      door = doors[rng.below(doors.size)]
+      match rng.below(7) {
+        0..=2 => {
+          for side in [Side.us, :driver] { tap(tab, door, side) }
+          tab.click("Undo at door {door}")
+          rounds_left[door] = 4
+        }
+        3 => {
+          for button in ["Release door {door}", "Put back at door {door}"] { tab.click(button) }
+          rounds_left[door] = 0
+        }
+        4 => for button in [at_door(door, ".name"), "Copy", "Close"] { tab.click(button) }
+        5 => correct(tab, door, "Trailer or load", "A-{rng.below(9)}")
+        else => {
+          for button in [at_door(door, ".name"), "Delete", "Delete it"] { tab.click(button) }
+          store_truck(tab, acme_at(door))
+        }
+      }
+
+      offers = toasts(tab).filter(it => it.ends_with("Redo")).map(it => copy it.first_bytes(6))
+      expect offers.sorted()
+        == doors.filter(it => (rounds_left.get(it) else 0) > 0).map(it => "Door {it}")
+    }
+
+    wait(3s)
+    for _, edit left in rounds_left { left -= 1 }
+  }
 }

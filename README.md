@@ -15,9 +15,11 @@ The first visit has sample trucks to play with. Each is marked "Sample" on its s
 
 1. **Check in** a truck as it backs up, with its appointment, its free time and its hourly fee. Picking a carrier from the suggestions brings back its last terms.
 2. Tap **Working**, **On us** or **On driver** to give that side the passing time. A second tap, on the row below, adds a reason. The strip shows the free time left, and then the fee.
-3. **Undo** takes back that door's last press of a side or a reason, and offers **Redo** for ten seconds.
+3. **Undo** takes back that door's last press of a side or a reason, and offers **Redo** for ten seconds. Another Undo at that door replaces the offer, and releasing that truck ends it. Several doors may offer it at once.
 4. **Release** stops the clock, and shows a timeline for the driver with the sum that leads to the fee. Tap a carrier's name to see it sooner, to copy it, or to edit or delete the truck.
 5. On a timeline, **Move arrival**, **Move release** and **Give a span** correct a late tap. Each correction is listed below the sum.
+
+This must always hold: a press at one door never takes away another door's Redo.
 
 **Shift** splits the score by reason, and starts a new shift. **Log** finds any released truck's timeline, and downloads the real ones as CSV.
 
@@ -165,7 +167,7 @@ These say what a press may ask to have saved. That the save then does what was a
 - A move that's saved late takes no second of another real truck's.
 - Notices keep clear of the bottom bar, on two sizes of phone and a desktop.
 - The usual terms, and the terms that a carrier's suggestion brings back.
-- Redo is offered for ten seconds, brings the press back, and is refused if the stay has changed since.
+- Each door's Redo is offered for ten seconds, whatever is pressed at another. It brings the press back, and is refused if the stay has changed since.
 - Redo is refused after a move, a span or Put back.
 - What an entry for a move or a span says was changed, and that a save which changes nothing isn't listed. Neighbours that are alike become one line. correcting.tests plays these against a model that writes down each second.
 - Which moment a typed time means, in every field, as the clocks go back in three zones.

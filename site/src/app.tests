@@ -149,6 +149,18 @@ test "no notice covers the bottom bar, its warnings or another notice, or moves 
   expect tab.bounding_boxes(css(".strip")) == strips
 }
 
+test "every door's Redo is on the screen at once, clear of the bottom bar and of the others" {
+  set_time_limit(120s)
+  tab = open_tab("/")
+  (width, height) = each((390, 844), (320, 568), (1280, 800))
+  tab.resize(width, height)
+
+  // The notices come to cover the strips, so these are pressed from the keyboard.
+  for door in [1, 2, 4, 7] { tab.press_in("Undo at door {door}", "enter") }
+  wait(1s)
+  expect_clear_of_the_bar(tab, 4)
+}
+
 test "at the end of the page, a notice is clear of both the last strip and the bar" {
   tab = open_tab("/")
   tab.resize(320, 568)

@@ -13,9 +13,9 @@ import ./words
 
 const warning_seconds = 15 * 60
 
-// One undo too many would lose a real press for good, so the latest can be redone.
+// One undo too many would lose a real press for good, so each door's latest can be redone.
 action undo(id: Text) {
-  restart if running
+  restart if running for id
 
   before = dock.undo(id) else return
   if not await toasts.show_with_button(undo_notice(before), "Redo") { return }
@@ -39,7 +39,7 @@ fn undo_notice(before: Truck) -> Text {
 }
 
 fn release(id: Str) {
-  undo.stop()
+  undo.stop_for(id)
   dock.release(id)
   sheets.open(:timeline(id))
 }

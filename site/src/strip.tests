@@ -267,14 +267,26 @@ test "two doors offer Redo at once, and each brings back its own tap, in either 
   tab.click("Undo at door 3")
   wait(7s)
   expect toasts(tab)
-    == ["Door 9: 1h 10m back to “Working” Redo", "Door 3: 1h 10m 1s back to “Working” Redo"]
+    == ["Door 3: 1h 10m 1s back to “Working” Redo", "Door 9: 1h 10m back to “Working” Redo"]
   position = each(1, 2)
   tab.click(css(".toast:nth-of-type({position}) button", text: "Redo"))
-  expect (faces(tab, 9)[2] == "1:10:08") == (position == 1)
-  expect (faces(tab, 3)[1] == "1:10:08") == (position == 2)
+  expect (faces(tab, 3)[1] == "1:10:08") == (position == 1)
+  expect (faces(tab, 9)[2] == "1:10:08") == (position == 2)
   tab.click("Redo")
   expect faces(tab, 9) == ["0:10:00", "0:00:00", "1:10:08"]
   expect faces(tab, 3) == ["0:10:00", "1:10:08", "0:00:00"]
+}
+
+test "each door's Redo goes after its own ten seconds" {
+  set_time_limit(120s)
+  tab = open_with_a_mistaken_undo()
+  tab.click("Undo at door 3")
+  wait(8500ms)
+  expect toasts(tab).size == 2
+  wait(1s)
+  expect toasts(tab) == ["Door 3: 1h 10m 1s back to “Working” Redo"]
+  wait(1s)
+  expect toasts(tab).is_empty()
 }
 
 // Five doors are more than the three ordinary notices that can show at once.
@@ -308,7 +320,7 @@ test "whatever is pressed, just the doors with an Undo in the last ten seconds o
         }
       }
 
-      offers = toasts(tab).filter(it => it.ends_with("Redo")).map(it => copy it.first_bytes(6))
+      offers = toasts(tab).filter(it => it.contains("Redo")).map(it => copy it.first_bytes(6))
       expect offers.sorted()
         == doors.filter(it => (rounds_left.get(it) else 0) > 0).map(it => "Door {it}")
     }

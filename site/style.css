@@ -34,8 +34,8 @@ button { touch-action: manipulation; -webkit-tap-highlight-color: transparent }
 :root:has(:modal) { overflow: hidden }
 
 /* Toasts sit above the bottom bar, however tall its warnings make it. A browser that can't follow
-   the bar leaves room for its tallest. */
-.toasts { --toasts-inset: auto 1rem 11rem auto }
+   the bar leaves room for its tallest. If there are too many to fit, they scroll. */
+.toasts { --toasts-inset: auto 1rem 11rem auto; max-height: calc(100dvh - 12rem); overflow-y: auto }
 
 @supports (position-anchor: --bottom-bar) {
   .toasts { position-anchor: --bottom-bar; --toasts-inset: auto 1rem calc(anchor(top) + 8px) auto }

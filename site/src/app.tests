@@ -1,5 +1,5 @@
 import test_tabs { BrowserTab, css, open_tab, wait }
-import ./helpers { at_door, faces, tap }
+import ./helpers { acme_at, at_door, faces, nine_o_clock, store_truck, tap }
 
 with test_tabs
 
@@ -159,6 +159,27 @@ test "every door's Redo is on the screen at once, clear of the bottom bar and of
   for door in [1, 2, 4, 7] { tab.press_in("Undo at door {door}", "enter") }
   wait(1s)
   expect_clear_of_the_bar(tab, 4)
+}
+
+test "more notices than fit on a small phone scroll, and still keep clear of the bottom bar" {
+  set_time_limit(120s)
+  tab = open_tab("/")
+  tab.resize(320, 568)
+  tab.click("Clear samples")
+  for door in 1..=9 {
+    var truck = acme_at(door)
+    truck.stay.tap(:us, nine_o_clock)
+    store_truck(tab, truck)
+  }
+
+  for door in 1..=9 { tab.press_in("Undo at door {door}", "enter") }
+  wait(1s)
+  (notices, bar) = (tab.bounding_box(css(".toasts")), tab.bounding_box(css(".page > footer")))
+  expect 0.0 <= notices.y and notices.y + notices.height <= bar.y
+  tab.click("Shift")
+  tab.scroll_by(css(".toast", showing: "Door 9"), 0.0, 500.0)
+  oldest = tab.bounding_box(css(".toast", showing: "Door 1"))
+  expect tab.is_visible("This shift") and oldest.y + oldest.height <= bar.y
 }
 
 test "at the end of the page, a notice is clear of both the last strip and the bar" {

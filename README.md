@@ -203,6 +203,7 @@ These say what a press may ask to have saved. That the save then does what was a
 - When daylight saving ends, the lengths are right, but 1:10 AM can follow 1:50 AM with no zone named.
 - A time that's typed in that repeated hour isn't always the one that was meant, since there's no way to ask for the farther of its two moments. With the first 1:40 AM in the field, 1:05 means the second 1:05 once that has passed, and 1:35 always means the first. So check the stay, fee or lateness that the form shows. A move or an Edit can reach the other in steps of under half an hour, and each is listed. For a span, pick a stretch that's near the time first.
 - One person uses one window at a time. If two windows save within about 10 ms, the later change to a truck wins, which can lose a correction together with its entry, and two trucks can share a door. The same goes for a window that falls asleep in the instant between checking a late save and writing it.
+- Judging an unsaved move again means listing the whole log. With 15,000 trucks, that holds up a late save by about ten seconds on a desktop.
 - One window can't see another's unsaved trucks. So a late check-in, Edit or Put back can leave two trucks at one door, and so can dropping the release that made room for one.
 - A truck that's checked in while the one at its door can't be read shares that door. Nor can a move be refused for a truck that can't be read.
 - A Put back from before those were listed has no entry, and doesn't stop Undo.

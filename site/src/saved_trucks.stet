@@ -7,7 +7,7 @@ import widgets/toasts
 import ./correcting { Request }
 import ./late_moves
 import ./stay { Second, Stay }
-import ./truck { Details, Truck }
+import ./truck { Details, Door, Truck }
 
 const folder = "trucks"
 
@@ -95,13 +95,13 @@ task keep_trying {
 
   loop {
     await sleep(5s)
-    if not save_again.running { save_again() }
+    save_again()
   }
 }
 
 // If it can't tell what's on disk, it saves nothing.
 action save_again() {
-  restart if running
+  skip if running
 
   // A slow answer may be from before the phone slept.
   began = Clock.now()
@@ -128,21 +128,14 @@ action save_again() {
   @held.clear()
 }
 
-// The records won't do, since a window that has slept may not have heard of a save yet. The other
-// trucks are only read if there's a move to judge against them.
+// The records won't do, since a window that has slept may not have heard of a save yet.
 fn read_disk() -> Map<Text, Truck?>? {
-  has_unsaved_move = @own_versions.any(
-    (id, own) => find(id) is some(truck) and not late_moves.gains(truck, own[0]).is_empty()
-  )
+  var found = Map.of(try await read_neighbours(), truck => (truck.id, some(truck)))
 
-  var found = Map<Text, Truck?>()
-  if has_unsaved_move {
-    for (_, file) in try await Storage.files("{folder}/") {
-      if await read_truck(file) is some(truck) { found[truck.id] = truck }
-    }
-  }
-
-  for id in @own_versions.keys() {
+  // More may be changed while these are read.
+  var read_ids = Set<Text>()
+  while @own_versions.keys().first_where(it => not read_ids.has(it)) is some(id) {
+    read_ids.add(id)
     found[id] = match await Storage.get_file("{folder}/{id}") {
       :found(file) => some(try await read_truck(file))
       :missing => none
@@ -151,6 +144,22 @@ fn read_disk() -> Map<Text, Truck?>? {
   }
 
   found
+}
+
+// The trucks that an unsaved move has to be judged against. A long log is slow to read, so this
+// leaves out those that are known to be at other doors.
+fn read_neighbours() -> List<Truck>? {
+  var doors = Set<Door>()
+  for id, own in @own_versions {
+    if find(id) is some(truck) and not late_moves.gains(truck, own[0]).is_empty() {
+      doors.add(truck.door)
+    }
+  }
+
+  if doors.is_empty() { return [] }
+  elsewhere = Set.of(all().filter(it => not doors.has(it.door)).map(it => "{folder}/{it.id}"))
+  files = (try await Storage.files("{folder}/")).filter(((key, _)) => not elsewhere.has(key))
+  (await all_of(files, ((_, file)) => await read_truck(file))).filter_map(it => it)
 }
 
 fn read_truck(file: File) -> Truck? { json.try_decode<Truck>(try await Files.read_text(file)) }

@@ -26,11 +26,7 @@ fn after(stay: Stay, presses: [(Press, Second)]) -> Stay {
   claim keeps_sealed_seconds(stay, result)
 
   var latest = copy stay
-  for (press, now) in presses {
-    invariant keeps_sealed_seconds(stay, latest)
-
-    latest = pressed(latest, press, now)
-  }
+  for (press, now) in presses { latest = pressed(latest, press, now) }
 
   latest
 }

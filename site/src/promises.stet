@@ -60,9 +60,11 @@ pub proof fn no_other_totals_that_add_up_are_closer(exact: Tally, other: Tally) 
 
   // Each of the other totals is the same as ours, or at least a minute from it.
   prove other.working == shown.working or (other.working - shown.working).abs() >= 60
+
+  // The prover can do without one of these, but the argument needs all three.
   prove other.us == shown.us or (other.us - shown.us).abs() >= 60
 
-  // The prover can do without the third, but the argument needs all three.
+  // The same goes for the driver's.
   prove other.driver == shown.driver or (other.driver - shown.driver).abs() >= 60
 }
 

@@ -163,7 +163,7 @@ These say what a press may ask to have saved. That the save then does what was a
 - Samples are marked, and real trucks aren't.
 - A search for a day finds no other day's trucks, unless their carrier or trailer has what was typed.
 - The warnings about reading and saving, saving again, and asking the browser to keep the log.
-- A late save leaves another window's work alone, and names the truck whose changes it drops. saved_trucks.tests tries each kind of failed write against each kind of later one.
+- A late save leaves another window's work alone, and names the truck whose changes it drops. saved_trucks.tests tries failed taps, Undos, releases, Edits, deletions and new shifts against later ones of each kind.
 - A move that's saved late takes no second of another real truck's.
 - Notices keep clear of the bottom bar, on two sizes of phone and a desktop.
 - The usual terms, and the terms that a carrier's suggestion brings back.

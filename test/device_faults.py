@@ -69,6 +69,17 @@ class DeviceFaults(unittest.TestCase):
         tab.wait_for_text("Released")
         self.assertIn("10:00 AM Release moved from 9:00 AM to 9:30 AM.", tab.text())
 
+    def test_a_time_in_the_repeated_hour_is_read_by_the_new_time(self):
+        tab = Tab(Browser(self))
+        tab.call("Emulation.setTimezoneOverride", timezoneId="America/New_York")
+        tab.visit(f"{HOLD_CLOCK}; phoneTime = Date.parse('2027-11-07T01:40-04:00')")
+        for button in ["Release door 2", "Move release"]:
+            tab.click(button)
+        tab.type("Release", "2027-11-07T01:05")
+        tab.wait_for_text("Cut off: 1:05 AM")
+        tab.click("Save", just_after=AN_HOUR_ASLEEP)
+        tab.wait_for_text("At the door: 1h 49m")
+
     def test_the_browser_is_asked_not_to_evict_a_real_truck(self):
         tab = Tab(Browser(self))
         tab.visit(NOTE_ASKING)

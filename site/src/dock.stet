@@ -197,6 +197,7 @@ pub fn put_back(id: Str) -> Bool {
     }
   }
 
+  claim before saved_trucks.put_back(changed, _) { changed == id }
   claim never uses Storage.set_file except [saved_trucks.put_back]
 
   gone = find(id) else return false

@@ -149,7 +149,7 @@ fn Field.as_saved(self, tab: BrowserTab) -> Second? {
   }
 }
 
-test "in any field, a time that's changed by ten minutes moves by just that, as the clocks go back" {
+test "as the clocks go back, a time that's changed by ten minutes in any field moves by that" {
   set_time_limit(180s)
   zone = Zone.all[each(0..Zone.all.size)]
   tab = open_at(zone.goes_back_at + 5 * 3600, zone: zone.id)

@@ -206,6 +206,7 @@ These say what a press may ask to have saved. That the save then does what was a
 - Judging an unsaved move again means listing the whole log. With 15,000 trucks, that holds up a late save by about ten seconds on a desktop.
 - One window can't see another's unsaved trucks. So a late check-in, Edit or Put back can leave two trucks at one door, and so can dropping the release that made room for one.
 - A truck that's checked in while the one at its door can't be read shares that door. Nor can a move be refused for a truck that can't be read.
+- Another door's Redo can cover the top of a timeline for up to ten seconds.
 - A Put back from before those were listed has no entry, and doesn't stop Undo.
 - An older version of this page can't read a truck that's been put back, and may drop a truck's entries, or what they say was cut off, if it saves that truck. So don't roll back, and reload any window that's still open from before.
 - A record that's been altered by hand to a date over 18,000 years away isn't refused, and breaks the log or its download. The page can't write such a date.

@@ -523,3 +523,33 @@ test "what's cut off has its seconds and its date as a span's entry would, in th
   tab.click("Save")
   expect listed(tab)[0].contains(" {lost}. ")
 }
+
+test "an open form follows another tab's move of the release, and saves nothing by itself" {
+  set_time_limit(120s)
+  tab = reopen_after(open_with_acme(), 1h)
+  for button in ["Release door 9", "Move release"] { tab.click(button) }
+  other = open_tab("/")
+  open_from_log(other)
+  move_release(other, "09:45")
+  expect tab.texts(css(".outcome div")) == ["Whole stay 45m", "Fee $15.00"]
+  expect cut_off_shown(tab).is_empty()
+  tab.click("Save")
+  expect tab.texts(css(".lines li")).last() == "9:45 AM Released"
+  expect listed(tab) == [
+    "10:00 AM Release moved from 10:00 AM to 9:45 AM. Cut off: 9:45 AM to 10:00 AM Working. "
+      + "Fee $30.00 to $15.00.",
+  ]
+}
+
+test "a real truck may be moved over a sample's time, but not the other way around" {
+  set_time_limit(120s)
+  tab = open_tab("/")
+  store_truck(tab, Truck { ..helpers.acme(), door: 3 })
+  tab.click(at_door(3, ".name"))
+  move_arrival(tab, "08:00")
+  expect stretches(tab) == ["8:00 AM Working 1h"]
+  for button in ["Close", "Log", css(".row-link", showing: "Redwing")] { tab.click(button) }
+  expect tab.texts(css(".lines li")).last() == "8:19 AM Released"
+  move_release(tab, "08:30")
+  expect refusal_shown(tab) == "Acme was at door 3 from 8:00 AM until now."
+}

@@ -1,5 +1,5 @@
 import test_tabs { css, open_tab, wait }
-import ./helpers { at_door, correct, faces, listed, open_with_acme, tap }
+import ./helpers { at_door, correct, faces, listed, open_with_acme, reopen_after, tap }
 
 with test_tabs
 
@@ -45,6 +45,28 @@ test "an Edit's entry keeps its fees as time passes, and neither stops Undo nor 
   expect listed(tab) == [
     "9:02 AM Terms changed: 30 to 1 free minutes. Fee $0.00 to $1.00.",
     "9:03 AM Terms changed: appointment 9:00 AM to Mar 2, 8:00 AM. Fee $2.00 to $0.00.",
+  ]
+}
+
+test "one Edit of the carrier, the door and all the terms saves each, and is one entry" {
+  set_time_limit(120s)
+  tab = reopen_after(open_with_acme(), 1h)
+  for button in [at_door(9, ".name"), "Edit"] { tab.click(button) }
+  for (field, text) in [
+    ("Carrier", "Acme West"),
+    ("Door", "4"),
+    ("Appointment", "2027-03-01T09:15"),
+    ("Free minutes", "20"),
+    ("Then $ an hour", "90"),
+  ] {
+    tab.type(field, text)
+  }
+
+  tab.click("Save")
+  expect tab.texts(css("dialog :is(h2, .subtitle)")) == ["Acme West", "Door 4 · Mar 1, 2027"]
+  expect listed(tab) == [
+    "10:00 AM Terms changed: appointment 9:00 AM to 9:15 AM, 30 to 20 free minutes, "
+      + "$60.00 to $90.00 an hour. Fee $30.00 to $37.50.",
   ]
 }
 

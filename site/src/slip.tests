@@ -1,7 +1,7 @@
 import test_tabs { BrowserTab, css, open_tab, wait }
 import ./helpers {
   acme_at, at_door, correct, download_rows, faces, listed, nine_o_clock, open_with_acme,
-  reopen_after, score, store_truck, tap,
+  reopen_after, score, store_truck, tap, tap_reason,
 }
 
 with test_tabs
@@ -339,4 +339,47 @@ test "Redo is refused after another tab has released the truck and put it back" 
     expect tab.is_visible("Door 9 has changed since, so that wasn't redone.")
     expect faces(tab, 9)[2] == "0:00:00"
   }
+}
+
+test "a reason after Put back covers the whole running tap, and Undo takes back just the reason" {
+  set_time_limit(120s)
+  first = reopen_after(open_with_acme(), 10m)
+  tap(first, 9, :us)
+  tab = reopen_after(first, 50m)
+  tab.click("Release door 9")
+  wait(5m)
+  tab.click("Put back at door 9")
+  tap_reason(tab, 9, "No crew")
+  tab.click(at_door(9, ".name"))
+  expect tab.texts(css(".stretch"))
+    == ["9:00 AM Working 10m", "9:10 AM Waiting on warehouse No crew 55m"]
+  expect listed(tab) == ["10:05 AM Release at 10:00 AM taken back. Fee $30.00 to $35.00."]
+  for button in ["Close", "Undo at door 9"] { tab.click(button) }
+  expect tab.is_visible("Door 9: back to no reason") and tab.is_disabled("Undo at door 9")
+  expect faces(tab, 9) == ["0:10:00", "0:55:00", "0:00:00"]
+}
+
+test "a truck that's put back twice after midnight has one stretch, and two dated entries" {
+  set_time_limit(120s)
+  first = open_with_acme()
+  var late = Truck { ..helpers.acme(), stay: stay.Stay(:working, nine_o_clock + 14 * 3600) }
+  late.terms.appointment = late.stay.arrival()
+  store_truck(first, late)
+  tab = reopen_after(first, 14h + 55m)
+  for (button, pause) in [
+    ("Release door 9", 10m),
+    ("Put back at door 9", 5m),
+    ("Release door 9", 2m),
+  ] {
+    tab.click(button)
+    wait(pause)
+  }
+
+  for button in ["Put back at door 9", "Release door 9"] { tab.click(button) }
+  expect tab.texts(css(".stretch")) == ["11:00 PM Working 1h 12m"]
+  expect tab.is_visible("$42.00 waiting fee")
+  expect listed(tab) == [
+    "Mar 2, 12:05 AM Release at 11:55 PM taken back. Fee $25.00 to $35.00.",
+    "Mar 2, 12:12 AM Release at Mar 2, 12:10 AM taken back. Fee $40.00 to $42.00.",
+  ]
 }

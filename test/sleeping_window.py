@@ -4,13 +4,9 @@ import time
 import unittest
 
 from chromium import Browser, Tab
-
-# Storage is full for as long as `isFull` is set.
-FILL_STORAGE = """const put = IDBObjectStore.prototype.put
-IDBObjectStore.prototype.put = function (...values) {
-    if (window.isFull) throw new DOMException("There's no room.", "QuotaExceededError")
-    return put.apply(this, values)
-}"""
+from steps import (
+    WARNING, button, check_in, clock_at, open_with_acme, tap, texts, wait_for_the_late_save,
+)
 
 # The page's reading of a file stalls until `goOn()`, as it would if the phone slept just then.
 STALL_READING = """const stalled = new Promise(resolve => window.goOn = resolve)
@@ -24,40 +20,18 @@ for (const name of ["text", "arrayBuffer"]) {
     }
 }"""
 
-WARNING = "aren't saved yet"
-
-
-def clock_at(hour, minute=0):
-    return f"Date.now = () => new Date(2027, 2, 1, {hour}, {minute}).getTime()"
-
-
-def button(door, selector):
-    return f"""document.querySelector("[aria-label='Door {door}'] {selector}")"""
-
-
-def texts(tab, selector):
-    found = tab.run(f'[...document.querySelectorAll("{selector}")].map(it => it.innerText)')
-    return [" ".join(text.split()) for text in found]
-
 
 class SleepingWindow(unittest.TestCase):
     def leave_two_taps_unsaved(self, sleeps_while_reading=False):
         """Returns the sleeping window, and a second that's open at Acme's timeline at 10:05."""
         browser = Browser(self)
-        first = Tab(browser)
-        first.visit(f"{clock_at(9)}; {FILL_STORAGE}")
-        first.click("Clear samples")
-        for carrier, door in [("Acme", "9"), ("Bolt", "3")]:
-            first.click("Check in")
-            for field in [("Carrier", carrier), ("Door", door), ("Free", "30"), ("Then", "60")]:
-                first.type(*field)
-            first.click("Start the clock")
-            first.wait_until(button(door, ".name"))
+        first = open_with_acme(browser)
+        check_in(first, "Bolt", 3)
         first.wait_until_saved()
 
         first.run(f"{clock_at(10)}; window.isFull = true")
-        first.run(f"{button(9, '.face.side-us')}.click()")
-        first.run(f"{button(3, '.face.side-driver')}.click()")
+        tap(first, 9, "us")
+        tap(first, 3, "driver")
         first.wait_for_text(WARNING)
 
         # A window that's frozen with a transaction open would hold up the other's saves.
@@ -80,9 +54,8 @@ class SleepingWindow(unittest.TestCase):
         first.wake()
         first.run("window.goOn?.()")
         if taps_bolt:
-            first.run(f"{button(3, '.face.side-us')}.click()")
-        first.wait_until(f'!document.body.innerText.includes("{WARNING}")')
-        first.wait_until_saved()
+            tap(first, 3, "us")
+        wait_for_the_late_save(first)
 
     def expect_just_bolt_at_a_door(self, tab):
         tab.wait_for_text("2:00:00")

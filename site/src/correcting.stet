@@ -1,4 +1,5 @@
-// The rules for correcting a truck's times and sides: what's refused, and what's listed.
+// The rules for a correction, which is a move of the arrival or the release, or a span that's given
+// to a side: what's refused, and what's listed.
 import ./corrections { Change, Correction }
 import ./stay { Second, Span, Stay }
 import ./tally

@@ -1,5 +1,5 @@
 import test_tabs { css, open_tab, wait }
-import ./helpers { at_door, correct, faces, listed, open_with_acme, reopen_after, tap }
+import ./helpers { at_door, edit_field, faces, listed, open_with_acme, reopen_after, tap }
 
 with test_tabs
 
@@ -33,11 +33,11 @@ test "an Edit's entry keeps its fees as time passes, and neither stops Undo nor 
   tab = open_with_acme()
   tap(tab, 9, :us)
   wait(2m)
-  correct(tab, 9, "Free minutes", "1")
+  edit_field(tab, 9, "Free minutes", "1")
   wait(1m)
   tab.click("Undo at door 9")
   expect faces(tab, 9) == ["0:03:00", "0:00:00", "0:00:00"]
-  correct(tab, 9, "Appointment", "2027-03-02T08:00")
+  edit_field(tab, 9, "Appointment", "2027-03-02T08:00")
   tab.click("Redo")
   expect faces(tab, 9) == ["0:00:00", "0:03:00", "0:00:00"]
   tab.reload()

@@ -80,25 +80,25 @@ pub fn check_in(details: Details, side: Side) {
   saved_trucks.ask_to_keep()
 }
 
-// `shown` is what the form opened with. Another tab may have corrected the truck since.
-pub fn correct(id: Str, shown: Details, typed: Details) {
-  claim before saved_trucks.correct(_, saved, _) {
+// `shown` is what the form opened with. Another tab may have edited the truck since.
+pub fn edit_details(id: Str, shown: Details, typed: Details) {
+  claim before saved_trucks.edit_details(_, saved, _) {
     any find(sought) returned mover { sought == id and was_found_free(saved.door, mover) }
   }
 
-  claim before saved_trucks.correct(changed, saved, _) {
+  claim before saved_trucks.edit_details(changed, saved, _) {
     any find(sought) returned some(latest) {
       sought == id and changed == id and truck.loses_no_edit(saved, shown, typed, latest)
     }
   }
 
-  claim before saved_trucks.correct(_, _, at) { clock.has_just_read(at) }
-  claim find returned none or saved_trucks.correct called
+  claim before saved_trucks.edit_details(_, _, at) { clock.has_just_read(at) }
+  claim find returned none or saved_trucks.edit_details called
 
   latest = find(id) else return
   details = latest.details().with_changes(shown, typed)
   insist_on_free(details.door, latest)
-  saved_trucks.correct(id, details, clock.read())
+  saved_trucks.edit_details(id, details, clock.read())
 }
 
 fn insist_on_free(door: Door, mover: Truck?) {

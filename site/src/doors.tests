@@ -1,5 +1,5 @@
 import test_tabs { css, open_tab }
-import ./helpers { acme_at, correct, score, store_truck }
+import ./helpers { acme_at, edit_field, score, store_truck }
 
 with test_tabs
 
@@ -24,8 +24,8 @@ test "clearing the samples keeps a real truck" {
 test "after an edit, a real truck is still real and a sample is still a sample" {
   tab = open_tab("/")
   store_truck(tab, acme_at(3))
-  correct(tab, 3, "Door", "5")
-  correct(tab, 1, "Door", "6")
+  edit_field(tab, 3, "Door", "5")
+  edit_field(tab, 1, "Door", "6")
   expect tab.texts(css(".door")) == ["2", "4", "5", "6", "7"]
   tab.click("Clear samples")
   tab.reload()

@@ -63,7 +63,8 @@ pub fn store_truck(tab: BrowserTab, truck: Truck) {
   tab.store_file("trucks/{truck.id}", json.encode(truck).bytes)
 }
 
-pub fn correct(tab: BrowserTab, door: Int, field: Str, text: Str) {
+// Makes an Edit of one field, and goes back to the doors.
+pub fn edit_field(tab: BrowserTab, door: Int, field: Str, text: Str) {
   tab.click(at_door(door, ".name"))
   tab.click("Edit")
   tab.type(field, text)

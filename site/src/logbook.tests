@@ -141,7 +141,7 @@ test "each day of a month finds just its own truck, and part of a trailer finds 
   }
 }
 
-test "the log marks just the corrected trucks, and the download lists and counts their entries" {
+test "the log marks just the trucks that have entries, and the download lists and counts those" {
   set_time_limit(120s)
   tab = open_with_real_trucks()
   for button in ["Log", css(".row-link", showing: "NL-3018")] { tab.click(button) }

@@ -1,5 +1,5 @@
-// A driver has seen a released truck's timeline, so only a listed correction may rewrite it. This
-// is for proofs alone.
+// A driver has seen a released truck's timeline, so only a correction may rewrite it. This is for
+// proofs alone.
 import ./correcting { Request, covers, refusal }
 import ./meaning { holder }
 import ./sides { Reason, Side }

@@ -182,8 +182,8 @@ pub proof fn stalling_earns_nothing(stay: Stay, terms: Terms, now: Second, later
   claim fee(stay, terms, later) == fee(stay, terms, now)
 }
 
-fn corrected(take truck: Truck, details: Details, now: Second) -> Truck {
-  truck.correct(details, now)
+fn edited(take truck: Truck, details: Details, now: Second) -> Truck {
+  truck.edit_details(details, now)
   truck
 }
 
@@ -202,14 +202,9 @@ pub proof fn a_check_in_shares_no_door(trucks: [Truck], id: Str, details: Detail
   claim not shares_a_door(Truck(id, details, stay), trucks)
 }
 
-pub proof fn a_correction_shares_no_door(
-  trucks: [Truck],
-  mover: Truck,
-  details: Details,
-  now: Second,
-) {
+pub proof fn an_edit_shares_no_door(trucks: [Truck], mover: Truck, details: Details, now: Second) {
   require in_the_way(trucks, details.door, mover) is none
-  claim not shares_a_door(corrected(mover, details, now), trucks)
+  claim not shares_a_door(edited(mover, details, now), trucks)
 }
 
 pub proof fn putting_back_shares_no_door(trucks: [Truck], gone: Truck, now: Second) {

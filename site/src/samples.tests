@@ -1,6 +1,8 @@
 // The samples are kept out of the real record.
 import test_tabs { BrowserTab, css, open_tab, wait }
-import ./helpers { acme_at, at_door, correct, download_rows, nine_o_clock, score, store_truck, tap }
+import ./helpers {
+  acme_at, at_door, edit_field, download_rows, nine_o_clock, score, store_truck, tap,
+}
 
 with test_tabs
 
@@ -80,7 +82,7 @@ test "beside a real truck, clearing the samples changes nothing in the record" {
     :nothing => {}
     :sample_tapped => tap(tab, 1, :us)
     :sample_edited_and_released => {
-      correct(tab, 2, "Trailer or load", "A")
+      edit_field(tab, 2, "Trailer or load", "A")
       for button in ["Release door 2", "Close"] { tab.click(button) }
     }
     :new_shift => for button in ["Shift", "Start a new shift", "Start it", "Doors"] {

@@ -46,8 +46,8 @@ pub fn find(id: Str) -> Truck? {
 
 pub fn add(truck: Truck) { put(truck.id, truck) }
 
-pub fn correct(id: Str, details: Details, now: Second) {
-  change(id, it => it.correct(details, now))
+pub fn edit_details(id: Str, details: Details, now: Second) {
+  change(id, it => it.edit_details(details, now))
 }
 
 pub fn correct_stay(id: Str, request: Request, note: Str, now: Second) {

@@ -36,7 +36,7 @@ type Change =
   | reason
   | undo
   | release
-  | correction
+  | edit_door
   | delete
   | clear_samples
   | new_shift
@@ -52,7 +52,7 @@ fn make(tab: BrowserTab, change: Change) {
     :reason => tab.click(at_door(2, ".reason", text: "No crew"))
     :undo => tab.click("Undo at door 2")
     :release => for button in ["Release door 2", "Close"] { tab.click(button) }
-    :correction => helpers.correct(tab, 2, "Door", "9")
+    :edit_door => helpers.edit_field(tab, 2, "Door", "9")
     :delete => {
       tab.click(at_door(2, ".name"))
       for button in ["Delete", "Delete it"] { tab.click(button) }
@@ -131,7 +131,7 @@ fn write_in(tab: BrowserTab, write: Write, is_later: Bool) {
     :taps => for side in [Side.driver, :us, :working] { tap(tab, 9, side) }
     :undo => tab.click("Undo at door 9")
     :release => for button in ["Release door 9", "Close"] { tab.click(button) }
-    :rename => helpers.correct(tab, 9, "Trailer or load", if is_later { "B" } else { "A" })
+    :rename => helpers.edit_field(tab, 9, "Trailer or load", if is_later { "B" } else { "A" })
     :delete => for button in [at_door(9, ".name"), "Delete", "Delete it"] { tab.click(button) }
     :new_shift => for button in ["Shift", "Start a new shift", "Start it", "Doors"] {
       tab.click(button)

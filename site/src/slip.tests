@@ -1,6 +1,6 @@
 import test_tabs { BrowserTab, css, open_tab, wait }
 import ./helpers {
-  acme_at, at_door, correct, download_rows, faces, listed, nine_o_clock, open_with_acme,
+  acme_at, at_door, edit_field, download_rows, faces, listed, nine_o_clock, open_with_acme,
   reopen_after, score, store_truck, tap, tap_reason,
 }
 
@@ -165,7 +165,7 @@ test "a truck can't be put back once another has come and gone at its door" {
 
 test "an appointment in another year says which" {
   tab = open_tab("/")
-  correct(tab, 2, "Appointment", "2028-03-01T07:35")
+  edit_field(tab, 2, "Appointment", "2028-03-01T07:35")
   tab.click("Release door 2")
   expect tab.texts(css(".lines li")).last() == "Mar 1, 2028, 7:35 AM Appointment"
 }

@@ -7,7 +7,7 @@ import ./sides { Reason, Side }
 // A second on the wall clock, counted from the start of 1970. The range holds every Moment.
 pub type Second = Int where -(1 << 40) <= it <= 1 << 40
 
-const seconds_to_correct_a_reason = 60
+const seconds_to_replace_a_reason = 60
 
 pub data Tap {
   at: Second,
@@ -18,7 +18,7 @@ pub data Tap {
   // What each press of a reason has replaced, oldest first, for Undo to put back.
   replaced: List<ReplacedReason> = [],
 
-  // A correction was made while this was the last tap, so Undo stops here.
+  // The stay was corrected or put back while this was the last tap, so Undo stops here.
   is_settled: Bool = false,
 }
 
@@ -87,8 +87,8 @@ pub fn Stay.tap(edit self, side: Side, now: Second) {
   if @is_at_door() and @last_tap().side != side { @taps.push(Tap { at: @end(now), side }) }
 }
 
-// Gives the running tap a reason, or takes that reason off if it has it. A different reason is a
-// correction if it comes at once. Later it's a tap of its own, so the time so far keeps the old
+// Gives the running tap a reason, or takes that reason off if it has it. A different reason
+// replaces it if it comes at once. Later it's a tap of its own, so the time so far keeps the old
 // one.
 pub fn Stay.toggle_reason(edit self, reason: Reason, now: Second) {
   spec running = old @last_tap()
@@ -112,7 +112,7 @@ pub fn Stay.toggle_reason(edit self, reason: Reason, now: Second) {
 
   if last.reason == some(reason) {
     @taps[@taps.size - 1].replace_reason(none, now)
-  } else if last.reason is none or now - last.reason_given_at < seconds_to_correct_a_reason {
+  } else if last.reason is none or now - last.reason_given_at < seconds_to_replace_a_reason {
     @taps[@taps.size - 1].replace_reason(reason, now)
   } else {
     @taps.push(Tap {

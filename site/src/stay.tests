@@ -40,7 +40,7 @@ test "a saved stay is refused if it has no arrival or runs backward" {
   expect json.try_decode<Stay>(`{"taps":[]}`) is none
 }
 
-test "a reason can be corrected for a minute, and after that a new one starts from now" {
+test "a reason can be replaced for a minute, and after that a new one starts from now" {
   var stay = Stay(:us, 0)
   stay.toggle_reason(:no_crew, 600)
   stay.toggle_reason(:no_forklift, 659)

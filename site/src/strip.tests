@@ -1,7 +1,7 @@
 import random
 import test_tabs { BrowserTab, css, open_tab, wait }
 import ./helpers {
-  acme_at, at_door, correct, faces, free_time, lit_reason, open_with_acme_and_bolt, reopen_after,
+  acme_at, at_door, edit_field, faces, free_time, lit_reason, open_with_acme_and_bolt, reopen_after,
   score, store_truck, tap, tap_reason, toasts,
 }
 
@@ -133,10 +133,10 @@ test "redo doesn't erase a later tap" {
   expect faces(tab, 2) == ["1:15:00", "0:00:00", "0:09:02"]
 }
 
-test "redo keeps a correction that was made since the undo" {
+test "redo keeps an Edit that was made since the undo" {
   (tab, other) = (open_tab("/"), open_tab("/"))
   tab.click("Undo at door 2")
-  correct(other, 2, "Door", "9")
+  edit_field(other, 2, "Door", "9")
   tab.click("Redo")
   expect tab.texts(css(".door")) == ["1", "4", "7", "9"]
   expect faces(tab, 9) == ["0:49:00", "0:26:00", "0:09:00"]
@@ -313,7 +313,7 @@ test "whatever is pressed, just the doors with an Undo in the last ten seconds o
           rounds_left[door] = 0
         }
         4 => for button in [at_door(door, ".name"), "Copy", "Close"] { tab.click(button) }
-        5 => correct(tab, door, "Trailer or load", "A-{rng.below(9)}")
+        5 => edit_field(tab, door, "Trailer or load", "A-{rng.below(9)}")
         else => {
           for button in [at_door(door, ".name"), "Delete", "Delete it"] { tab.click(button) }
           store_truck(tab, acme_at(door))

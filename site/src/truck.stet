@@ -37,7 +37,7 @@ pub fn Truck.new(id: Str, take details: Details, take stay: Stay) -> Truck {
   Truck { id, door, carrier, trailer, terms, stay }
 }
 
-pub fn Truck.correct(edit self, details: Details, now: Second) {
+pub fn Truck.edit_details(edit self, details: Details, now: Second) {
   claim details_of(self) == details
 
   // No tap is lost, and a real truck never becomes one that Clear samples would delete.

@@ -1,4 +1,4 @@
-// The form that checks a truck in, or corrects the details of one.
+// The form that checks a truck in, or edits the details of one.
 import widgets/combobox
 import ./clock
 import ./dock
@@ -44,7 +44,7 @@ pub view EditDetails(saved: Truck, on.done) {
   <Form
     saved={saved}
     on.save={
-      dock.correct(saved.id, @shown, value)
+      dock.edit_details(saved.id, @shown, value)
       on.done()
     }
   >

@@ -1,5 +1,5 @@
 import test_tabs { css, open_blank_tab, open_tab, wait }
-import ./helpers { acme_at, at_door, correct, faces, free_time, store_truck, tap }
+import ./helpers { acme_at, at_door, edit_field, faces, free_time, store_truck, tap }
 import ./truck { Truck }
 
 with test_tabs
@@ -101,7 +101,7 @@ test "a carrier is still suggested once its truck has gone, and the shift has ch
   expect tab.texts(css("[role=option]")) == ["Redwing Transport 120 min free"]
 }
 
-test "a correction reworks the fee, and keeps a tap that another tab made meanwhile" {
+test "an Edit reworks the fee, and keeps a tap that another tab made meanwhile" {
   (tab, other) = (open_tab("/"), open_tab("/"))
   tab.click(at_door(2, ".name"))
   tab.click("Edit")
@@ -115,7 +115,7 @@ test "a correction reworks the fee, and keeps a tap that another tab made meanwh
   expect faces(other, 9) == ["0:49:00", "0:26:00", "0:09:10"]
 }
 
-test "a truck can be corrected at its own door, and its carrier's latest terms are offered next" {
+test "a truck can be edited at its own door, and its carrier's latest terms are offered next" {
   set_time_limit(120s)
   tab = open_tab("/")
   tab.click(at_door(1, ".name"))
@@ -129,11 +129,11 @@ test "a truck can be corrected at its own door, and its carrier's latest terms a
   expect tab.value("Then $ an hour") == "42.50"
 }
 
-test "correcting one field keeps the others, where they aren't the usual ones" {
+test "editing one field keeps the others, where they aren't the usual ones" {
   tab = open_tab("/")
   store_truck(tab, Truck { ..acme_at(3), trailer: "A-1" })
   wait(3m)
-  correct(tab, 3, "Door", "9")
+  edit_field(tab, 3, "Door", "9")
   expect tab.texts(at_door(9, ".name > *")) == ["Acme", "Due 9:00 AM · A-1"]
   expect free_time(tab, 9) == "$2.00 0:02:00 over"
 }
@@ -152,7 +152,7 @@ test "a truck can't be moved to a door until that's free" {
   expect other.texts(css(".door")) == ["1", "4", "7"]
 }
 
-test "a released truck can be corrected while another has its door" {
+test "a released truck can be edited while another has its door" {
   tab = open_tab("/")
   tab.click("Log")
   tab.click(css(".row-link", showing: "NL-3018"))
@@ -163,11 +163,11 @@ test "a released truck can be corrected while another has its door" {
   expect tab.is_visible("$5.00 waiting fee")
 }
 
-test "a form that was left open doesn't take back another tab's correction" {
+test "a form that was left open doesn't take back another tab's Edit" {
   (tab, other) = (open_tab("/"), open_tab("/"))
   tab.click(at_door(2, ".name"))
   tab.click("Edit")
-  correct(other, 2, "Free minutes", "240")
+  edit_field(other, 2, "Free minutes", "240")
   tab.type("Trailer or load", "KC-209")
   tab.click("Save")
   expect tab.texts(css(".slip p"))
@@ -178,7 +178,7 @@ test "a form that was left open follows its truck to another door" {
   (tab, other) = (open_tab("/"), open_tab("/"))
   tab.click(at_door(2, ".name"))
   tab.click("Edit")
-  correct(other, 2, "Door", "9")
+  edit_field(other, 2, "Door", "9")
   store_truck(tab, acme_at(2))
   tab.type("Trailer or load", "KC-209")
   tab.click("Save")

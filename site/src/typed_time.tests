@@ -172,7 +172,7 @@ test "an Edit of something else leaves an appointment in the second 1 AM where i
   set_time_limit(120s)
   tab = open_at(est(3, 0))
   store_truck(tab, acme_from(est(1, 45)))
-  helpers.correct(tab, 9, "Trailer or load", "A-1")
+  helpers.edit_field(tab, 9, "Trailer or load", "A-1")
   expect free_time(tab, 9) == "$45.00 0:45:00 over"
 }
 

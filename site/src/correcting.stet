@@ -1,6 +1,6 @@
 // The rules for a correction, which is a move of the arrival or the release, or a span that's given
 // to a side: what's refused, and what's listed.
-import ./corrections { Change, Correction }
+import ./corrections { Change, Entry }
 import ./stay { Second, Span, Stay }
 import ./tally
 import ./timeline { Stretch }
@@ -117,7 +117,7 @@ pub fn apply(edit truck: Truck, request: Request, note: Str, now: Second) {
   }
 
   fee_after = truck.fee(now)
-  truck.corrections.push(Correction { made_at: now, change, fee_before, fee_after, note, cut_off })
+  truck.corrections.push(Entry { made_at: now, change, fee_before, fee_after, note, cut_off })
 }
 
 pub fn corrected(take truck: Truck, request: Request, note: Str, now: Second) -> Truck {

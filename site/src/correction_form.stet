@@ -11,20 +11,21 @@ import ./truck { Truck }
 import ./typed_time
 import ./words
 
-// A field has no seconds, so the time that it was filled in with stands until it's retyped.
-data TimeEntry { filled: Second, minute: Moment?, is_retyped: Bool = false }
+// What a time's field holds. It has no seconds, so the time that it was filled in with stands until
+// it's retyped.
+data TimeDraft { filled: Second, minute: Moment?, is_retyped: Bool = false }
 
-fn TimeEntry.new(at: Second) -> TimeEntry {
-  TimeEntry { filled: at, minute: Moment.from_seconds(at).round_down(1m) }
+fn TimeDraft.new(at: Second) -> TimeDraft {
+  TimeDraft { filled: at, minute: Moment.from_seconds(at).round_down(1m) }
 }
 
-fn TimeEntry.typed_or(self, standing: Second, now: Second) -> Second? {
+fn TimeDraft.typed_or(self, standing: Second, now: Second) -> Second? {
   if @is_retyped { typed_time.meant(try @minute, @filled, latest: now) } else { standing }
 }
 
-fn TimeEntry.second(self, now: Second) -> Second? { @typed_or(@filled, now) }
+fn TimeDraft.second(self, now: Second) -> Second? { @typed_or(@filled, now) }
 
-view TimeField(label: Str, edit time: TimeEntry, is_disabled: Bool = false) {
+view TimeField(label: Str, edit time: TimeDraft, is_disabled: Bool = false) {
   <label>
     {label}
     <input
@@ -39,7 +40,7 @@ view TimeField(label: Str, edit time: TimeEntry, is_disabled: Bool = false) {
 
 // If another tab moves the time, it stays there unless a new one is typed here.
 pub view MoveArrival(truck: Truck, on.done) {
-  var time = TimeEntry(truck.stay.arrival())
+  var time = TimeDraft(truck.stay.arrival())
 
   live request = @time.typed_or(truck.stay.arrival(), clock.now).map(to => Request.arrival(to))
 
@@ -49,7 +50,7 @@ pub view MoveArrival(truck: Truck, on.done) {
 }
 
 pub view MoveRelease(truck: Truck, on.done) {
-  var time = TimeEntry(truck.stay.end(clock.now))
+  var time = TimeDraft(truck.stay.end(clock.now))
 
   live request = @time.typed_or(truck.stay.end(clock.now), clock.now).map(to => Request.release(to))
 
@@ -58,31 +59,31 @@ pub view MoveRelease(truck: Truck, on.done) {
   </Form>
 }
 
-data SpanEntry {
-  from: TimeEntry,
-  until: TimeEntry,
+data SpanDraft {
+  from: TimeDraft,
+  until: TimeDraft,
   is_until_now: Bool,
   side: Side,
   reason: Reason?,
 }
 
-fn SpanEntry.new(stay: Stay, stretch: Stretch) -> SpanEntry {
-  SpanEntry {
-    from: TimeEntry(stretch.from),
-    until: TimeEntry(stretch.until),
+fn SpanDraft.new(stay: Stay, stretch: Stretch) -> SpanDraft {
+  SpanDraft {
+    from: TimeDraft(stretch.from),
+    until: TimeDraft(stretch.until),
     is_until_now: stay.is_at_door() and stretch.from == stay.last_tap().at,
     side: stretch.side,
     reason: stretch.reason,
   }
 }
 
-fn SpanEntry.request(self, now: Second) -> Request? {
+fn SpanDraft.request(self, now: Second) -> Request? {
   until: Second? = if @is_until_now { none } else { try @until.second(now) }
   :span(Span { from: try @from.second(now), until, side: @side, reason: @reason })
 }
 
 // A reason belongs to one side, so it can't follow the span to another.
-fn SpanEntry.choose(edit self, side: Side) {
+fn SpanDraft.choose(edit self, side: Side) {
   if side != @side { @reason = none }
   @side = side
 }
@@ -95,7 +96,7 @@ fn last_stretch(stay: Stay, now: Second) -> Stretch {
 }
 
 pub view GiveSpan(truck: Truck, on.done) {
-  var span = SpanEntry(truck.stay, last_stretch(truck.stay, clock.now))
+  var span = SpanDraft(truck.stay, last_stretch(truck.stay, clock.now))
 
   <Form
     truck={truck}
@@ -105,7 +106,7 @@ pub view GiveSpan(truck: Truck, on.done) {
     <Stretches
       stay={truck.stay}
       picked={@span.from.filled}
-      on.pick={@span = SpanEntry(truck.stay, value)}
+      on.pick={@span = SpanDraft(truck.stay, value)}
     />
     <TimeField label="From" time={edit @span.from}/>
     <div class="until">
@@ -159,7 +160,7 @@ fn save(truck: Truck, request: Request?, note: Str) -> Bool {
 }
 
 // The request is none while a time is blank or half typed. It's only as new as the last drawing,
-// so the view that has the entries does the saving, and is sent the note.
+// so the view that has the fields does the saving, and is sent the note.
 view Form(truck: Truck, request: Request?, on.save: Text, children: view()) {
   var note = ""
 

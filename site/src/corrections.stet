@@ -1,5 +1,5 @@
-// What's listed about each correction. It keeps the figures as they stood, so that nothing which
-// happens to the truck later can alter them.
+// A timeline's Corrections list, which has an entry for each correction, Put back and Edit of the
+// terms. An entry keeps the figures as they stood, so nothing that happens later can alter them.
 import json { Json }
 import ./free_time { Terms, Usd }
 import ./stay { Second }
@@ -13,7 +13,7 @@ pub type Change =
   | put_back(release: Second)
   | terms(was: Terms, became: Terms)
 
-pub data Correction {
+pub data Entry {
   made_at: Second,
   change: Change,
   fee_before: Usd,
@@ -25,4 +25,4 @@ pub data Correction {
 }
 
 pub Change is Json
-pub Correction is Json
+pub Entry is Json

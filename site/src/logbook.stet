@@ -12,7 +12,7 @@ import ./stay { Second }
 import ./truck { Truck }
 import ./words
 
-data Entry {
+data Row {
   id: Text,
   carrier: Text,
   trailer: Text,
@@ -23,15 +23,15 @@ data Entry {
   driver: Int,
   fee: Usd,
   is_sample: Bool,
-  is_corrected: Bool,
+  has_entries: Bool,
 }
 
-Entry is fields.Fields
+Row is fields.Fields
 
-fn entry_for(truck: Truck) -> Entry? {
+fn row_for(truck: Truck) -> Row? {
   released = try truck.stay.released
   tally = truck.tally(released)
-  Entry {
+  Row {
     id: truck.id,
     carrier: truck.carrier,
     trailer: truck.trailer,
@@ -42,21 +42,21 @@ fn entry_for(truck: Truck) -> Entry? {
     driver: tally.driver,
     fee: truck.fee(released),
     is_sample: truck.is_sample,
-    is_corrected: not truck.corrections.is_empty(),
+    has_entries: not truck.corrections.is_empty(),
   }
 }
 
 // The table finds each typed word anywhere in a row, so "Mar 20" would find "Mar 1, 2027". Where a
 // search relies on the date, a number that could be a day has to be found whole.
-fn is_on_another_day(entry: Entry, typed: [Text]) -> Bool {
+fn is_on_another_day(row: Row, typed: [Text]) -> Bool {
   days = typed
     .map(word => word.replace(",", ""))
     .filter(word => word.size <= 2 and word.parse_digits(10) is not none)
   if days.is_empty() { return false }
 
-  names = "{entry.carrier} {entry.trailer}"
+  names = "{row.carrier} {row.trailer}"
   relies_on_date = typed.any(word => not text_search.contains(names, word))
-  relies_on_date and not days.all(day => numbers_in("{names} {entry.date}").has(day))
+  relies_on_date and not days.all(day => numbers_in("{names} {row.date}").has(day))
 }
 
 fn numbers_in(text: Str) -> List<Text> {
@@ -75,9 +75,9 @@ fn download() {
 pub view Logbook() {
   var query = data_table.Query {}
 
-  live entries = dock.trucks.filter_map(entry_for)
+  live all_rows = dock.trucks.filter_map(row_for)
   live typed = @query.search_words()
-  live rows = @entries.filter(entry => not is_on_another_day(entry, @typed))
+  live rows = @all_rows.filter(row => not is_on_another_day(row, @typed))
   live columns = [
     data_table.column("carrier", "Carrier", also_shows: ["trailer", "date"]),
     data_table.column("arrived", "Arrived", searchable: false),
@@ -88,7 +88,7 @@ pub view Logbook() {
   ]
   live table = data_table.table(
     @rows,
-    entry => entry.id,
+    row => row.id,
     @columns,
     query: @query,
     default_sort: "-arrived",
@@ -108,24 +108,24 @@ pub view Logbook() {
       label="Released trucks"
       empty="Each truck that you release is kept here, with its timeline."
     >
-      view cell(entry, field) { <Cell entry={entry} field={field}/> }
+      view cell(row, field) { <Cell row={row} field={field}/> }
     </data_table.Table>
     <data_table.Footer table={@table}/>
   </div>
 }
 
-view Cell(entry: Entry, field: Str) {
+view Cell(row: Row, field: Str) {
   match field {
-    "carrier" => <button class="plain row-link" on.click={sheets.open(:timeline(entry.id))}>
-      <b>{entry.carrier}</b>
-      <small>" {entry.trailer}"</small>
-      if entry.is_sample { " " <SampleMark/> }
-      if entry.is_corrected { " " <span class="badge warning">"Corrected"</span> }
+    "carrier" => <button class="plain row-link" on.click={sheets.open(:timeline(row.id))}>
+      <b>{row.carrier}</b>
+      <small>" {row.trailer}"</small>
+      if row.is_sample { " " <SampleMark/> }
+      if row.has_entries { " " <span class="badge warning">"Corrected"</span> }
     </button>
-    "arrived" => <span>"{entry.date}, " <time>{words.time_of_day(entry.arrived)}</time></span>
-    "door" => "{entry.door}"
-    "us" => <span class="wait side-us">{words.length(entry.us)}</span>
-    "driver" => <span class="wait side-driver">{words.length(entry.driver)}</span>
-    else => <span class="fee" class.owed={entry.fee > 0}>{words.money(entry.fee)}</span>
+    "arrived" => <span>"{row.date}, " <time>{words.time_of_day(row.arrived)}</time></span>
+    "door" => "{row.door}"
+    "us" => <span class="wait side-us">{words.length(row.us)}</span>
+    "driver" => <span class="wait side-driver">{words.length(row.driver)}</span>
+    else => <span class="fee" class.owed={row.fee > 0}>{words.money(row.fee)}</span>
   }
 }

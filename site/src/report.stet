@@ -1,5 +1,5 @@
 // The wording of a truck's timeline.
-import ./corrections { Change }
+import ./corrections { Change, Entry }
 import ./free_time { Terms }
 import ./sides { Side }
 import ./stay { Second }
@@ -53,19 +53,11 @@ pub fn working_out(truck: Truck, now: Second) -> List<Figure> {
 
 fn figure(label: Str, seconds: Int) -> Figure { Figure { label, value: words.length(seconds) } }
 
-pub data Entry { time: Text, text: Text }
-
-pub fn entries(truck: Truck) -> List<Entry> {
-  arrival = truck.stay.arrival()
-  truck.corrections.map(it => {
-    lost = describe_cut_off(it.cut_off, arrival).map(text => " {text}.") else ""
-    fee = "Fee {words.money(it.fee_before)} to {words.money(it.fee_after)}."
-    note = if it.note.is_empty() { "" } else { " Note: {it.note}" }
-    Entry {
-      time: words.time_near(it.made_at, arrival),
-      text: "{describe_change(it.change, arrival)}{lost} {fee}{note}",
-    }
-  })
+pub fn describe_entry(entry: Entry, arrival: Second) -> Text {
+  lost = describe_cut_off(entry.cut_off, arrival).map(text => " {text}.") else ""
+  fee = "Fee {words.money(entry.fee_before)} to {words.money(entry.fee_after)}."
+  note = if entry.note.is_empty() { "" } else { " Note: {entry.note}" }
+  "{describe_change(entry.change, arrival)}{lost} {fee}{note}"
 }
 
 fn describe_change(change: Change, arrival: Second) -> Text {
@@ -115,8 +107,9 @@ fn two_times(first: Second, second: Second, arrival: Second) -> Text {
 
 // The whole timeline, to paste into a message.
 pub fn as_text(truck: Truck, now: Second) -> Text {
+  arrival = truck.stay.arrival()
   lines = timeline.lines(truck.stay, truck.terms, now)
-    .map(line => "{words.time_near(line.at, truck.stay.arrival())}  {describe(line.event)}")
+    .map(line => "{words.time_near(line.at, arrival)}  {describe(line.event)}")
   totals =
     [time_at_door(truck, now)] + Side.all.map(side => "{side.label}: {total(truck, side, now)}")
   figures = working_out(truck, now).map(it => "{it.label}: {it.value}")
@@ -125,7 +118,9 @@ pub fn as_text(truck: Truck, now: Second) -> Text {
   text = [heading, lines.join("\n"), totals.join("\n"), figures.join("\n")].join("\n\n")
   if truck.corrections.is_empty() { return text }
 
-  listed = entries(truck).map(entry => "{entry.time}  {entry.text}")
+  listed = truck.corrections.map(
+    entry => "{words.time_near(entry.made_at, arrival)}  {describe_entry(entry, arrival)}"
+  )
   "{text}\n\nCorrections\n{listed.join("\n")}"
 }
 

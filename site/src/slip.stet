@@ -46,8 +46,11 @@ view Corrections(truck: Truck) {
   <section class="corrections">
     <h3>"Corrections"</h3>
     <ol>
-      for index, entry in report.entries(truck) key index {
-        <li><time>{entry.time}</time><div>{entry.text}</div></li>
+      for index, entry in truck.corrections key index {
+        <li>
+          <time>{words.time_near(entry.made_at, truck.stay.arrival())}</time>
+          <div>{report.describe_entry(entry, truck.stay.arrival())}</div>
+        </li>
       }
     </ol>
   </section>

@@ -1,7 +1,7 @@
 // One visit by a truck to a door.
 import json { Json }
 import text_search
-import ./corrections { Change, Correction }
+import ./corrections { Change, Entry }
 import ./free_time { Account, Terms, Usd }
 import ./stay { Second, Stay }
 import ./tally { Tally }
@@ -20,8 +20,8 @@ pub data Truck {
   stay: Stay,
   is_sample: Bool = false,
 
-  // Oldest first. They're kept outside the stay, where no press, Undo or Redo can reach them.
-  corrections: List<Correction> = [],
+  // The Corrections list, oldest first. It's outside the stay, where Undo and Redo can't reach it.
+  corrections: List<Entry> = [],
 }
 
 pub Truck is Json
@@ -44,7 +44,7 @@ pub fn Truck.edit_details(edit self, details: Details, now: Second) {
   claim @id == old @id and @stay == old @stay and @is_sample == old @is_sample
 
   // A change of terms is listed, as one entry, and no earlier entry is touched.
-  spec entry = Correction {
+  spec entry = Entry {
     made_at: now,
     change: :terms(old @terms, details.terms),
     fee_before: old @fee(now),
@@ -58,7 +58,7 @@ pub fn Truck.edit_details(edit self, details: Details, now: Second) {
   }
 
   if details.terms != @terms {
-    @corrections.push(Correction {
+    @corrections.push(Entry {
       made_at: now,
       change: :terms(@terms, details.terms),
       fee_before: @fee(now),
@@ -75,7 +75,7 @@ pub fn Truck.put_back(edit self, now: Second) {
 
   // It's listed, as one entry, and Undo stops there.
   claim if old @stay.released is some(at) {
-    entry = Correction {
+    entry = Entry {
       made_at: now,
       change: :put_back(at),
       fee_before: old @fee(now),
@@ -91,7 +91,7 @@ pub fn Truck.put_back(edit self, now: Second) {
   fee_before = @fee(now)
   @stay.resume()
   fee_after = @fee(now)
-  @corrections.push(Correction { made_at: now, change, fee_before, fee_after })
+  @corrections.push(Entry { made_at: now, change, fee_before, fee_after })
 }
 
 spec fn details_of(truck: Truck) -> Details {

@@ -39,7 +39,7 @@ test "unless told otherwise, a truck is working, with 120 free minutes and then 
   expect faces(later, 1) == ["3:00:00", "0:00:00", "0:00:00"]
 }
 
-test "a form checks nobody in until each bad entry is mended" {
+test "a form checks nobody in until each bad field is mended" {
   set_time_limit(120s)
   tab = open_tab("/")
   tab.click("Check in")

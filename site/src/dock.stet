@@ -5,6 +5,7 @@ import page
 import storage
 import ./clock
 import ./correcting { Request }
+import ./late_saves
 import ./samples
 import ./saved_trucks { change_stay, find }
 import ./shift
@@ -29,19 +30,16 @@ pub live score = shift.score(@shift_trucks, @shift_start else 0, clock.now)
 
 pub live has_failed_to_save = saved_trucks.has_failed or @desk.has_failed
 
-// Storage would only try again at the next change, which may never come. If another window has
-// started a shift meanwhile, that one stands.
 task save_desk_again {
   run while @desk.has_failed
 
-  var found = stored_shift_start()
+  var last_found = stored_shift_start()
   loop {
-    await sleep(5s)
-    latest = stored_shift_start()
-    @desk.set(
-      if latest == found { @desk.value } else { Desk { ..@desk.value, shift_start: latest } }
-    )
-    found = latest
+    await sleep(late_saves.time_between_tries)
+    on_disk = stored_shift_start()
+    start = late_saves.shift_start_to_save(@desk.value.shift_start, last_found, on_disk)
+    @desk.set(Desk { ..@desk.value, shift_start: start })
+    last_found = on_disk
   }
 }
 

@@ -5,18 +5,17 @@ import json
 import storage
 import widgets/toasts
 import ./correcting { Request }
-import ./late_moves
+import ./late_saves { History, Pending }
 import ./stay { Second, Stay }
-import ./truck { Details, Door, Truck }
+import ./truck { Details, Truck }
 
 const folder = "trucks"
 
 live records = storage.records<Truck>(folder)
 
-// For each truck that may have an unsaved change, what was last found on disk, and then each
-// version that's been sent there since. Anything else is another window's work. Here and below, a
-// none stands for there being no such truck.
-var own_versions = Map<Text, List<Truck?>>()
+// These are for the trucks that may have an unsaved change. Here and below, a none stands for there
+// being no such truck.
+var histories = Map<Text, History>()
 
 // Any write to the records also saves the changes that failed before it, over whatever is on disk
 // by then. So after a failure, new changes wait here until `save_again` has looked.
@@ -71,8 +70,8 @@ fn change(id: Str, make_change: fn(edit Truck)) {
 
 fn put(id: Str, version: read Truck?) {
   has_to_wait = @has_failed or save_again.running
-  if @records.is_saved and not has_to_wait { @own_versions.clear() }
-  if not @own_versions.has(id) { @own_versions[id] = [find(id)] }
+  if @records.is_saved and not has_to_wait { @histories.clear() }
+  if not @histories.has(id) { @histories[id] = History { last_found: find(id) } }
   if has_to_wait {
     @held[id] = version
     save_again()
@@ -82,19 +81,18 @@ fn put(id: Str, version: read Truck?) {
 }
 
 fn send(id: Str, version: read Truck?) {
-  @own_versions.get_or_insert(id, []).push(version)
+  @histories[id].sent_since.push(version)
   match version {
     some(truck) => @records.set(id, truck)
     none => @records.remove(id)
   }
 }
 
-// Storage would only try again at the next change, which may never come.
 task keep_trying {
   run while @has_failed
 
   loop {
-    await sleep(5s)
+    await sleep(late_saves.time_between_tries)
     save_again()
   }
 }
@@ -108,24 +106,20 @@ action save_again() {
   var on_disk = await read_disk() else return
   if Clock.now() - began > 1s { on_disk = await read_disk() else return }
 
-  var to_save = copy on_disk
-  for id, own in @own_versions {
-    if own.has(on_disk[id]) { to_save[id] = find(id) }
-  }
+  decision = late_saves.decide(pending(), on_disk)
+  for truck in decision.to_report { report_lost(truck) }
 
-  late_moves.drop_crowding(edit to_save, on_disk)
-  for id, own in copy @own_versions {
-    wanted = find(id)
-    if wanted != own[0] and wanted != to_save[id] {
-      report_lost(wanted else own[0] else panic("they differ, so one is a truck"))
-    }
-
-    // The records can't be told to forget a change, so what's on disk is sent in its place.
-    @own_versions[id] = [on_disk[id]]
-    send(id, to_save[id])
+  // The records can't be told to forget a change, so a dropped truck is sent as it is on disk.
+  for id in @histories.keys() {
+    @histories[id] = History { last_found: on_disk[id] }
+    send(id, decision.to_save[id])
   }
 
   @held.clear()
+}
+
+fn pending() -> List<Pending> {
+  @histories.map((id, history) => Pending { id, wanted: find(id), history })
 }
 
 // The records won't do, since a window that has slept may not have heard of a save yet.
@@ -134,7 +128,7 @@ fn read_disk() -> Map<Text, Truck?>? {
 
   // More may be changed while these are read.
   var read_ids = Set<Text>()
-  while @own_versions.keys().first_where(it => not read_ids.has(it)) is some(id) {
+  while @histories.keys().first_where(it => not read_ids.has(it)) is some(id) {
     read_ids.add(id)
     found[id] = match await Storage.get_file("{folder}/{id}") {
       :found(file) => some(try await read_truck(file))
@@ -149,13 +143,7 @@ fn read_disk() -> Map<Text, Truck?>? {
 // The trucks that an unsaved move has to be judged against. A long log is slow to read, so this
 // leaves out those that are known to be at other doors.
 fn read_neighbours() -> List<Truck>? {
-  var doors = Set<Door>()
-  for id, own in @own_versions {
-    if find(id) is some(truck) and not late_moves.gains(truck, own[0]).is_empty() {
-      doors.add(truck.door)
-    }
-  }
-
+  doors = late_saves.doors_to_check(pending())
   if doors.is_empty() { return [] }
   elsewhere = Set.of(all().filter(it => not doors.has(it.door)).map(it => "{folder}/{it.id}"))
   files = (try await Storage.files("{folder}/")).filter(((key, _)) => not elsewhere.has(key))

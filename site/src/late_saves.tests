@@ -35,3 +35,26 @@ test "a move that's been moved back, or that's already saved, drops nothing" {
   renamed = Truck { ..longer, trailer: "A-1" }
   expect kept([renamed, other], [longer, other]) == by_id([renamed, other])
 }
+
+test "a truck's changes are kept unless the disk has another window's, and only a loss is reported" {
+  found = visit("acme", 100, 200)
+  [sent, wanted, theirs] = ["sent", "wanted", "theirs"].map(it => Truck { ..found, trailer: it })
+    else panic("there are three")
+  history = History { last_found: found, sent_since: [some(sent)] }
+  cases: List<(Truck?, Truck?, Truck?, List<Truck>)> = [
+    (wanted, found, wanted, []),
+    (wanted, sent, wanted, []),
+    (wanted, wanted, wanted, []),
+    (wanted, theirs, theirs, [wanted]),
+    (wanted, none, none, [wanted]),
+    (found, theirs, theirs, []),
+    (none, found, none, []),
+    (none, none, none, []),
+    (none, theirs, theirs, [found]),
+  ]
+  for (here, on_disk, saved, reported) in cases {
+    decision =
+      decide([Pending { id: "acme", wanted: here, history }], Map.of([on_disk], it => ("acme", it)))
+    expect decision.to_save["acme"] == saved and decision.to_report == reported
+  }
+}

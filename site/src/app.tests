@@ -1,5 +1,5 @@
 import test_tabs { BrowserTab, css, open_tab, wait }
-import ./helpers { acme_at, at_door, faces, nine_o_clock, store_truck, tap }
+import ./helpers { acme, at_door, faces, nine_o_clock, store_truck, tap }
 
 with test_tabs
 
@@ -167,7 +167,7 @@ test "more notices than fit on a small phone scroll, and still keep clear of the
   tab.resize(320, 568)
   tab.click("Clear samples")
   for door in 1..=9 {
-    var truck = acme_at(door)
+    var truck = acme(door: door)
     truck.stay.tap(:us, nine_o_clock)
     store_truck(tab, truck)
   }

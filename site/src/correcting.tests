@@ -1,25 +1,19 @@
 import json
 import random
-import ./helpers { acme_at }
+import ./helpers { visit }
 import ./sides { Reason, Side }
-
-fn visit(id: Str, arrival: Second, release: Second?) -> Truck {
-  var stay = Stay(:working, arrival)
-  if release is some(at) { stay.release(at) }
-  Truck { ..acme_at(9), id, stay }
-}
 
 fn blocker(trucks: [Truck], truck: Truck, request: Request) -> Text {
   match refusal(trucks + [truck], truck, request, 1000) {
     none => "nobody"
-    some(:door_was_taken(other)) => other.id
+    some(:door_was_taken(other)) => other.carrier
     else => panic("it's refused for another reason")
   }
 }
 
 test "a stay can grow up to its neighbours at the door, and not by a second more" {
-  others = [visit("before", 100, 200), visit("after", 500, none)]
-  acme = visit("acme", 300, 400)
+  others = [visit("before", 100, release: 200), visit("after", 500)]
+  acme = visit("acme", 300, release: 400)
   expect blocker(others, acme, :arrival(200)) == "nobody"
   expect blocker(others, acme, :arrival(199)) == "before"
   expect blocker(others, acme, :arrival(50)) == "before"
@@ -28,25 +22,25 @@ test "a stay can grow up to its neighbours at the door, and not by a second more
 }
 
 test "a sample, a truck at another door and a stay with no length are in nobody's way" {
-  other = visit("other", 100, 200)
+  other = visit("other", 100, release: 200)
   others = [
     Truck { ..other, is_sample: true },
     Truck { ..other, door: 8 },
-    visit("brief", 150, 150),
+    visit("brief", 150, release: 150),
   ]
-  expect blocker(others, visit("acme", 300, 400), :arrival(50)) == "nobody"
+  expect blocker(others, visit("acme", 300, release: 400), :arrival(50)) == "nobody"
 }
 
 test "seconds that two trucks already share stop neither from gaining others, or losing some" {
-  others = [visit("other", 100, 350)]
-  acme = visit("acme", 300, 400)
+  others = [visit("other", 100, release: 350)]
+  acme = visit("acme", 300, release: 400)
   expect blocker(others, acme, :release(450)) == "nobody"
   expect blocker(others, acme, :arrival(320)) == "nobody"
   expect blocker(others, acme, :arrival(299)) == "other"
 }
 
 test "a time may be this very second, and a release has to be there to be moved" {
-  (here, gone) = (visit("here", 300, none), visit("gone", 300, 400))
+  (here, gone) = (visit("here", 300), visit("gone", 300, release: 400))
   expect refusal([], here, :arrival(500), 500) is none
   expect refusal([], here, :arrival(501), 500) is some(:in_the_future)
   expect refusal([], gone, :release(500), 500) is none
@@ -57,7 +51,7 @@ test "a time may be this very second, and a release has to be there to be moved"
 }
 
 test "a move to the same second changes nothing, so it isn't listed and doesn't stop Undo" {
-  var acme = visit("acme", 300, none)
+  var acme = visit("acme", 300)
   acme.stay.tap(Side.us, 350)
   acme.stay.release(400)
   expect corrected(acme, each(Request.arrival(300), Request.release(400)), "Gate log", 500) == acme
@@ -68,7 +62,7 @@ fn driver_from(from: Second, until: Second?) -> Request {
 }
 
 test "a span may be the whole stay or one second of it, and no more or less" {
-  (here, gone) = (visit("here", 300, none), visit("gone", 300, 400))
+  (here, gone) = (visit("here", 300), visit("gone", 300, release: 400))
   for request in [driver_from(300, 400), driver_from(399, 400)] {
     expect refusal([], gone, request, 500) is none
   }
@@ -84,7 +78,7 @@ test "a span may be the whole stay or one second of it, and no more or less" {
 }
 
 test "only a span until now keeps the clock, even against a tap in this very second" {
-  var acme = visit("acme", 300, none)
+  var acme = visit("acme", 300)
   expect corrected(acme, driver_from(400, 500), "", 500).stay.last_tap().side == :working
   acme.stay.tap(:driver, 400)
   acme.stay.tap(:us, 500)
@@ -94,7 +88,7 @@ test "only a span until now keeps the clock, even against a tap in this very sec
 }
 
 test "a span doesn't shorten a stay that's waiting for the phone's clock to catch up" {
-  var acme = visit("acme", 300, none)
+  var acme = visit("acme", 300)
   acme.stay.tap(:us, 600)
   expect corrected(acme, driver_from(400, none), "", 500).tally(500)
     == tally.Tally { working: 100, driver: 200 }
@@ -175,7 +169,7 @@ fn random_request(edit rng: random.Rng, arrival: Second, now: Second) -> Request
 }
 
 test "corrections among the presses agree with a model that writes down each second" (seed: u64) {
-  var rng = random.new(seed), acme = visit("acme", 100, none), now = 101
+  var rng = random.new(seed), acme = visit("acme", 100), now = 101
   for _ in 0..40 {
     now += rng.below(3)
     match rng.below(8) {
@@ -222,7 +216,7 @@ test "corrections among the presses agree with a model that writes down each sec
 
 test "a reason that's tapped just after a span starts a new line, and leaves the span's alone" {
   span = Span { from: 300, until: none, side: :us, reason: :no_crew }
-  var acme = corrected(visit("acme", 300, none), :span(span), "", 500)
+  var acme = corrected(visit("acme", 300), :span(span), "", 500)
   acme.stay.toggle_reason(:paperwork, 510)
   expect acme.stay.taps.filter_map(tap => tap.reason) == [Reason.no_crew, Reason.paperwork]
 }

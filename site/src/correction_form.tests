@@ -1,7 +1,7 @@
 import test_tabs { BrowserTab, css, open_tab, wait }
 import ./helpers {
-  acme_at, at_door, download_rows, faces, free_time, listed, lit_reason, nine_o_clock,
-  open_with_acme, reopen_after, score, store_truck, tap, tap_reason,
+  acme, at_door, download_rows, faces, free_time, listed, lit_reason, nine_o_clock, open_with_acme,
+  reopen_after, score, store_truck, tap, tap_reason, visit,
 }
 import ./stay { Stay }
 
@@ -29,11 +29,6 @@ fn refusal_shown(tab: BrowserTab) -> Text { tab.texts(css("form [role=alert]")).
 fn open_from_log(tab: BrowserTab) {
   tab.click("Log")
   tab.click(css(".row-link", showing: "Acme"))
-}
-
-fn birch_from(minutes_past_nine: Int) -> Truck {
-  stay = Stay(:working, nine_o_clock + minutes_past_nine * 60)
-  Truck { ..acme_at(9), id: "birch", carrier: "Birch", stay }
 }
 
 test "a late release is moved back, and the timeline, the log and the CSV all follow" {
@@ -93,7 +88,7 @@ fn open_with_acme_then_birch() -> BrowserTab {
   first = reopen_after(open_with_acme(), 30m)
   first.click("Release door 9")
   tab = reopen_after(first, 20m)
-  store_truck(tab, birch_from(40))
+  store_truck(tab, visit("Birch", nine_o_clock + 40 * 60))
   tab
 }
 
@@ -106,7 +101,7 @@ test "a refused move says why, keeps what was typed, and changes nothing" {
     ("Release", "09:00", "The arrival has to be before the release."),
   )
   tab = open_with_acme_then_birch()
-  saved = ["acme-9", "birch"].map(id => tab.stored_file("trucks/{id}"))
+  saved = ["acme-9", "birch-9"].map(id => tab.stored_file("trucks/{id}"))
   if field == "Arrival" { tab.click(at_door(9, ".name")) } else { open_from_log(tab) }
   tab.click("Move {field.lower_ascii()}")
   type_time(tab, field, time)
@@ -114,7 +109,7 @@ test "a refused move says why, keeps what was typed, and changes nothing" {
   tab.click("Save")
   expect refusal_shown(tab) == why
   expect tab.value(field) == "2027-03-01T{time}" and tab.value("Note") == "Gate log"
-  expect ["acme-9", "birch"].map(id => tab.stored_file("trucks/{id}")) == saved
+  expect ["acme-9", "birch-9"].map(id => tab.stored_file("trucks/{id}")) == saved
 }
 
 test "a truck may arrive just as another leaves, and has no release to move while it's there" {
@@ -128,7 +123,7 @@ test "a truck may arrive just as another leaves, and has no release to move whil
 test "a time that isn't retyped keeps its seconds, so that save isn't listed and doesn't stop Undo" {
   tab = open_with_acme()
   wait(40s)
-  store_truck(tab, Truck { ..acme_at(9), stay: Stay(:working, nine_o_clock + 20) })
+  store_truck(tab, Truck { ..acme(), stay: Stay(:working, nine_o_clock + 20) })
   tap(tab, 9, :us)
   wait(5s)
   for button in [at_door(9, ".name"), "Move arrival", "Save", "Close"] { tab.click(button) }
@@ -169,7 +164,7 @@ test "a move is judged by what another tab has done since its form opened" {
   type_time(tab, "Release", "09:03")
   expect refusal_shown(tab) == ""
   if each(true, false) {
-    store_truck(other, birch_from(2))
+    store_truck(other, visit("Birch", nine_o_clock + 2 * 60))
     tab.click("Save")
     expect refusal_shown(tab) == "Birch was at door 9 from 9:02 AM until now."
   } else {
@@ -386,7 +381,7 @@ test "a span until now is refused once another tab has released the truck, and c
 test "a retyped time is on the minute, and seconds are shown where they're all that differs" {
   set_time_limit(120s)
   tab = open_with_acme()
-  store_truck(tab, Truck { ..acme_at(9), stay: Stay(:working, nine_o_clock - 20) })
+  store_truck(tab, Truck { ..acme(), stay: Stay(:working, nine_o_clock - 20) })
   open_span_form(tab)
   type_span(tab, "08:59", "09:00")
   expect refusal_shown(tab)
@@ -514,7 +509,7 @@ test "what's cut off has its seconds and its date as a span's entry would, in th
   var stay = Stay(:working, nine_o_clock - 10 * 3600)
   stay.tap(:us, nine_o_clock - 3600)
   stay.tap(:driver, nine_o_clock - 3600 + 20)
-  store_truck(tab, Truck { ..acme_at(9), stay })
+  store_truck(tab, Truck { ..acme(), stay })
   for button in [at_door(9, ".name"), "Move arrival"] { tab.click(button) }
   type_time(tab, "Arrival", "08:30")
   lost = "Cut off: Feb 28, 11:00 PM to 8:00 AM Working, 8:00 AM to 8:00:20 AM Waiting on "
@@ -544,7 +539,7 @@ test "an open form follows another tab's move of the release, and saves nothing 
 test "a real truck may be moved over a sample's time, but not the other way around" {
   set_time_limit(120s)
   tab = open_tab("/")
-  store_truck(tab, Truck { ..helpers.acme(), door: 3 })
+  store_truck(tab, acme(door: 3))
   tab.click(at_door(3, ".name"))
   move_arrival(tab, "08:00")
   expect stretches(tab) == ["8:00 AM Working 1h"]

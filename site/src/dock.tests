@@ -2,7 +2,7 @@
 // cover the rules, and this covers which button calls which, and with what.
 import random
 import test_tabs { BrowserTab, css, open_tab, wait }
-import ./helpers { acme_at, faces, free_time, lit_reason, nine_o_clock, store_truck, tap_reason }
+import ./helpers { acme, faces, free_time, lit_reason, nine_o_clock, store_truck, tap_reason }
 
 type Press =
   | tap(Side)
@@ -129,7 +129,7 @@ test "two tabs and two doors agree with a count of each second" with test_tabs {
   tabs[0].click("Clear samples")
   var bays = [Bay { door: 3, due: -30 }, Bay { door: 5, due: 45 }], now = 0, shift_began = 0
   for bay in bays {
-    var arrived = acme_at(bay.door)
+    var arrived = acme(door: bay.door, free_minutes: 1)
     arrived.terms.appointment = nine_o_clock + bay.due
     store_truck(tabs[0], arrived)
   }

@@ -1,5 +1,5 @@
 import test_tabs { css, open_tab }
-import ./helpers { acme_at, edit_field, score, store_truck }
+import ./helpers { acme, edit_field, score, store_truck }
 
 with test_tabs
 
@@ -23,7 +23,7 @@ test "clearing the samples keeps a real truck" {
 
 test "after an edit, a real truck is still real and a sample is still a sample" {
   tab = open_tab("/")
-  store_truck(tab, acme_at(3))
+  store_truck(tab, acme(door: 3))
   edit_field(tab, 3, "Door", "5")
   edit_field(tab, 1, "Door", "6")
   expect tab.texts(css(".door")) == ["2", "4", "5", "6", "7"]
@@ -35,7 +35,7 @@ test "after an edit, a real truck is still real and a sample is still a sample" 
 test "samples aren't added beside a real truck, even if the page forgets that it showed them" {
   tab = open_tab("/")
   tab.click("Clear samples")
-  store_truck(tab, acme_at(1))
+  store_truck(tab, acme(door: 1))
   tab.store(:unsent, "desk", none)
   tab.reload()
   expect tab.texts(css(".name strong")) == ["Acme"]

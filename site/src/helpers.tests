@@ -2,29 +2,36 @@
 import csv
 import json
 import test_tabs { BrowserTab, css, open_tab, wait }
-import ./free_time { Terms }
+import ./free_time { FreeMinutes, Terms }
 import ./sides { Side }
 import ./stay { Second, Stay }
 import ./truck { Door, Truck }
 
 pub const nine_o_clock: Second = 1_803_891_600
 
-// A real truck, which came on time at 09:00 and is being worked on.
-pub fn acme_at(door: Door) -> Truck {
+// A real truck, which came on time at 09:00, and pays $60 an hour after its free minutes.
+pub fn acme(door: Door = 9, free_minutes: FreeMinutes = 30, first_side: Side = :working) -> Truck {
   Truck {
     id: "acme-{door}",
     door,
     carrier: "Acme",
     trailer: "",
-    terms: Terms { appointment: nine_o_clock, free_minutes: 1, hourly_fee: 60 },
-    stay: Stay(:working, nine_o_clock),
+    terms: Terms { appointment: nine_o_clock, free_minutes, hourly_fee: 60 },
+    stay: Stay(first_side, nine_o_clock),
   }
 }
 
-// It has 30 free minutes, and then pays $60 an hour.
-pub fn acme(first_side: Side = :working) -> Truck {
-  var truck = Truck { ..acme_at(9), stay: Stay(first_side, nine_o_clock) }
-  truck.terms.free_minutes = 30
+// The same at door 9, for any carrier and times. It's due as it arrives.
+pub fn visit(carrier: Str, arrival: Second, release: Second? = none) -> Truck {
+  var truck = Truck {
+    ..acme(),
+    id: "{carrier.lower_ascii()}-9",
+    carrier,
+    stay: Stay(:working, arrival),
+  }
+
+  truck.terms.appointment = arrival
+  if release is some(at) { truck.stay.release(at) }
   truck
 }
 

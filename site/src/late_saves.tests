@@ -1,12 +1,5 @@
 import ./correcting { corrected }
-import ./helpers { acme_at }
-import ./stay { Stay }
-
-fn visit(id: Str, arrival: Second, release: Second) -> Truck {
-  var stay = Stay(:working, arrival)
-  stay.release(release)
-  Truck { ..acme_at(9), id, stay }
-}
+import ./helpers { visit }
 
 fn by_id(trucks: [Truck]) -> Map<Text, Truck?> { Map.of(trucks, it => (it.id, some(it))) }
 
@@ -17,7 +10,8 @@ fn kept(to_save: [Truck], on_disk: [Truck]) -> Map<Text, Truck?> {
 }
 
 test "a move is dropped with the one that made room for it" {
-  (first, second, other) = (visit("a", 100, 200), visit("b", 200, 300), visit("c", 300, 400))
+  (first, second, other) =
+    (visit("a", 100, release: 200), visit("b", 200, release: 300), visit("c", 300, release: 400))
   longer = corrected(first, :release(250), "", 500)
   later = corrected(second, :arrival(250), "", 500)
   expect kept([longer, later, other], [first, second, other]) == by_id([longer, later, other])
@@ -27,7 +21,7 @@ test "a move is dropped with the one that made room for it" {
 }
 
 test "a move that's been moved back, or that's already saved, drops nothing" {
-  (acme, other) = (visit("acme", 100, 200), visit("other", 200, 300))
+  (acme, other) = (visit("acme", 100, release: 200), visit("other", 200, release: 300))
   longer = corrected(acme, :release(250), "", 500)
   back = corrected(longer, :release(200), "", 500)
   expect kept([back, other], [acme, other]) == by_id([back, other])
@@ -37,7 +31,7 @@ test "a move that's been moved back, or that's already saved, drops nothing" {
 }
 
 test "a truck's changes are kept unless the disk has another window's, and only a loss is reported" {
-  found = visit("acme", 100, 200)
+  found = visit("acme", 100, release: 200)
   [sent, wanted, theirs] = ["sent", "wanted", "theirs"].map(it => Truck { ..found, trailer: it })
     else panic("there are three")
   history = History { last_found: found, sent_since: [some(sent)] }
@@ -53,8 +47,10 @@ test "a truck's changes are kept unless the disk has another window's, and only 
     (none, theirs, theirs, [found]),
   ]
   for (here, on_disk, saved, reported) in cases {
-    decision =
-      decide([Pending { id: "acme", wanted: here, history }], Map.of([on_disk], it => ("acme", it)))
-    expect decision.to_save["acme"] == saved and decision.to_report == reported
+    decision = decide(
+      [Pending { id: found.id, wanted: here, history }],
+      Map.of([on_disk], it => (found.id, it)),
+    )
+    expect decision.to_save[found.id] == saved and decision.to_report == reported
   }
 }

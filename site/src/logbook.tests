@@ -1,6 +1,6 @@
 import csv
 import test_tabs { BrowserTab, css, open_blank_tab, open_tab, wait }
-import ./helpers { acme_at, download_rows, nine_o_clock, store_truck }
+import ./helpers { acme, download_rows, nine_o_clock, store_truck }
 import ./samples
 import ./stay { Stay }
 import ./truck { Truck }
@@ -85,7 +85,7 @@ test "the log and its download keep the trucks of earlier shifts" {
 test "a name can't break the download's columns, or run as a formula" {
   tab = open_tab("/")
   tab.click("Clear samples")
-  store_truck(tab, Truck { ..acme_at(3), carrier: `=Müller, "Söhne"`, trailer: "0042" })
+  store_truck(tab, Truck { ..acme(door: 3), carrier: `=Müller, "Söhne"`, trailer: "0042" })
   tab.click("Release door 3")
   tab.click("Close")
   tab.click("Log")
@@ -126,7 +126,7 @@ test "each day of a month finds just its own truck, and part of a trailer finds 
   for day in 1..=31 {
     var stay = Stay(:working, nine_o_clock + (day - 1) * 86_400)
     stay.release(stay.arrival() + 60)
-    store_truck(tab, Truck { ..acme_at(day), trailer: "T-1234567890", stay })
+    store_truck(tab, Truck { ..acme(door: day), trailer: "T-1234567890", stay })
   }
 
   tab.click("Log")

@@ -1,6 +1,6 @@
 import messages
 import ./free_time { Usd }
-import ./helpers { acme_at, nine_o_clock }
+import ./helpers { acme, nine_o_clock }
 
 type Seconds = Int where 0 <= it <= 3600
 type Allowance = Int where 0 <= it <= 30
@@ -11,11 +11,10 @@ test "a driver who does the sum that he's shown gets the fee that he's charged" 
   free_minutes: Allowance,
   cents_an_hour: Cents,
 ) {
-  var acme = acme_at(9)
-  acme.terms.free_minutes = free_minutes
-  acme.terms.hourly_fee = Usd.units(cents_an_hour)
+  var truck = acme(free_minutes: free_minutes)
+  truck.terms.hourly_fee = Usd.units(cents_an_hour)
   with Intl = messages.English {} {
-    text = as_text(acme, nine_o_clock + seconds)
+    text = as_text(truck, nine_o_clock + seconds)
     if seconds <= free_minutes * 60 {
       expect text.contains("No waiting fee") and not text.contains("Fee for")
       return
@@ -40,12 +39,12 @@ test "a driver's totals add up to his time at the door, and no others that do ar
   us: Seconds,
   driver: Seconds,
 ) {
-  var acme = acme_at(9)
-  acme.stay.tap(:us, nine_o_clock + working)
-  acme.stay.tap(:driver, nine_o_clock + working + us)
+  var truck = acme(free_minutes: 1)
+  truck.stay.tap(:us, nine_o_clock + working)
+  truck.stay.tap(:driver, nine_o_clock + working + us)
   stay = working + us + driver
   with Intl = messages.English {} {
-    text = as_text(acme, nine_o_clock + stay)
+    text = as_text(truck, nine_o_clock + stay)
     at_door = minutes_shown(text, "At the door")
     expect at_door == stay / 60 + (if stay % 60 >= 30 { 1 } else { 0 })
 

@@ -1,14 +1,12 @@
 // The samples are kept out of the real record.
 import test_tabs { BrowserTab, css, open_tab, wait }
-import ./helpers {
-  acme_at, at_door, edit_field, download_rows, nine_o_clock, score, store_truck, tap,
-}
+import ./helpers { acme, at_door, download_rows, edit_field, nine_o_clock, score, store_truck, tap }
 
 with test_tabs
 
 fn five_minutes_after_acme_arrives() -> BrowserTab {
   tab = open_tab("/")
-  store_truck(tab, Truck { ..acme_at(9), stay: Stay(:us, nine_o_clock) })
+  store_truck(tab, acme(first_side: :us))
   wait(5m)
   tab
 }
@@ -74,7 +72,7 @@ type Done = nothing | sample_tapped | sample_edited_and_released | new_shift
 test "beside a real truck, clearing the samples changes nothing in the record" {
   set_time_limit(120s)
   tab = open_tab("/")
-  var real = Truck { ..acme_at(9), stay: Stay(:us, nine_o_clock - 600) }
+  var real = Truck { ..acme(free_minutes: 1), stay: Stay(:us, nine_o_clock - 600) }
   real.stay.tap(:driver, nine_o_clock - 180)
   if each(false, true) { real.stay.release(nine_o_clock - 60) }
   store_truck(tab, real)
@@ -100,7 +98,7 @@ test "wherever a truck is named, it's marked just if it's a sample" {
   tab = open_tab("/")
   tab.click("Clear samples")
   is_sample = each(true, false)
-  store_truck(tab, Truck { ..acme_at(9), is_sample })
+  store_truck(tab, Truck { ..acme(), is_sample })
   expect tab.has_text(css(".strip"), "Sample") == is_sample
   for button in ["Release door 9", "Copy"] { tab.click(button) }
   expect tab.has_text(css(".slip"), "Sample") == is_sample

@@ -1,10 +1,9 @@
 import test_tabs { BrowserTab, css, open_tab, wait }
 import ./helpers {
   acme, at_door, bolt, faces, listed, nine_o_clock, open_with_acme_and_bolt, reopen_after,
-  store_truck, tap, toasts,
+  store_truck, tap, toasts, visit,
 }
 import ./sides { Side }
-import ./stay { Stay }
 
 with test_tabs
 
@@ -235,10 +234,9 @@ test "a move that's saved late takes no second that another tab has given to ano
   tab.click("Save")
   expect listed(tab).size == 1
 
-  var birch = Truck { ..acme(), id: "birch", stay: Stay(:working, nine_o_clock + birch_came) }
-  birch.stay.release(birch.stay.arrival() + 60)
+  came = nine_o_clock + birch_came
   tab.set_storage_full(false)
-  store_truck(tab, birch)
+  store_truck(tab, visit("Birch", came, release: came + 60))
   wait(6s)
   expect (tab.stored_file("trucks/acme-9") != before) == is_kept
   expect listed(tab).size == (if is_kept { 1 } else { 0 })

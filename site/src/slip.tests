@@ -1,7 +1,7 @@
 import test_tabs { BrowserTab, css, open_tab, wait }
 import ./helpers {
-  acme_at, at_door, edit_field, download_rows, faces, listed, nine_o_clock, open_with_acme,
-  reopen_after, score, store_truck, tap, tap_reason,
+  acme, at_door, download_rows, edit_field, faces, listed, nine_o_clock, open_with_acme,
+  reopen_after, score, store_truck, tap, tap_reason, visit,
 }
 
 with test_tabs
@@ -157,7 +157,7 @@ test "a truck can't be put back once another has come and gone at its door" {
   tab.click("Release door 2")
   wait(10m)
   expect tab.is_visible("Put back at door 2")
-  var next = acme_at(2)
+  var next = acme(door: 2)
   next.stay.release(nine_o_clock + 10 * 60)
   store_truck(tab, next)
   expect not tab.is_visible("Put back at door 2")
@@ -188,9 +188,9 @@ test "the fee's line comes with the first second over, and is in the download to
     (60, "Free time left: 0m"),
   )
   tab = open_tab("/")
-  var acme = acme_at(9)
-  acme.terms.hourly_fee = 75
-  store_truck(tab, acme)
+  var truck = acme(free_minutes: 1)
+  truck.terms.hourly_fee = 75
+  store_truck(tab, truck)
   wait(1s * seconds)
   tab.click("Release door 9")
   expect tab.texts(css(".working-out div")).last() == ending.replace(":", "")
@@ -362,9 +362,7 @@ test "a reason after Put back covers the whole running tap, and Undo takes back 
 test "a truck that's put back twice after midnight has one stretch, and two dated entries" {
   set_time_limit(120s)
   first = open_with_acme()
-  var late = Truck { ..helpers.acme(), stay: stay.Stay(:working, nine_o_clock + 14 * 3600) }
-  late.terms.appointment = late.stay.arrival()
-  store_truck(first, late)
+  store_truck(first, visit("Acme", nine_o_clock + 14 * 3600))
   tab = reopen_after(first, 14h + 55m)
   for (button, pause) in [
     ("Release door 9", 10m),

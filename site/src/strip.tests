@@ -1,7 +1,7 @@
 import random
 import test_tabs { BrowserTab, css, open_tab, wait }
 import ./helpers {
-  acme_at, at_door, edit_field, faces, free_time, lit_reason, open_with_acme_and_bolt, reopen_after,
+  acme, at_door, edit_field, faces, free_time, lit_reason, open_with_acme_and_bolt, reopen_after,
   score, store_truck, tap, tap_reason, toasts,
 }
 
@@ -35,8 +35,8 @@ test "undo hands the time back, and leaves a door that was tapped since alone" {
 
 test "undo leaves alone a truck that differs only in its door" {
   tab = open_tab("/")
-  store_truck(tab, acme_at(3))
-  store_truck(tab, acme_at(5))
+  store_truck(tab, acme(door: 3))
+  store_truck(tab, acme(door: 5))
   tap(tab, 3, :us)
   tap(tab, 5, :us)
   wait(10s)
@@ -87,9 +87,7 @@ test "a strip warns as free time runs low, and then shows the fee" {
 
 test "a truck with no free time pays from its first minute" {
   tab = open_tab("/")
-  var truck = acme_at(3)
-  truck.terms.free_minutes = 0
-  store_truck(tab, truck)
+  store_truck(tab, acme(door: 3, free_minutes: 0))
   expect free_time(tab, 3) == "0:00:00 free time left" and tab.count(at_door(3, ".fuse.burnt")) == 1
   wait(1m)
   expect free_time(tab, 3) == "$1.00 0:01:00 over"
@@ -163,7 +161,7 @@ test "undo after a stray reason brings the reason back, and moves no minute" {
 test "after a reload, undo takes back one press at a time, as far as the check-in" {
   set_time_limit(120s)
   tab = open_tab("/")
-  store_truck(tab, acme_at(9))
+  store_truck(tab, acme())
   wait(10m)
   tap(tab, 9, :us)
   for (pause, reason) in [
@@ -192,7 +190,7 @@ test "after a reload, undo takes back one press at a time, as far as the check-i
 
 test "a reason on the first side is undone and redone, and a press that did nothing isn't counted" {
   tab = open_tab("/")
-  store_truck(tab, acme_at(9))
+  store_truck(tab, acme())
   wait(5m)
   tap_reason(tab, 9, "Unloading")
   tap(tab, 9, :working)
@@ -206,7 +204,7 @@ test "a reason on the first side is undone and redone, and a press that did noth
 test "a reason that's brought back is as old as it was, so the next starts a new line" {
   set_time_limit(120s)
   tab = open_tab("/")
-  store_truck(tab, acme_at(9))
+  store_truck(tab, acme())
   wait(10m)
   tap(tab, 9, :us)
   tap_reason(tab, 9, "No crew")
@@ -295,7 +293,7 @@ test "whatever is pressed, just the doors with an Undo in the last ten seconds o
   doors = [1, 2, 3, 4, 5]
   tab = open_tab("/")
   tab.click("Clear samples")
-  for door in doors { store_truck(tab, acme_at(door)) }
+  for door in doors { store_truck(tab, acme(door: door)) }
 
   // Presses are three seconds apart, so an offer outlasts the next three rounds.
   var rng = random.new(each(1, 2, 3)), rounds_left = Map<Int, Int>()
@@ -316,7 +314,7 @@ test "whatever is pressed, just the doors with an Undo in the last ten seconds o
         5 => edit_field(tab, door, "Trailer or load", "A-{rng.below(9)}")
         else => {
           for button in [at_door(door, ".name"), "Delete", "Delete it"] { tab.click(button) }
-          store_truck(tab, acme_at(door))
+          store_truck(tab, acme(door: door))
         }
       }
 

@@ -1,7 +1,7 @@
-import ./helpers { acme_at }
+import ./helpers { acme }
 
 test "if two tabs have put two trucks at one door, each is in the other's way" {
-  first = acme_at(1)
+  first = acme(door: 1)
   second = Truck { ..first, id: "second" }
   expect in_the_way([first, second], 1, first) == some(second)
   expect in_the_way([first, second], 1, second) == some(first)

@@ -1,5 +1,5 @@
 import test_tabs { css, open_blank_tab, open_tab, wait }
-import ./helpers { acme_at, at_door, edit_field, faces, free_time, store_truck, tap }
+import ./helpers { acme, at_door, edit_field, faces, free_time, store_truck, tap }
 import ./truck { Truck }
 
 with test_tabs
@@ -131,7 +131,7 @@ test "a truck can be edited at its own door, and its carrier's latest terms are 
 
 test "editing one field keeps the others, where they aren't the usual ones" {
   tab = open_tab("/")
-  store_truck(tab, Truck { ..acme_at(3), trailer: "A-1" })
+  store_truck(tab, Truck { ..acme(door: 3, free_minutes: 1), trailer: "A-1" })
   wait(3m)
   edit_field(tab, 3, "Door", "9")
   expect tab.texts(at_door(9, ".name > *")) == ["Acme", "Due 9:00 AM · A-1"]
@@ -179,7 +179,7 @@ test "a form that was left open follows its truck to another door" {
   tab.click(at_door(2, ".name"))
   tab.click("Edit")
   edit_field(other, 2, "Door", "9")
-  store_truck(tab, acme_at(2))
+  store_truck(tab, acme(door: 2))
   tab.type("Trailer or load", "KC-209")
   tab.click("Save")
   expect tab.texts(css(".subtitle")) == ["Sample Door 9 · KC-209 · Mar 1, 2027"]

@@ -1,6 +1,6 @@
 import json
 import test_tabs { BrowserTab, css, open_blank_tab, wait }
-import ./helpers { acme, at_door, faces, free_time, listed, nine_o_clock, store_truck, tap }
+import ./helpers { at_door, faces, free_time, listed, nine_o_clock, store_truck, visit }
 import ./stay { Stay }
 import ./truck { Truck }
 
@@ -28,13 +28,6 @@ fn open_at(now: Second, zone: Str = "America/New_York") -> BrowserTab {
   tab
 }
 
-fn acme_from(arrival: Second, release: Second? = none) -> Truck {
-  var truck = Truck { ..acme(), stay: Stay(:working, arrival) }
-  truck.terms.appointment = arrival
-  if release is some(at) { truck.stay.release(at) }
-  truck
-}
-
 fn move_release(tab: BrowserTab, time: Str) {
   tab.click("Move release")
   tab.type("Release", "2027-11-07T{time}")
@@ -48,7 +41,7 @@ fn stay_and_fee(tab: BrowserTab) -> Text {
 test "a release in the second 1 AM is moved by five minutes, and can be moved back" {
   set_time_limit(120s)
   tab = open_at(est(1, 40))
-  store_truck(tab, acme_from(midnight))
+  store_truck(tab, visit("Acme", midnight))
   tab.click("Release door 9")
   expect stay_and_fee(tab) == "At the door: 2h 40m, $130.00 waiting fee"
   move_release(tab, "01:35")
@@ -60,7 +53,7 @@ test "a release in the second 1 AM is moved by five minutes, and can be moved ba
 test "a tap in the second 1 AM is started five minutes sooner" {
   set_time_limit(120s)
   tab = open_at(est(1, 40))
-  var truck = acme_from(midnight)
+  var truck = visit("Acme", midnight)
   truck.stay.tap(:driver, est(1, 30))
   store_truck(tab, truck)
   for button in [at_door(9, ".name"), "Give a span"] { tab.click(button) }
@@ -78,7 +71,7 @@ test "a move takes the first 1 AM if the second is still to come, or is no neare
     (edt(1, 40), est(3, 0), "01:09", "2h 9m, $99.00"),
   )
   tab = open_at(now)
-  store_truck(tab, acme_from(midnight, release: released))
+  store_truck(tab, visit("Acme", midnight, release: released))
   for button in ["Log", css(".row-link")] { tab.click(button) }
   move_release(tab, typed)
   expect stay_and_fee(tab) == "At the door: {shown} waiting fee"
@@ -128,10 +121,10 @@ table Field   | label: Str    | form: Str {
 fn Field.filled_with(self, at: Second) -> Truck {
   (before, after) = (at - 2 * 3600, at + 2 * 3600)
   match self {
-    :arrival | :appointment => acme_from(at, release: after)
-    :release => acme_from(before, release: at)
+    :arrival | :appointment => visit("Acme", at, release: after)
+    :release => visit("Acme", before, release: at)
     :from | :until => {
-      var truck = acme_from(before)
+      var truck = visit("Acme", before)
       truck.stay.tap(:us, at)
       truck.stay.release(after)
       truck
@@ -153,7 +146,7 @@ test "as the clocks go back, a time that's changed by ten minutes in any field m
   set_time_limit(180s)
   zone = Zone.all[each(0..Zone.all.size)]
   tab = open_at(zone.goes_back_at + 5 * 3600, zone: zone.id)
-  store_truck(tab, acme_from(zone.goes_back_at, release: zone.goes_back_at))
+  store_truck(tab, visit("Acme", zone.goes_back_at, release: zone.goes_back_at))
   for button in ["Log", css(".row-link")] { tab.click(button) }
   for field in Field.all {
     for (was, meant) in [(-65, -55), (-15, -5), (-5, 5), (0, -10), (10, 0), (15, 25), (65, 55)] {
@@ -171,7 +164,7 @@ test "as the clocks go back, a time that's changed by ten minutes in any field m
 test "an Edit of something else leaves an appointment in the second 1 AM where it is" {
   set_time_limit(120s)
   tab = open_at(est(3, 0))
-  store_truck(tab, acme_from(est(1, 45)))
+  store_truck(tab, visit("Acme", est(1, 45)))
   helpers.edit_field(tab, 9, "Trailer or load", "A-1")
   expect free_time(tab, 9) == "$45.00 0:45:00 over"
 }
@@ -185,7 +178,7 @@ test "a time that the clocks skip, or that they show just once that day, has one
     (est(4, 0), "2027-11-07T02:00", "2:00:00"),
   )
   tab = open_at(now)
-  store_truck(tab, acme_from(now))
+  store_truck(tab, visit("Acme", now))
   for button in [at_door(9, ".name"), "Move arrival"] { tab.click(button) }
   tab.type("Arrival", typed)
   tab.click("Save")

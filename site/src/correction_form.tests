@@ -1,26 +1,12 @@
 import test_tabs { BrowserTab, css, open_tab, wait }
 import ./helpers {
-  acme, at_door, download_rows, faces, free_time, listed, lit_reason, nine_o_clock, open_with_acme,
-  reopen_after, score, store_truck, tap, tap_reason, visit,
+  acme, at_door, download_rows, faces, free_time, listed, lit_reason, move_arrival, move_release,
+  nine_o_clock, open_with_acme, reopen_after, score, start_shift, store_truck, tap, tap_reason,
+  type_time, visit,
 }
 import ./stay { Stay }
 
 with test_tabs
-
-fn type_time(tab: BrowserTab, field: Str, time: Str) { tab.type(field, "2027-03-01T{time}") }
-
-// These begin at a timeline, and end there too unless they're refused.
-fn move_arrival(tab: BrowserTab, time: Str) {
-  tab.click("Move arrival")
-  type_time(tab, "Arrival", time)
-  tab.click("Save")
-}
-
-fn move_release(tab: BrowserTab, time: Str) {
-  tab.click("Move release")
-  type_time(tab, "Release", time)
-  tab.click("Save")
-}
 
 fn stretches(tab: BrowserTab) -> List<Text> { tab.texts(css(".stretch")) }
 
@@ -314,7 +300,7 @@ test "a picked stretch keeps its seconds, even the first, and the running one ke
 test "each corrected second counts in the shift in which it falls" {
   set_time_limit(120s)
   first = reopen_after(open_with_acme(first_side: :us), 10m)
-  for button in ["Shift", "Start a new shift", "Start it"] { first.click(button) }
+  start_shift(first)
   tab = reopen_after(first, 10m)
   tab.click(at_door(9, ".name"))
   move_arrival(tab, "08:30")

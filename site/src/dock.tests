@@ -139,7 +139,8 @@ test "two tabs and two doors agree with a count of each second" with test_tabs {
     match step.press {
       :reload => tab.reload()
       :new_shift => {
-        for button in ["Shift", "Start a new shift", "Start it", "Doors"] { tab.click(button) }
+        helpers.start_shift(tab)
+        tab.click("Doors")
         shift_began = now
       }
       else => if bays[step.bay].is_occupied { bays[step.bay].press(tab, step.press) }

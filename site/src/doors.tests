@@ -1,5 +1,5 @@
 import test_tabs { css, open_tab }
-import ./helpers { acme, edit_field, score, store_truck }
+import ./helpers { acme, check_in, edit_field, score, store_truck }
 
 with test_tabs
 
@@ -14,9 +14,7 @@ test "cleared samples stay away until they're asked for" {
 
 test "clearing the samples keeps a real truck" {
   tab = open_tab("/")
-  tab.click("Check in")
-  tab.type("Carrier", "Acme")
-  tab.click("Start the clock")
+  check_in(tab, "Acme")
   tab.click("Clear samples")
   expect tab.texts(css(".name strong")) == ["Acme"] and not tab.is_visible("Clear samples")
 }

@@ -7,6 +7,7 @@ import ./sides { Side }
 import ./stay { Second, Stay }
 import ./truck { Door, Truck }
 
+const first_day = "2027-03-01"
 pub const nine_o_clock: Second = 1_803_891_600
 
 // A real truck, which came on time at 09:00, and pays $60 an hour after its free minutes.
@@ -70,6 +71,13 @@ pub fn store_truck(tab: BrowserTab, truck: Truck) {
   tab.store_file("trucks/{truck.id}", json.encode(truck).bytes)
 }
 
+// Uses the form, and leaves all but the carrier as that suggests.
+pub fn check_in(tab: BrowserTab, carrier: Str) {
+  tab.click("Check in")
+  tab.type("Carrier", carrier)
+  tab.click("Start the clock")
+}
+
 // Makes an Edit of one field, and goes back to the doors.
 pub fn edit_field(tab: BrowserTab, door: Int, field: Str, text: Str) {
   tab.click(at_door(door, ".name"))
@@ -77,6 +85,28 @@ pub fn edit_field(tab: BrowserTab, door: Int, field: Str, text: Str) {
   tab.type(field, text)
   tab.click("Save")
   tab.click("Close")
+}
+
+// This leaves the Shift screen showing.
+pub fn start_shift(tab: BrowserTab) {
+  for button in ["Shift", "Start a new shift", "Start it"] { tab.click(button) }
+}
+
+pub fn type_time(tab: BrowserTab, field: Str, time: Str, day: Str = first_day) {
+  tab.type(field, "{day}T{time}")
+}
+
+// These two begin at a timeline, and end there too unless they're refused.
+pub fn move_arrival(tab: BrowserTab, time: Str) {
+  tab.click("Move arrival")
+  type_time(tab, "Arrival", time)
+  tab.click("Save")
+}
+
+pub fn move_release(tab: BrowserTab, time: Str, day: Str = first_day) {
+  tab.click("Move release")
+  type_time(tab, "Release", time, day: day)
+  tab.click("Save")
 }
 
 pub fn at_door(door: Int, selector: Str, text: Str? = none) -> Text {

@@ -1,6 +1,6 @@
 import csv
 import test_tabs { BrowserTab, css, open_blank_tab, open_tab, wait }
-import ./helpers { acme, download_rows, nine_o_clock, store_truck }
+import ./helpers { acme, download_rows, nine_o_clock, start_shift, store_truck }
 import ./samples
 import ./stay { Stay }
 import ./truck { Truck }
@@ -60,9 +60,7 @@ test "the download has each released truck's figures and timeline" {
 
 test "the log and its download keep the trucks of earlier shifts" {
   tab = open_with_real_trucks()
-  tab.click("Shift")
-  tab.click("Start a new shift")
-  tab.click("Start it")
+  start_shift(tab)
   wait(1m)
   tab.click("Doors")
   tab.click("Release door 2")

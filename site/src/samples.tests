@@ -1,6 +1,8 @@
 // The samples are kept out of the real record.
 import test_tabs { BrowserTab, css, open_tab, wait }
-import ./helpers { acme, at_door, download_rows, edit_field, nine_o_clock, score, store_truck, tap }
+import ./helpers {
+  acme, at_door, download_rows, edit_field, nine_o_clock, score, start_shift, store_truck, tap,
+}
 
 with test_tabs
 
@@ -83,8 +85,9 @@ test "beside a real truck, clearing the samples changes nothing in the record" {
       edit_field(tab, 2, "Trailer or load", "A")
       for button in ["Release door 2", "Close"] { tab.click(button) }
     }
-    :new_shift => for button in ["Shift", "Start a new shift", "Start it", "Doors"] {
-      tab.click(button)
+    :new_shift => {
+      start_shift(tab)
+      tab.click("Doors")
     }
   }
 

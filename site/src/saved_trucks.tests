@@ -1,7 +1,7 @@
 import test_tabs { BrowserTab, css, open_tab, wait }
 import ./helpers {
-  acme, at_door, bolt, faces, listed, nine_o_clock, open_with_acme_and_bolt, reopen_after,
-  store_truck, tap, toasts, visit,
+  acme, at_door, bolt, check_in, edit_field, faces, listed, nine_o_clock, open_with_acme_and_bolt,
+  reopen_after, start_shift, store_truck, tap, tap_reason, toasts, visit,
 }
 import ./sides { Side }
 
@@ -29,36 +29,38 @@ test "a tap that couldn't be saved is saved once there's room" {
   expect faces(tab, 1) == ["0:47:00", "0:07:12", "0:04:00"]
 }
 
-type Change =
+// Each kind of write, which is made to one door's truck unless it's about the whole dock.
+type Write =
+  | nothing
   | check_in
   | tap
+  | taps
   | reason
   | undo
   | release
   | edit_door
+  | edit_trailer
   | delete
   | clear_samples
   | new_shift
 
-fn make(tab: BrowserTab, change: Change) {
-  match change {
-    :check_in => {
-      tab.click("Check in")
-      tab.type("Carrier", "A")
-      tab.click("Start the clock")
-    }
-    :tap => tap(tab, 2, :driver)
-    :reason => tab.click(at_door(2, ".reason", text: "No crew"))
-    :undo => tab.click("Undo at door 2")
-    :release => for button in ["Release door 2", "Close"] { tab.click(button) }
-    :edit_door => helpers.edit_field(tab, 2, "Door", "9")
-    :delete => {
-      tab.click(at_door(2, ".name"))
-      for button in ["Delete", "Delete it"] { tab.click(button) }
-    }
+// The truck is waiting on us. `is_later` makes a write differ from an earlier one of its kind.
+fn make(tab: BrowserTab, write: Write, door: Int, is_later: Bool = false) {
+  match write {
+    :nothing => {}
+    :check_in => check_in(tab, "A")
+    :tap => tap(tab, door, if is_later { :working } else { :driver })
+    :taps => for side in [Side.driver, :us, :working] { tap(tab, door, side) }
+    :reason => tap_reason(tab, door, "No crew")
+    :undo => tab.click("Undo at door {door}")
+    :release => for button in ["Release door {door}", "Close"] { tab.click(button) }
+    :edit_door => edit_field(tab, door, "Door", "9")
+    :edit_trailer => edit_field(tab, door, "Trailer or load", if is_later { "B" } else { "A" })
+    :delete => for button in [at_door(door, ".name"), "Delete", "Delete it"] { tab.click(button) }
     :clear_samples => tab.click("Clear samples")
-    :new_shift => for button in ["Shift", "Start a new shift", "Start it", "Doors"] {
-      tab.click(button)
+    :new_shift => {
+      start_shift(tab)
+      tab.click("Doors")
     }
   }
 }
@@ -74,10 +76,10 @@ test "any change has a warning for just as long as it's unsaved, and is saved wh
   set_time_limit(120s)
   (tab, witness) = (open_tab("/"), open_tab("/"))
   tab.set_storage_full(true)
-  change = Change.all[each(0..Change.all.size)]
-  make(tab, change)
+  write = Write.all[each(1..Write.all.size)]
+  make(tab, write, 2)
   wait(12s)
-  needs_room = change is not (:delete | :clear_samples)
+  needs_room = write is not (:delete | :clear_samples)
   if needs_room { tab.click("Dismiss") }
   expect is_all_saved(tab, witness) == not needs_room
   expect tab.has_text(css("body"), "saved") == needs_room
@@ -120,23 +122,10 @@ test "a late save leaves another tab's release alone, says so, and saves the oth
   expect toasts(tab).is_empty()
 }
 
-// Each kind of write, made to Acme or to the shift. `is_later` makes it differ from the earlier.
-type Write = nothing | tap | taps | undo | release | rename | delete | new_shift
-
-fn write_in(tab: BrowserTab, write: Write, is_later: Bool) {
-  match write {
-    :nothing => {}
-    :tap => tap(tab, 9, if is_later { :working } else { :driver })
-    :taps => for side in [Side.driver, :us, :working] { tap(tab, 9, side) }
-    :undo => tab.click("Undo at door 9")
-    :release => for button in ["Release door 9", "Close"] { tab.click(button) }
-    :rename => helpers.edit_field(tab, 9, "Trailer or load", if is_later { "B" } else { "A" })
-    :delete => for button in [at_door(9, ".name"), "Delete", "Delete it"] { tab.click(button) }
-    :new_shift => for button in ["Shift", "Start a new shift", "Start it", "Doors"] {
-      tab.click(button)
-    }
-  }
-}
+// These are made to Acme or to the shift.
+const rivals: List<Write> = [
+  :nothing, :tap, :taps, :undo, :release, :edit_trailer, :delete, :new_shift,
+]
 
 fn on_disk(tab: BrowserTab) -> List<Text?> {
   trucks: List<Text?> = [acme(), bolt()].map(it => tab.stored_file("trucks/{it.id}")?.text())
@@ -146,13 +135,13 @@ fn on_disk(tab: BrowserTab) -> List<Text?> {
 // What's right is what a phone with room saves, if it's given just the writes that should stand.
 test "whatever fails to save, and whatever another tab saves next, the later write stands" {
   set_time_limit(180s)
-  failed = Write.all[each(1..Write.all.size)]
+  failed = rivals[each(1..rivals.size)]
   (tab, other, roomy) = (open_tab("/"), open_tab("/"), open_tab("/", browser: "roomy"))
   for it in [tab, roomy] { it.click("Clear samples") }
   var waiting = acme()
   waiting.stay.tap(:us, nine_o_clock)
 
-  for later in Write.all {
+  for later in rivals {
     for is_tapped_on_waking in [false, true] {
       for it in [tab, roomy] {
         for truck in [waiting, bolt()] { store_truck(it, truck) }
@@ -161,11 +150,11 @@ test "whatever fails to save, and whatever another tab saves next, the later wri
       is_about_acme = failed != :new_shift and later is not (:nothing | :new_shift)
       tab.set_storage_full(true)
       for it in [tab, roomy] { tap(it, 3, :driver) }
-      write_in(tab, failed, false)
-      if not is_about_acme { write_in(roomy, failed, false) }
+      make(tab, failed, 9)
+      if not is_about_acme { make(roomy, failed, 9) }
       wait(1s)
       tab.set_storage_full(false)
-      for it in [other, roomy] { write_in(it, later, true) }
+      for it in [other, roomy] { make(it, later, 9, is_later: true) }
       if is_tapped_on_waking {
         for it in [tab, roomy] { tap(it, 3, :us) }
       }

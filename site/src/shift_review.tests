@@ -23,8 +23,7 @@ test "a new shift counts only from its start, and the trucks keep their clocks" 
   tab.click("Start a new shift")
   tab.click("Cancel")
   expect score(tab) == "On us 83, On them 99"
-  tab.click("Start a new shift")
-  tab.click("Start it")
+  helpers.start_shift(tab)
   expect tab.count(css("p", text: "None so far.")) == 3
   wait(90s)
   expect tab.texts(css(".side-us li")) == ["No reason given 1m 30s", "No forklift 1m 30s"]
@@ -35,9 +34,7 @@ test "a new shift counts only from its start, and the trucks keep their clocks" 
 
 test "a truck from the last shift leaves this shift's minutes in the score" {
   tab = open_tab("/")
-  tab.click("Shift")
-  tab.click("Start a new shift")
-  tab.click("Start it")
+  helpers.start_shift(tab)
   tab.click("Doors")
   wait(1m)
   tab.click("Release door 2")

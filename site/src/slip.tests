@@ -1,7 +1,7 @@
 import test_tabs { BrowserTab, css, open_tab, wait }
 import ./helpers {
-  acme, at_door, download_rows, edit_field, faces, listed, nine_o_clock, open_with_acme,
-  reopen_after, score, store_truck, tap, tap_reason, visit,
+  acme, at_door, check_in, download_rows, edit_field, faces, listed, move_release, nine_o_clock,
+  open_with_acme, reopen_after, score, store_truck, tap, tap_reason, visit,
 }
 
 with test_tabs
@@ -82,9 +82,7 @@ test "a truck can't be put back after a quarter of an hour" {
 test "a truck can't be put back once its door is taken" {
   (tab, other) = (open_tab("/"), open_tab("/"))
   tab.click("Release door 2")
-  other.click("Check in")
-  other.type("Carrier", "Acme")
-  other.click("Start the clock")
+  check_in(other, "Acme")
   expect not tab.is_visible("Put back at door 2")
 }
 
@@ -275,9 +273,7 @@ test "the totals go by the corrected stay" {
   tab = reopen_after(first, 29m + 20s)
   tab.click("Release door 9")
   expect totals(tab) == "At the door: 50m, 21m, 0m, 29m"
-  tab.click("Move release")
-  tab.type("Release", "2027-03-01T09:40")
-  tab.click("Save")
+  move_release(tab, "09:40")
   expect totals(tab) == "At the door: 40m, 21m, 0m, 19m"
   expect tab.texts(css(".working-out div")).last() == "Free time left 9m 20s"
 }

@@ -1,5 +1,5 @@
 import test_tabs { css, open_blank_tab, open_tab, wait }
-import ./helpers { acme, at_door, edit_field, faces, free_time, store_truck, tap }
+import ./helpers { acme, at_door, edit_field, faces, free_time, start_shift, store_truck, tap }
 import ./truck { Truck }
 
 with test_tabs
@@ -96,7 +96,8 @@ test "picking a known carrier brings back its terms" {
 test "a carrier is still suggested once its truck has gone, and the shift has changed" {
   set_time_limit(120s)
   tab = open_tab("/")
-  for button in ["Shift", "Start a new shift", "Start it", "Check in"] { tab.click(button) }
+  start_shift(tab)
+  tab.click("Check in")
   tab.type("Carrier", "redw")
   expect tab.texts(css("[role=option]")) == ["Redwing Transport 120 min free"]
 }

@@ -1,12 +1,15 @@
 import json
 import test_tabs { BrowserTab, css, open_blank_tab, wait }
-import ./helpers { at_door, faces, free_time, listed, nine_o_clock, store_truck, visit }
+import ./helpers {
+  at_door, faces, free_time, listed, move_release, nine_o_clock, store_truck, visit,
+}
 import ./stay { Stay }
 import ./truck { Truck }
 
 with test_tabs
 
 // In New York on Nov 7, 2027, when 1:00 to 2:00 AM comes first as EDT and then as EST.
+const long_day = "2027-11-07"
 const midnight: Second = 1_825_560_000
 
 fn edt(hours: Int, minutes: Int) -> Second { midnight + hours * 3600 + minutes * 60 }
@@ -28,12 +31,6 @@ fn open_at(now: Second, zone: Str = "America/New_York") -> BrowserTab {
   tab
 }
 
-fn move_release(tab: BrowserTab, time: Str) {
-  tab.click("Move release")
-  tab.type("Release", "2027-11-07T{time}")
-  tab.click("Save")
-}
-
 fn stay_and_fee(tab: BrowserTab) -> Text {
   tab.texts(css(".at-door, .verdict")).reversed().join(", ")
 }
@@ -44,9 +41,9 @@ test "a release in the second 1 AM is moved by five minutes, and can be moved ba
   store_truck(tab, visit("Acme", midnight))
   tab.click("Release door 9")
   expect stay_and_fee(tab) == "At the door: 2h 40m, $130.00 waiting fee"
-  move_release(tab, "01:35")
+  move_release(tab, "01:35", day: long_day)
   expect stay_and_fee(tab) == "At the door: 2h 35m, $125.00 waiting fee"
-  move_release(tab, "01:40")
+  move_release(tab, "01:40", day: long_day)
   expect stay_and_fee(tab) == "At the door: 2h 40m, $130.00 waiting fee"
 }
 
@@ -73,7 +70,7 @@ test "a move takes the first 1 AM if the second is still to come, or is no neare
   tab = open_at(now)
   store_truck(tab, visit("Acme", midnight, release: released))
   for button in ["Log", css(".row-link")] { tab.click(button) }
-  move_release(tab, typed)
+  move_release(tab, typed, day: long_day)
   expect stay_and_fee(tab) == "At the door: {shown} waiting fee"
 }
 

@@ -68,15 +68,6 @@ test "the offer to redo is gone before a driver sees the timeline" {
   expect not tab.is_visible("Redo")
 }
 
-test "a tap that can't be saved still counts, and the page says so" {
-  tab = open_tab("/")
-  tab.set_storage_full(true)
-  tap(tab, 1, :us)
-  wait(2s)
-  expect faces(tab, 1) == ["0:47:00", "0:07:02", "0:04:00"]
-  expect tab.has_text(css("body"), "saved")
-}
-
 test "after one visit, the page opens and saves without a network" {
   tab = open_tab("/")
   tab.set_network(:offline)

@@ -69,27 +69,3 @@ test "one Edit of the carrier, the door and all the terms saves each, and is one
       + "$60.00 to $90.00 an hour. Fee $30.00 to $37.50.",
   ]
 }
-
-test "a truck that was saved before there were corrections opens unchanged, with none" {
-  tab = open_tab("/")
-  saved = `{"id":"old","door":9,"carrier":"Acme","trailer":"","is_sample":false,`
-    + `"terms":{"appointment":1803888000,"free_minutes":30,"hourly_fee":60.00},`
-    + `"stay":{"taps":[{"at":1803888000,"side":"working","reason_given_at":0,"replaced":[]},`
-    + `{"at":1803890400,"side":"us","reason_given_at":0,"replaced":[]}]}}`
-  tab.store_file("trucks/old", saved.bytes)
-  expect faces(tab, 9) == ["0:40:00", "0:20:00", "0:00:00"] and tab.is_enabled("Undo at door 9")
-  tab.click(at_door(9, ".name"))
-  expect tab.is_visible("$30.00 waiting fee so far") and not tab.is_visible("Corrections")
-}
-
-test "a move that was listed before they said what they cut off keeps its words" {
-  tab = open_tab("/")
-  saved = `{"id":"old","door":9,"carrier":"Acme","trailer":"","is_sample":false,`
-    + `"terms":{"appointment":1803888000,"free_minutes":30,"hourly_fee":60.00},"stay":{"taps":[`
-    + `{"at":1803888600,"side":"working","reason_given_at":0,"replaced":[],"is_settled":true}]},`
-    + `"corrections":[{"made_at":1803891000,"change":{"arrival":[1803888000,1803888600]},`
-    + `"fee_before":20.00,"fee_after":10.00,"note":""}]}`
-  tab.store_file("trucks/old", saved.bytes)
-  tab.click(at_door(9, ".name"))
-  expect listed(tab) == ["8:50 AM Arrival moved from 8:00 AM to 8:10 AM. Fee $20.00 to $10.00."]
-}

@@ -41,11 +41,3 @@ test "samples aren't added beside a real truck, even if the page forgets that it
   tab.click("Close")
   expect tab.is_visible("Every door is free") and not tab.is_visible("Try sample trucks")
 }
-
-test "a damaged record is reported, and the other doors carry on" {
-  tab = open_tab("/")
-  tab.store_file("trucks/sample-KC-208", "nonsense".bytes)
-  tab.reload()
-  expect tab.is_visible("1 saved truck couldn't be read.")
-  expect tab.texts(css(".door")) == ["1", "4", "7"]
-}

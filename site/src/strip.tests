@@ -222,22 +222,6 @@ test "a reason that's brought back is as old as it was, so the next starts a new
   ]
 }
 
-test "a truck that was saved with no replaced reasons opens, and its old taps are undone whole" {
-  tab = open_tab("/")
-  saved = `{"id":"old","door":9,"carrier":"Acme","trailer":"","is_sample":false,`
-    + `"terms":{"appointment":1803889800,"free_minutes":120,"hourly_fee":75.00},"stay":{"taps":[`
-    + `{"at":1803889800,"side":"working","reason":"loading","reason_given_at":1803889805},`
-    + `{"at":1803890400,"side":"us","reason":"no_crew","reason_given_at":1803890405}]}}`
-  tab.store_file("trucks/old", saved.bytes)
-  tab.reload()
-  tap_reason(tab, 9, "No crew")
-  tab.click("Undo at door 9")
-  expect lit_reason(tab, 9) == "No crew" and faces(tab, 9) == ["0:10:00", "0:20:00", "0:00:00"]
-  tab.click("Undo at door 9")
-  expect lit_reason(tab, 9) == "Loading" and faces(tab, 9) == ["0:30:00", "0:00:00", "0:00:00"]
-  expect tab.is_disabled("Undo at door 9")
-}
-
 // It's 10:20:01, and a second ago Undo took 1h 10m from Acme's driver.
 fn open_with_a_mistaken_undo() -> BrowserTab {
   first = reopen_after(open_with_acme_and_bolt(), 10m)

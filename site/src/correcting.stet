@@ -1,6 +1,6 @@
 // The rules for a correction, which is a move of the arrival or the release, or a span that's given
 // to a side: what's refused, and what's listed.
-import ./corrections { Change, Entry }
+import ./corrections { Change }
 import ./stay { Second, Span, Stay }
 import ./tally
 import ./timeline { Stretch }
@@ -103,21 +103,28 @@ pub fn apply(edit truck: Truck, request: Request, note: Str, now: Second) {
       and truck.corrections == old truck.corrections + [entry]
       and entry.made_at == now
       and entry.note == note
+      and entry.cut_off == cut_off_by(old truck.stay, request, now)
       and entry.fee_before == old truck.fee(now)
       and entry.fee_after == truck.fee(now)
       and stay.is_settled(truck.stay)
 
   change = change_made(truck.stay, request, now) else return
-  fee_before = truck.fee(now)
   cut_off = cut_off_by(truck.stay, request, now)
-  match request {
-    :arrival(to) => truck.stay.move_arrival(to)
-    :release(to) => truck.stay.move_release(to)
-    :span(span) => truck.stay.give(span, now)
-  }
+  truck.change_with_entry(
+    change,
+    now,
+    it => carry_out(edit it.stay, request, now),
+    note: note,
+    cut_off: cut_off,
+  )
+}
 
-  fee_after = truck.fee(now)
-  truck.corrections.push(Entry { made_at: now, change, fee_before, fee_after, note, cut_off })
+fn carry_out(edit stay: Stay, request: Request, now: Second) {
+  match request {
+    :arrival(to) => stay.move_arrival(to)
+    :release(to) => stay.move_release(to)
+    :span(span) => stay.give(span, now)
+  }
 }
 
 pub fn corrected(take truck: Truck, request: Request, note: Str, now: Second) -> Truck {

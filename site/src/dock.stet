@@ -157,19 +157,14 @@ pub fn undo(id: Str) -> Truck? {
   before
 }
 
-// Returns false, and does nothing, if the stay has changed or been corrected since the undo.
+// Returns false, and does nothing, if anything has happened to the stay since the undo.
 pub fn redo(id: Str, before: Truck) -> Bool {
   // Redo leaves other doors alone, and keeps an Edit that was made since the undo.
   claim before change_stay(changed, _) { changed == id }
   claim never uses Storage.set_file except [change_stay]
 
-  var undone = copy before.stay
-  undone.undo()
   latest = find(id) else return false
-  if latest.stay != undone or latest.stay_corrections() != before.stay_corrections() {
-    return false
-  }
-
+  if not latest.can_redo(before) { return false }
   change_stay(id, it => it = before.stay)
   true
 }

@@ -5,6 +5,7 @@ import ./corrections { Change, Entry }
 import ./free_time { Account, Terms, Usd }
 import ./stay { Second, Stay }
 import ./tally { Tally }
+import ./timeline { Stretch }
 
 // After this a release is final, so a stray tap can't add weeks to an old stay.
 const seconds_to_put_back = 15 * 60
@@ -57,16 +58,13 @@ pub fn Truck.edit_details(edit self, details: Details, now: Second) {
     @corrections == old @corrections + [entry]
   }
 
-  if details.terms != @terms {
-    @corrections.push(Entry {
-      made_at: now,
-      change: :terms(@terms, details.terms),
-      fee_before: @fee(now),
-      fee_after: free_time.fee(@stay, details.terms, now),
-    })
+  Details { door, carrier, trailer, terms } = details
+  @door = door
+  @carrier = carrier
+  @trailer = trailer
+  if terms != @terms {
+    @change_with_entry(:terms(@terms, terms), now, it => it.terms = terms)
   }
-
-  self = Truck { ..Truck(@id, details, @stay), is_sample: @is_sample, corrections: @corrections }
 }
 
 pub fn Truck.put_back(edit self, now: Second) {
@@ -87,11 +85,23 @@ pub fn Truck.put_back(edit self, now: Second) {
     self == old self
   }
 
-  change = Change.put_back(@stay.released else return)
+  release = @stay.released else return
+  @change_with_entry(:put_back(release), now, it => it.stay.resume())
+}
+
+// Every entry is made here, with the fees from just before and just after `make_change`.
+pub fn Truck.change_with_entry(
+  edit self,
+  take change: Change,
+  now: Second,
+  make_change: pure fn(edit Truck),
+  note: Str = "",
+  take cut_off: List<Stretch> = [],
+) {
   fee_before = @fee(now)
-  @stay.resume()
+  make_change(edit self)
   fee_after = @fee(now)
-  @corrections.push(Entry { made_at: now, change, fee_before, fee_after })
+  @corrections.push(Entry { made_at: now, change, fee_before, fee_after, note, cut_off })
 }
 
 spec fn details_of(truck: Truck) -> Details {
@@ -147,8 +157,19 @@ pub fn Truck.account(self, now: Second) -> Account { free_time.account(@stay, @t
 
 pub fn Truck.fee(self, now: Second) -> Usd { free_time.fee(@stay, @terms, now) }
 
-// How often its times or sides have been corrected, which includes putting it back.
-pub fn Truck.stay_corrections(self) -> Int {
+// Redo brings back the stay of `before`, which is the truck as it was when Undo was pressed. So
+// it's allowed only if nothing has happened to the stay since.
+pub fn Truck.can_redo(self, before: Truck) -> Bool {
+  var undone = copy before.stay
+  undone.undo()
+
+  // Comparing the stays isn't enough. A move and a move back, or a release and Put back, can leave
+  // the stay just as Undo did, and Redo would then reach behind their entries.
+  @stay == undone and @entries_about_the_stay() == before.entries_about_the_stay()
+}
+
+// An Edit's entry isn't counted, since an Edit leaves the stay alone.
+fn Truck.entries_about_the_stay(self) -> Int {
   @corrections.count(it => it.change is not :terms(_, _))
 }
 

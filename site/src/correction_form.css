@@ -17,10 +17,6 @@ select { width: 100%; height: 2.75rem; font-size: 1rem }
 .until label { flex: 1; min-width: 0 }
 .until .now { flex: none; padding-block: 0.8rem }
 
-.sides { display: grid; grid-auto-flow: column; grid-auto-columns: minmax(0, 1fr); gap: 8px }
-.sides button { height: 2.75rem; color: var(--side); font-weight: 700 }
-.sides [aria-pressed="true"] { background: var(--side); color: var(--night) }
-
 .cut-off { color: var(--fee); font-size: 0.85rem; font-weight: 700 }
 
 /* The figures and a refusal take the same room, so Save stays where it is. */

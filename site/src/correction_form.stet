@@ -4,6 +4,7 @@ import ./correcting { Refusal, Request }
 import ./dock
 import ./report
 import ./sample_mark { SampleMark }
+import ./side_picker { SidePicker }
 import ./sides { Reason, Side }
 import ./stay { Second, Span, Stay }
 import ./timeline { Stretch }
@@ -115,18 +116,7 @@ pub view GiveSpan(truck: Truck, on.done) {
         <label class="now"><input type="checkbox" checked={edit @span.is_until_now}/> "Now"</label>
       }
     </div>
-    <div class="sides" role="group" aria-label="Give it to">
-      for side in Side.all {
-        <button
-          type="button"
-          class="side-{side.name}"
-          aria-pressed={side == @span.side}
-          on.click={@span.choose(side)}
-        >
-          {side.short_label}
-        </button>
-      }
-    </div>
+    <SidePicker aria-label="Give it to" picked={@span.side} on.pick={@span.choose(value)}/>
     <select aria-label="Reason" value={edit @span.reason}>
       <option value="">"No reason"</option>
       for reason in Reason.all if reason.side == @span.side {

@@ -4,11 +4,9 @@ p { margin: 0; font-size: 0.85rem }
 /* A phone zooms in on a field whose text is any smaller. */
 form :global(input) { width: 100%; min-width: 0; height: 2.75rem; font-size: 1rem }
 
-.pair, .sides { display: grid; grid-auto-flow: column; grid-auto-columns: minmax(0, 1fr); gap: 8px }
+.pair { display: grid; grid-auto-flow: column; grid-auto-columns: minmax(0, 1fr); gap: 8px }
 .hint { margin-top: 4px; color: var(--dim) }
 
-.sides { margin-top: -6px }
-.sides button { height: 2.75rem; color: var(--side); font-weight: 700 }
-.sides [aria-pressed="true"] { background: var(--side); color: var(--night) }
+#first-side { margin-bottom: -6px }
 
 .save { width: 100%; height: 3rem; font-size: 1rem; font-weight: 700 }

@@ -3,6 +3,7 @@ import widgets/combobox
 import ./clock
 import ./dock
 import ./free_time { FreeMinutes, HourlyFee, Terms }
+import ./side_picker { SidePicker }
 import ./sides { Side }
 import ./stay { Second }
 import ./truck { Details, Door, Truck }
@@ -22,18 +23,7 @@ pub view CheckIn(on.done) {
     }
   >
     <p id="first-side">"The clock starts on"</p>
-    <div class="sides" role="group" aria-labelledby="first-side">
-      for side in Side.all {
-        <button
-          type="button"
-          class="side-{side.name}"
-          aria-pressed={side == @first_side}
-          on.click={@first_side = side}
-        >
-          {side.short_label}
-        </button>
-      }
-    </div>
+    <SidePicker aria-labelledby="first-side" picked={@first_side} on.pick={@first_side = value}/>
     <button class="primary save">"Start the clock"</button>
   </Form>
 }

@@ -39,24 +39,35 @@ view TimeField(label: Str, edit time: TimeDraft, is_disabled: Bool = false) {
   </label>
 }
 
-// If another tab moves the time, it stays there unless a new one is typed here.
-pub view MoveArrival(truck: Truck, on.done) {
-  var time = TimeDraft(truck.stay.arrival())
-
-  live request = @time.typed_or(truck.stay.arrival(), clock.now).map(to => Request.arrival(to))
-
-  <Form truck={truck} request={@request} on.save={if save(truck, @request, value) { on.done() }}>
-    <TimeField label="Arrival" time={edit @time}/>
-  </Form>
+// The two ends of a stay.
+pub table End | label: Str {
+  arrival     | "Arrival"
+  release     | "Release"
 }
 
-pub view MoveRelease(truck: Truck, on.done) {
-  var time = TimeDraft(truck.stay.end(clock.now))
+fn End.of(self, stay: Stay, now: Second) -> Second {
+  match self {
+    :arrival => stay.arrival()
+    :release => stay.end(now)
+  }
+}
 
-  live request = @time.typed_or(truck.stay.end(clock.now), clock.now).map(to => Request.release(to))
+fn End.moved_to(self, time: Second) -> Request {
+  match self {
+    :arrival => :arrival(time)
+    :release => :release(time)
+  }
+}
+
+// If another tab moves the time, it stays there unless a new one is typed here.
+pub view Move(truck: Truck, end: End, on.done) {
+  var time = TimeDraft(end.of(truck.stay, clock.now))
+
+  live request =
+    @time.typed_or(end.of(truck.stay, clock.now), clock.now).map(to => end.moved_to(to))
 
   <Form truck={truck} request={@request} on.save={if save(truck, @request, value) { on.done() }}>
-    <TimeField label="Release" time={edit @time}/>
+    <TimeField label={end.label} time={edit @time}/>
   </Form>
 }
 

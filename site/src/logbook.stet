@@ -116,7 +116,7 @@ pub view Logbook() {
 
 view Cell(row: Row, field: Str) {
   match field {
-    "carrier" => <button class="plain row-link" on.click={sheets.open(:timeline(row.id))}>
+    "carrier" => <button class="plain row-link" on.click={sheets.open_truck(row.id, :timeline)}>
       <b>{row.carrier}</b>
       <small>" {row.trailer}"</small>
       if row.is_sample { " " <SampleMark/> }

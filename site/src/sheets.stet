@@ -2,18 +2,14 @@
 import icons { Icon }
 import widgets/dialog
 import ./clock
-import ./correction_form { GiveSpan, MoveArrival, MoveRelease }
+import ./correction_form { End, GiveSpan, Move }
 import ./saved_trucks
 import ./slip { Slip }
+import ./truck { Truck }
 import ./truck_form { CheckIn, EditDetails }
 
-pub type Sheet =
-  | timeline(id: Text)
-  | check_in
-  | details(id: Text)
-  | arrival(id: Text)
-  | release(id: Text)
-  | span(id: Text)
+pub type Sheet = check_in | truck(id: Text, which: TruckSheet)
+pub type TruckSheet = timeline | details | move(End) | span
 
 var current: Sheet? = none
 
@@ -25,6 +21,8 @@ pub fn open(sheet: Sheet) {
   @current = sheet
 }
 
+pub fn open_truck(id: Str, which: TruckSheet) { open(:truck(id, which)) }
+
 pub fn close() { @current = none }
 
 pub view CurrentSheet() {
@@ -32,29 +30,26 @@ pub view CurrentSheet() {
 
   match sheet {
     :check_in => <Frame title="Check in a truck"><CheckIn on.done={close()}/></Frame>
-    :details(id) => if saved_trucks.find(id) is some(truck) {
-      <Frame title="Edit details">
-        <EditDetails key={id} saved={truck} on.done={open(:timeline(id))}/>
-      </Frame>
+    :truck(id, which) => if saved_trucks.find(id) is some(truck) {
+      <SheetFor truck={truck} sheet={which}/>
     }
-    :arrival(id) => if saved_trucks.find(id) is some(truck) {
-      <Frame title="Move the arrival">
-        <MoveArrival key={id} truck={truck} on.done={open(:timeline(id))}/>
-      </Frame>
-    }
-    :release(id) => if saved_trucks.find(id) is some(truck) {
-      <Frame title="Move the release">
-        <MoveRelease key={id} truck={truck} on.done={open(:timeline(id))}/>
-      </Frame>
-    }
-    :span(id) => if saved_trucks.find(id) is some(truck) {
-      <Frame title="Give a span to a side">
-        <GiveSpan key={id} truck={truck} on.done={open(:timeline(id))}/>
-      </Frame>
-    }
-    :timeline(id) => if saved_trucks.find(id) is some(truck) {
-      <Frame title={truck.carrier} is_paper={true}><Slip truck={truck}/></Frame>
-    }
+  }
+}
+
+view SheetFor(truck: Truck, sheet: TruckSheet) {
+  fn go_back() { open_truck(truck.id, :timeline) }
+
+  match sheet {
+    :timeline => <Frame title={truck.carrier} is_paper={true}><Slip truck={truck}/></Frame>
+    :details => <Frame title="Edit details">
+      <EditDetails key={truck.id} saved={truck} on.done={go_back()}/>
+    </Frame>
+    :move(end) => <Frame title="Move the {end.name}">
+      <Move key={(truck.id, end)} truck={truck} end={end} on.done={go_back()}/>
+    </Frame>
+    :span => <Frame title="Give a span to a side">
+      <GiveSpan key={truck.id} truck={truck} on.done={go_back()}/>
+    </Frame>
   }
 }
 

@@ -96,14 +96,17 @@ view Buttons(truck: Truck) {
 
   <div class="buttons">
     <button on.click={copy_text()}><Icon name={icons.clipboard}/>"Copy"</button>
-    <button on.click={sheets.open(:details(truck.id))}><Icon name={icons.pencil}/>"Edit"</button>
+    <button on.click={sheets.open_truck(truck.id, :details)}>
+      <Icon name={icons.pencil}/>
+      "Edit"
+    </button>
     <button on.click={delete()}><Icon name={icons.trash}/>"Delete"</button>
     <div class="corrector" role="group" aria-label="Correct the stay">
-      <button on.click={sheets.open(:arrival(truck.id))}>"Move arrival"</button>
+      <button on.click={sheets.open_truck(truck.id, :move(:arrival))}>"Move arrival"</button>
       if not truck.stay.is_at_door() {
-        <button on.click={sheets.open(:release(truck.id))}>"Move release"</button>
+        <button on.click={sheets.open_truck(truck.id, :move(:release))}>"Move release"</button>
       }
-      <button on.click={sheets.open(:span(truck.id))}>"Give a span"</button>
+      <button on.click={sheets.open_truck(truck.id, :span)}>"Give a span"</button>
     </div>
     if can_put_back(dock.trucks, truck, clock.now) {
       <button class="ghost put-back" on.click={put_back()}>

@@ -41,14 +41,18 @@ fn undo_notice(before: Truck) -> Text {
 fn release(id: Str) {
   undo.stop_for(id)
   dock.release(id)
-  sheets.open(:timeline(id))
+  sheets.open_truck(id, :timeline)
 }
 
 pub view Strip(truck: Truck) {
   <article class="strip side-{truck.stay.last_tap().side.name}" aria-label="Door {truck.door}">
     <header>
       <span class="door">"{truck.door}"</span>
-      <button class="plain name" aria-haspopup="dialog" on.click={sheets.open(:timeline(truck.id))}>
+      <button
+        class="plain name"
+        aria-haspopup="dialog"
+        on.click={sheets.open_truck(truck.id, :timeline)}
+      >
         <strong><span>{truck.carrier}</span><Icon name={icons.chevron_right}/></strong>
         <small>
           "Due {words.time_near(truck.terms.appointment, clock.now)}"

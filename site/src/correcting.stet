@@ -1,6 +1,7 @@
 // The rules for a correction, which is a move of the arrival or the release, or a span that's given
 // to a side: what's refused, and what's listed.
 import ./corrections { Change }
+import ./meaning { covers }
 import ./stay { Second, Span, Stay }
 import ./tally
 import ./timeline { Stretch }
@@ -66,21 +67,16 @@ spec fn fits(stay: Stay, request: Request, now: Second) -> Bool {
 // The request would give `truck` a second that `other`, a real one, spent at the same door.
 spec fn is_crowded(other: Truck, truck: Truck, request: Request) -> Bool {
   other.id != truck.id and not other.is_sample and other.door == truck.door and any second: Second {
-    gains(truck.stay, request, second) and covers(other.stay, second)
+    would_add(truck.stay, request, second) and covers(other.stay, second)
   }
 }
 
-spec fn gains(stay: Stay, request: Request, second: Second) -> Bool {
+spec fn would_add(stay: Stay, request: Request, second: Second) -> Bool {
   match request {
     :arrival(to) => to <= second < stay.taps[0].at
     :release(to) => stay.released is some(at) and at <= second < to
     :span(_) => false
   }
-}
-
-// A truck that hasn't been released has its door for all the time to come.
-pub spec fn covers(stay: Stay, second: Second) -> Bool {
-  stay.taps[0].at <= second and not stay.had_ended_by(second)
 }
 
 // Another real truck that was at this one's door for any second from `from` up to `until`.

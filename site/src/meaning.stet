@@ -1,6 +1,19 @@
-// What a list of taps means, said slowly and plainly for the proofs. None of this is built.
+// What a stay and its taps mean, said slowly and plainly for the proofs. None of this is built.
 import ./sides { Reason, Side }
-import ./stay { Tap, are_in_order }
+import ./stay { Second, Stay, Tap, are_in_order }
+
+// A second can be in a stay in two senses, which differ only while the truck is at its door.
+// `covers` goes on for all the time to come, as the truck's hold on its door does. Use it for who
+// has a door, or for what a second's side is or will be.
+pub spec fn covers(stay: Stay, second: Second) -> Bool {
+  stay.taps[0].at <= second and not stay.had_ended_by(second)
+}
+
+// `was_there` stops where the tallies do at `now`. Use it for time that has been charged, such as
+// what Put back adds or a move cuts off.
+pub spec fn was_there(stay: Stay, second: Second, now: Second) -> Bool {
+  stay.taps[0].at <= second < stay.end(now)
+}
 
 // A second belongs to the side that was tapped last, or to nobody before the truck has arrived.
 pub spec fn holder(taps: [Tap], second: Int) -> Side? {

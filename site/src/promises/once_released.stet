@@ -1,10 +1,9 @@
-// A driver has seen a released truck's timeline, so only a correction may rewrite it. This is for
-// proofs alone.
-import ./correcting { Request, covers, refusal }
-import ./meaning { holder }
-import ./sides { Reason, Side }
-import ./stay { Second, Stay }
-import ./truck { Truck }
+// A driver has seen a released truck's timeline, so only a correction may rewrite it.
+import ../correcting { Request, refusal }
+import ../meaning { covers, holder }
+import ../sides { Reason, Side }
+import ../stay { Second, Stay }
+import ../truck { Truck }
 
 type Press = tap(Side) | reason(Reason) | undo | release | put_back
 

@@ -69,7 +69,7 @@ pub fn Truck.edit_details(edit self, details: Details, now: Second) {
 
 pub fn Truck.put_back(edit self, now: Second) {
   claim self == Truck { ..old self, stay: @stay, corrections: @corrections }
-  claim @stay.is_at_door()
+  claim @stay == resumed(old @stay) and @stay.is_at_door()
 
   // It's listed, as one entry, and Undo stops there.
   claim if old @stay.released is some(at) {
@@ -87,6 +87,11 @@ pub fn Truck.put_back(edit self, now: Second) {
 
   release = @stay.released else return
   @change_with_entry(:put_back(release), now, it => it.stay.resume())
+}
+
+fn resumed(take stay: Stay) -> Stay {
+  stay.resume()
+  stay
 }
 
 // Every entry is made here, with the fees from just before and just after `make_change`.

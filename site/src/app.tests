@@ -1,7 +1,31 @@
 import test_tabs { BrowserTab, css, open_tab, wait }
-import ./helpers { acme, at_door, faces, nine_o_clock, store_truck, tap }
+import ./helpers { acme, at_door, faces, free_time, nine_o_clock, store_truck, tap, tap_reason }
 
 with test_tabs
+
+test "the example in README.md runs as it's shown" {
+  set_time_limit(120s)
+  tab = open_tab("/")
+  for button in ["Clear samples", "Check in"] { tab.click(button) }
+  for (field, text) in [("Carrier", "Acme"), ("Free minutes", "1"), ("Then $ an hour", "60")] {
+    tab.type(field, text)
+  }
+
+  tab.click("Start the clock")
+  wait(30s)
+  tap(tab, 1, :driver)
+  tap_reason(tab, 1, "Not in cab")
+  wait(1m)
+  expect faces(tab, 1) == ["0:00:30", "0:00:00", "0:01:00"]
+  expect free_time(tab, 1) == "0:00:30 free, paused"
+  tap(tab, 1, :us)
+  tap_reason(tab, 1, "No forklift")
+  wait(90s)
+  expect free_time(tab, 1) == "$1.00 0:01:00 over"
+  tab.click("Release door 1")
+  expect tab.is_visible("$1.00 waiting fee") and tab.is_visible("At the door: 3m")
+  expect tab.texts(css(".working-out div")).last() == "Fee for 1 whole minute $1.00"
+}
 
 test "every screen fits a small phone, even with a long name and a day on the clocks" {
   set_time_limit(120s)
